@@ -1,0 +1,106 @@
+// What the host knows about one airline's program, from its start to its exit.
+import ./config { Airline, Timing }
+
+// The time since the host started. Setting the machine's clock doesn't move it.
+pub type Uptime = Duration
+
+// A program that has failed is `resting` until it may be tried again.
+pub table Stage | has_process: Bool {
+  unloaded      | false
+  starting      | true
+  running       | true
+  stopping      | true
+  resting       | false
+}
+
+pub table StopReason | is_fault: Bool | message: LogLine {
+  evicted            | false          | "its memory is needed"
+  not_needed         | false          | "the departures don't call for it"
+  routine            | false          | "it's due for a routine restart"
+  never_ready        | true           | "it didn't become ready"
+  frozen             | true           | "it's frozen"
+  never_wiped        | true           | "it didn't confirm a wipe"
+}
+
+pub type Program {
+  pub readonly airline: Airline,
+  pub readonly stage: Stage = :unloaded,
+  since: Uptime = 0s,  // when it reached this stage
+  heartbeat: Heartbeat = :answered(0s),
+  is_stop_planned: Bool = false,
+  pub readonly failures_in_a_row: Size = 0,
+}
+
+type Heartbeat = answered(Uptime) | asked(Uptime)
+
+// A program that has run for this long is forgiven its earlier failures.
+const steady_run = 5m
+
+table rest_after(failures_in_a_row: Size) -> Duration {
+  0..=1 => 1s
+  2     => 5s
+  3     => 30s
+  else  => 5m
+}
+
+pub fn Program.new(take airline: Airline) -> Program { Program { airline } }
+
+pub fn Program.memory_in_use(self) -> u32 {
+  if @stage.has_process { @airline.memory_mb } else { 0 }
+}
+
+fn Program.enter(edit self, stage: Stage, now: Uptime) {
+  if @stage is :running and now - @since >= steady_run { @failures_in_a_row = 0 }
+  @stage = stage
+  @since = now
+}
+
+pub fn Program.start(edit self, now: Uptime) {
+  @is_stop_planned = false
+  @enter(:starting, now)
+}
+
+pub fn Program.note_ready(edit self, now: Uptime) {
+  if @stage is not :starting { return }
+  @heartbeat = :answered(now)
+  @enter(:running, now)
+}
+
+pub fn Program.ping(edit self, now: Uptime) { @heartbeat = :asked(now) }
+
+pub fn Program.note_pong(edit self, now: Uptime) {
+  if @heartbeat is :asked(_) { @heartbeat = :answered(now) }
+}
+
+pub fn Program.stop(edit self, reason: StopReason, now: Uptime) {
+  @is_stop_planned = not reason.is_fault
+  @enter(:stopping, now)
+}
+
+pub fn Program.note_exit(edit self, now: Uptime) {
+  if @is_stop_planned { return @enter(:unloaded, now) }
+  @enter(:resting, now)
+  @failures_in_a_row += 1
+}
+
+pub fn Program.end_rest(edit self, now: Uptime) { @enter(:unloaded, now) }
+
+pub fn Program.is_late_to_start(self, timing: Timing, now: Uptime) -> Bool {
+  @stage is :starting and now - @since >= timing.start
+}
+
+pub fn Program.needs_ping(self, timing: Timing, now: Uptime) -> Bool {
+  @stage is :running and @heartbeat is :answered(at) and now - at >= timing.ping
+}
+
+pub fn Program.is_frozen(self, timing: Timing, now: Uptime) -> Bool {
+  @stage is :running and @heartbeat is :asked(at) and now - at >= timing.pong
+}
+
+pub fn Program.is_due_for_restart(self, timing: Timing, now: Uptime) -> Bool {
+  @stage is :running and now - @since >= timing.routine_restart
+}
+
+pub fn Program.has_rested(self, now: Uptime) -> Bool {
+  @stage is :resting and now - @since >= rest_after(@failures_in_a_row)
+}
