@@ -1,0 +1,47 @@
+// Drives a Kiosk by hand, with a clock that a test moves.
+import ./config { Slot }
+import ./kiosk { Event, Kiosk, Step }
+import ./samples { sample_config }
+
+pub data Bench { kiosk: Kiosk, now: Duration = 0s, frozen: Set<Slot> = Set() }
+
+// Returns a kiosk whose board has these airlines, with those that fit already running.
+pub fn Bench.new(ranking: [Slot]) -> Bench {
+  var bench = Bench { kiosk: Kiosk(sample_config()) }
+  for step in bench.after(:ranked(ranking)) {
+    if step is :start(slot) { _ = bench.after(:reported(slot, :ready)) }
+  }
+
+  bench
+}
+
+// Returns the steps that follow from an event.
+pub fn Bench.after(edit self, event: Event) -> List<Step> {
+  @kiosk.handle(event, @now)
+  @settle()
+}
+
+// Returns the steps that are taken as time passes.
+pub fn Bench.wait(edit self, time: Duration) -> List<Step> {
+  var steps = List<Step>()
+  for _ in 0..time.seconds() {
+    @now += 1s
+    steps.append(@settle())
+  }
+
+  steps
+}
+
+// Pings are left out of the steps, and programs that aren't frozen answer them.
+fn Bench.settle(edit self) -> List<Step> {
+  var steps = List<Step>()
+  while @kiosk.advance(@now) is some(step) {
+    if step is :ping(slot) {
+      if not @frozen.has(slot) { @kiosk.handle(:reported(slot, :pong), @now) }
+    } else {
+      steps.push(step)
+    }
+  }
+
+  steps
+}

@@ -1,0 +1,49 @@
+// Decides which programs should be in memory, and what to start or evict to get there.
+import ./config { Slot }
+import ./kiosk { Kiosk, Step }
+import ./program { Program }
+
+// A program keeps its place through its first rests, which are too short to load another in.
+fn has_lost_its_place(program: Program) -> Bool {
+  program.stage is :resting and program.failures_in_a_row >= 3
+}
+
+// Returns the programs that should be loaded, most important first. One that doesn't fit is passed
+// over, and a smaller one may take the room.
+pub fn wanted(kiosk: Kiosk) -> List<Slot> {
+  var slots = List<Slot>(), room = Int(kiosk.memory_mb)
+  for slot in kiosk.ranking {
+    program = kiosk.programs[slot]
+    if slots.has(slot) or has_lost_its_place(program) or program.airline.memory_mb > room {
+      continue
+    }
+
+    slots.push(slot)
+    room -= program.airline.memory_mb
+  }
+
+  slots
+}
+
+// Works on one missing program at a time, so that memory that's freed for it can't go to another.
+pub fn next_step(kiosk: Kiosk) -> Step? {
+  keep = wanted(kiosk)
+  missing = try keep.first_where(slot => kiosk.programs[slot].stage is :unloaded)
+  needed = Int(kiosk.programs[missing].airline.memory_mb)
+  free = kiosk.memory_mb - kiosk.programs.sum(program => Int(program.memory_in_use()))
+  if needed <= free { return :start(missing) }
+
+  stopping = kiosk.programs.filter(program => program.stage is :stopping)
+  if needed <= free + stopping.sum(program => Int(program.memory_in_use())) { return none }
+  :stop(try least_needed(kiosk, keep), :evicted)
+}
+
+// Returns the loaded program that's lowest on the board, apart from those to keep.
+fn least_needed(kiosk: Kiosk, keep: [Slot]) -> Slot? {
+  var spare = List<Slot>()
+  for slot, program in kiosk.programs {
+    if program.stage is :starting | :running and not keep.has(slot) { spare.push(slot) }
+  }
+
+  spare.max_by(slot => kiosk.ranking.find(slot) else kiosk.ranking.size)
+}
