@@ -3,9 +3,12 @@
 import ./config { Config, Megabytes, Slot, Timing }
 import ./program { Program, StopReason, Uptime }
 import ./schedule
+import ./services { Device, Service }
 
 pub type Event =
   | ranked(List<Slot>)  // the airlines that the board calls for, busiest first
+  | device_up(Device)
+  | device_down(Device)
   | reported(Slot, Report)
   | exited(Slot)
 
@@ -19,6 +22,7 @@ pub type Kiosk {
   pub readonly timing: Timing,
   pub readonly programs: List<Program>,
   pub readonly ranking: List<Slot> = [],
+  pub readonly working: Set<Device> = Set(),  // A device is down until it's reported up.
 }
   claim @programs.sum(program => Int(program.memory_in_use())) <= @memory_mb
 
@@ -30,9 +34,17 @@ pub fn Kiosk.new(setup: Config) -> Kiosk {
   }
 }
 
+// Returns what an airline can offer now, which is nothing while its program is resting.
+pub fn Kiosk.offered(self, slot: Slot) -> List<Service> {
+  program = @programs[slot]
+  if program.stage is :resting { [] } else { services.offered(program.airline.services, @working) }
+}
+
 pub fn Kiosk.handle(edit self, event: Event, now: Uptime) {
   match event {
     :ranked(ranking) => @ranking = ranking
+    :device_up(device) => @working.add(device)
+    :device_down(device) => @working.swap_remove(device)
     :reported(slot, :ready) => @programs[slot].note_ready(now)
     :reported(slot, :pong) => @programs[slot].note_pong(now)
     :exited(slot) => @programs[slot].note_exit(now)

@@ -1,0 +1,28 @@
+// The menu that passengers choose from.
+import ./config { Slot }
+import ./kiosk { Kiosk }
+import ./services { Service }
+
+// A passenger who chooses an airline that's `on_request` waits while its program is loaded.
+pub type Status = ready | on_request | unavailable
+
+pub data Entry { code: Text, name: Text, status: Status, services: List<Service> }
+
+// Every airline is listed, in the config's order, so that buttons don't move under a finger.
+pub fn entries(kiosk: Kiosk) -> List<Entry> {
+  List.filled_by(kiosk.programs.size, slot => entry(kiosk, slot))
+}
+
+fn entry(kiosk: Kiosk, slot: Slot) -> Entry {
+  program = kiosk.programs[slot]
+  offered = kiosk.offered(slot)
+  status: Status = if offered.is_empty() {
+    :unavailable
+  } else if program.stage is :running {
+    :ready
+  } else {
+    :on_request
+  }
+
+  Entry { code: program.airline.code, name: program.airline.name, status, services: offered }
+}
