@@ -1,7 +1,8 @@
 // Drives a Kiosk by hand, with a clock that a test moves.
 import ./config { Slot }
-import ./kiosk { Event, Kiosk, Step }
+import ./kiosk { Event, Kiosk, Reply, Step }
 import ./samples { sample_config }
+import ./session { Session }
 
 pub data Bench { kiosk: Kiosk, now: Duration = 0s, frozen: Set<Slot> = Set() }
 
@@ -15,9 +16,17 @@ pub fn Bench.new(ranking: [Slot]) -> Bench {
   bench
 }
 
+// Begins a session with a program that's running.
+pub fn Bench.begin(edit self, slot: Slot) -> Session {
+  [:begin(fresh)] = @after(:chosen(slot)) else panic("the session didn't begin")
+  fresh
+}
+
+pub fn Bench.reply_to(edit self, event: Event) -> Reply? { @kiosk.handle(event, @now) }
+
 // Returns the steps that follow from an event.
 pub fn Bench.after(edit self, event: Event) -> List<Step> {
-  @kiosk.handle(event, @now)
+  _ = @reply_to(event)
   @settle()
 }
 
@@ -37,7 +46,7 @@ fn Bench.settle(edit self) -> List<Step> {
   var steps = List<Step>()
   while @kiosk.advance(@now) is some(step) {
     if step is :ping(slot) {
-      if not @frozen.has(slot) { @kiosk.handle(:reported(slot, :pong), @now) }
+      if not @frozen.has(slot) { _ = @reply_to(:reported(slot, :pong)) }
     } else {
       steps.push(step)
     }

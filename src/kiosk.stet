@@ -4,18 +4,32 @@ import ./config { Config, Megabytes, Slot, Timing }
 import ./program { Program, StopReason, Uptime }
 import ./schedule
 import ./services { Device, Service }
+import ./session { Choice, EndReason, Refusal, Session, SessionId }
 
 pub type Event =
   | ranked(List<Slot>)  // the airlines that the board calls for, busiest first
   | device_up(Device)
   | device_down(Device)
+  | chosen(Slot)
+  | canceled
   | reported(Slot, Report)
   | exited(Slot)
 
 // What a program can tell the host.
-pub type Report = ready | pong
+pub type Report = ready | pong | done(SessionId) | wiped(SessionId)
 
-pub type Step = start(Slot) | ping(Slot) | stop(Slot, StopReason) | end_rest(Slot)
+// What the host has to do in answer to an event.
+pub type Reply = wait(Slot) | refuse(Slot, Refusal) | end(Session, EndReason)
+
+// What the host has to do because it's due. Only a step can stop a program or begin a session.
+pub type Step =
+  | start(Slot)
+  | ping(Slot)
+  | stop(Slot, StopReason)
+  | end_rest(Slot)
+  | refuse(Slot, Refusal)
+  | begin(Session)
+  | end(Session, EndReason)
 
 pub type Kiosk {
   pub readonly memory_mb: Megabytes,
@@ -23,6 +37,9 @@ pub type Kiosk {
   pub readonly programs: List<Program>,
   pub readonly ranking: List<Slot> = [],
   pub readonly working: Set<Device> = Set(),  // A device is down until it's reported up.
+  pub readonly choice: Choice? = none,
+  pub readonly session: Session? = none,
+  pub readonly sessions_begun: Size = 0,
 }
   claim @programs.sum(program => Int(program.memory_in_use())) <= @memory_mb
 
@@ -40,15 +57,56 @@ pub fn Kiosk.offered(self, slot: Slot) -> List<Service> {
   if program.stage is :resting { [] } else { services.offered(program.airline.services, @working) }
 }
 
-pub fn Kiosk.handle(edit self, event: Event, now: Uptime) {
+pub fn Kiosk.live_session(self) -> Session? {
+  if @session is some(held) and held.is_live() { held } else { none }
+}
+
+pub fn Kiosk.handle(edit self, event: Event, now: Uptime) -> Reply? {
   match event {
     :ranked(ranking) => @ranking = ranking
     :device_up(device) => @working.add(device)
     :device_down(device) => @working.swap_remove(device)
+    :chosen(slot) => return @choose(slot, now)
+    :canceled => return @cancel(now)
     :reported(slot, :ready) => @programs[slot].note_ready(now)
     :reported(slot, :pong) => @programs[slot].note_pong(now)
-    :exited(slot) => @programs[slot].note_exit(now)
+    :reported(slot, :done(id)) => if @live_session() is some(live) and live.is_named(slot, id) {
+      @session = live.ended(now)
+      return :end(live, :finished)
+    }
+    :reported(slot, :wiped(id)) => {
+      if @session is some(last) and not last.is_live() and last.is_named(slot, id) {
+        @session = none
+      }
+    }
+    :exited(slot) => return @note_exit(slot, now)
   }
+
+  none
+}
+
+// A passenger may choose while the last session is being wiped, and then waits for that.
+fn Kiosk.choose(edit self, slot: Slot, now: Uptime) -> Reply {
+  if @choice is not none or @live_session() is not none { return :refuse(slot, :busy) }
+  if @offered(slot).is_empty() { return :refuse(slot, :unavailable) }
+  @choice = Choice { slot, made_at: now }
+  :wait(slot)
+}
+
+fn Kiosk.cancel(edit self, now: Uptime) -> Reply? {
+  if @choice.take() is some(choice) { return :refuse(choice.slot, :canceled) }
+  live = try @live_session()
+  @session = live.ended(now)
+  :end(live, :canceled)
+}
+
+// A session dies with the process that held it, so there's nothing left to wipe.
+fn Kiosk.note_exit(edit self, slot: Slot, now: Uptime) -> Reply? {
+  @programs[slot].note_exit(now)
+  held = try @session
+  if held.slot != slot { return none }
+  @session = none
+  if held.is_live() { :end(held, :program_failed) } else { none }
 }
 
 // Call this until it returns none.
@@ -59,6 +117,13 @@ pub fn Kiosk.advance(edit self, now: Uptime) -> Step? {
     :ping(slot) => @programs[slot].ping(now)
     :stop(slot, reason) => @programs[slot].stop(reason, now)
     :end_rest(slot) => @programs[slot].end_rest(now)
+    :refuse(_, _) => @choice = none
+    :begin(fresh) => {
+      @choice = none
+      @session = fresh
+      @sessions_begun += 1
+    }
+    :end(live, _) => @session = live.ended(now)
   }
 
   step

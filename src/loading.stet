@@ -8,11 +8,19 @@ fn has_lost_its_place(program: Program) -> Bool {
   program.stage is :resting and program.failures_in_a_row >= 3
 }
 
+// The passengers at the kiosk come before those that the board says to expect.
+fn priorities(kiosk: Kiosk) -> List<Slot> {
+  var slots = List<Slot>()
+  if kiosk.session is some(held) { slots.push(held.slot) }
+  if kiosk.choice is some(choice) { slots.push(choice.slot) }
+  slots + kiosk.ranking
+}
+
 // Returns the programs that should be loaded, most important first. One that doesn't fit is passed
 // over, and a smaller one may take the room.
 pub fn wanted(kiosk: Kiosk) -> List<Slot> {
   var slots = List<Slot>(), room = Int(kiosk.memory_mb)
-  for slot in kiosk.ranking {
+  for slot in priorities(kiosk) {
     program = kiosk.programs[slot]
     if slots.has(slot) or has_lost_its_place(program) or program.airline.memory_mb > room {
       continue

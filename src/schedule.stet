@@ -2,9 +2,28 @@
 import ./kiosk { Kiosk, Step }
 import ./loading
 import ./program { Program, Uptime }
+import ./session { Session }
 
 pub fn next_step(kiosk: Kiosk, now: Uptime) -> Step? {
-  health_step(kiosk, now) else loading.next_step(kiosk)
+  // The session comes first, so that it's ended before its frozen program is stopped.
+  session_step(kiosk, now)
+    else health_step(kiosk, now)
+    else choice_step(kiosk, now)
+    else loading.next_step(kiosk)
+}
+
+fn session_step(kiosk: Kiosk, now: Uptime) -> Step? {
+  held = try kiosk.session
+  program = kiosk.programs[held.slot]
+  if held.is_live() and program.is_frozen(kiosk.timing, now) { return :end(held, :program_failed) }
+  match held.phase {
+    :active => {}
+    :wiping(since) => if now - since >= kiosk.timing.wipe and program.stage is :running {
+      return :stop(held.slot, :never_wiped)
+    }
+  }
+
+  none
 }
 
 fn health_step(kiosk: Kiosk, now: Uptime) -> Step? {
@@ -16,4 +35,14 @@ fn health_step(kiosk: Kiosk, now: Uptime) -> Step? {
   }
 
   none
+}
+
+fn choice_step(kiosk: Kiosk, now: Uptime) -> Step? {
+  choice = try kiosk.choice
+  if kiosk.offered(choice.slot).is_empty() { return :refuse(choice.slot, :unavailable) }
+  if kiosk.session is none and kiosk.programs[choice.slot].stage is :running {
+    return :begin(Session { id: kiosk.sessions_begun + 1, slot: choice.slot })
+  }
+
+  if now - choice.made_at >= kiosk.timing.wait { :refuse(choice.slot, :timed_out) } else { none }
 }

@@ -1,0 +1,25 @@
+// A passenger's visit, which starts as a choice and becomes a session.
+import ./config { Slot }
+import ./program { Uptime }
+
+// A passenger who is waiting for a program to load, or for the last session to be wiped.
+pub data Choice { slot: Slot, made_at: Uptime }
+
+pub type Refusal = busy | unavailable | canceled | timed_out
+
+pub type SessionId = Int
+
+// A session is kept for as long as its program may hold the passenger's data. It's live until it
+// has ended, and then it's being wiped.
+pub data Session { id: SessionId, slot: Slot, phase: Phase = :active }
+
+pub type Phase = active | wiping(since: Uptime)
+
+pub type EndReason = finished | canceled | program_failed
+
+pub fn Session.is_live(self) -> Bool { @phase is not :wiping(_) }
+
+// A program names the session in each report, so a late one can't act on the next passenger's.
+pub fn Session.is_named(self, sender: Slot, id: SessionId) -> Bool { @slot == sender and @id == id }
+
+pub fn Session.ended(self, now: Uptime) -> Session { Session { ..self, phase: :wiping(now) } }
