@@ -3,7 +3,7 @@
 import ./config { Config, Megabytes, Slot, Timing }
 import ./program { Program, StopReason, Uptime }
 import ./schedule
-import ./services { Device, Service }
+import ./services { Device, Printer, Service }
 import ./session { Choice, EndReason, Refusal, Session, SessionId }
 
 pub type Event =
@@ -12,14 +12,27 @@ pub type Event =
   | device_down(Device)
   | chosen(Slot)
   | canceled
+  | scanned(Text)
   | reported(Slot, Report)
   | exited(Slot)
 
 // What a program can tell the host.
-pub type Report = ready | pong | done(SessionId) | wiped(SessionId)
+pub type Report =
+  | ready
+  | pong
+  | print(SessionId, Printer, Text)
+  | done(SessionId)
+  | wiped(SessionId)
 
 // What the host has to do in answer to an event.
-pub type Reply = wait(Slot) | refuse(Slot, Refusal) | end(Session, EndReason)
+pub type Reply =
+  | wait(Slot)
+  | refuse(Slot, Refusal)
+  | update_services(Session)
+  | pass_scan(Session, Text)
+  | print(Session, Printer, Text)
+  | refuse_print(Slot, SessionId, Printer)
+  | end(Session, EndReason)
 
 // What the host has to do because it's due. Only a step can stop a program or begin a session.
 pub type Step =
@@ -64,12 +77,16 @@ pub fn Kiosk.live_session(self) -> Session? {
 pub fn Kiosk.handle(edit self, event: Event, now: Uptime) -> Reply? {
   match event {
     :ranked(ranking) => @ranking = ranking
-    :device_up(device) => @working.add(device)
-    :device_down(device) => @working.swap_remove(device)
+    :device_up(device) => if @working.add(device) { return :update_services(try @live_session()) }
+    :device_down(device) => if @working.swap_remove(device) {
+      return :update_services(try @live_session())
+    }
     :chosen(slot) => return @choose(slot, now)
     :canceled => return @cancel(now)
+    :scanned(document) => return :pass_scan(try @live_session(), document)
     :reported(slot, :ready) => @programs[slot].note_ready(now)
     :reported(slot, :pong) => @programs[slot].note_pong(now)
+    :reported(slot, :print(id, printer, document)) => return @print(slot, id, printer, document)
     :reported(slot, :done(id)) => if @live_session() is some(live) and live.is_named(slot, id) {
       @session = live.ended(now)
       return :end(live, :finished)
@@ -98,6 +115,15 @@ fn Kiosk.cancel(edit self, now: Uptime) -> Reply? {
   live = try @live_session()
   @session = live.ended(now)
   :end(live, :canceled)
+}
+
+// The printers are lent to one program, for as long as its session is live.
+fn Kiosk.print(self, slot: Slot, id: SessionId, printer: Printer, document: Str) -> Reply {
+  if @live_session() is some(live) and live.is_named(slot, id) and @working.has(printer) {
+    :print(live, printer, document)
+  } else {
+    :refuse_print(slot, id, printer)
+  }
 }
 
 // A session dies with the process that held it, so there's nothing left to wipe.

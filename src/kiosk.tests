@@ -75,3 +75,33 @@ test "a session is ended before its frozen program is stopped" {
   bench.frozen.add(ba)
   expect bench.wait(15s) == [:end(live, :program_failed), :stop(ba, :frozen)]
 }
+
+test "the devices are lent to the chosen program, and only while its session is live" {
+  var bench = Bench([ba, lh])
+  _ = bench.after(:device_up(:tag_printer))
+  tag = Report.print(1, :tag_printer, "LHR")
+  expect bench.reply_to(:scanned("too early")) is none
+
+  live = bench.begin(ba)
+  expect bench.reply_to(:scanned("passport")) == :pass_scan(live, "passport")
+  expect bench.reply_to(:reported(ba, tag)) == :print(live, :tag_printer, "LHR")
+  expect bench.reply_to(:reported(lh, tag)) == :refuse_print(lh, 1, :tag_printer)
+
+  _ = bench.after(:canceled)
+  expect bench.reply_to(:scanned("the next passenger's")) is none
+  expect bench.reply_to(:reported(ba, tag)) == :refuse_print(ba, 1, :tag_printer)
+
+  _ = bench.after(:reported(ba, :wiped(1)))
+  _ = bench.begin(ba)
+  expect bench.reply_to(:reported(ba, tag)) == :refuse_print(ba, 1, :tag_printer)
+}
+
+test "a printer that fails during a session is taken back" {
+  var bench = Bench([ba])
+  _ = bench.after(:device_up(:tag_printer))
+  live = bench.begin(ba)
+  expect bench.reply_to(:device_down(:tag_printer)) == :update_services(live)
+  expect bench.reply_to(:device_down(:tag_printer)) is none
+  expect bench.reply_to(:reported(ba, :print(1, :tag_printer, "LHR")))
+    == :refuse_print(ba, 1, :tag_printer)
+}
