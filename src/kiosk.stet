@@ -12,6 +12,7 @@ pub type Event =
   | device_down(Device)
   | chosen(Slot)
   | canceled
+  | touched
   | scanned(Text)
   | reported(Slot, Report)
   | exited(Slot)
@@ -42,6 +43,8 @@ pub type Step =
   | end_rest(Slot)
   | refuse(Slot, Refusal)
   | begin(Session)
+  | warn(Session)
+  | resume(Session)
   | end(Session, EndReason)
 
 pub type Kiosk {
@@ -53,6 +56,8 @@ pub type Kiosk {
   pub readonly choice: Choice? = none,
   pub readonly session: Session? = none,
   pub readonly sessions_begun: Size = 0,
+  // Programs can't move this, so none can keep an abandoned session open.
+  pub readonly passenger_seen_at: Uptime = 0s,
 }
   claim @programs.sum(program => Int(program.memory_in_use())) <= @memory_mb
 
@@ -75,6 +80,7 @@ pub fn Kiosk.live_session(self) -> Session? {
 }
 
 pub fn Kiosk.handle(edit self, event: Event, now: Uptime) -> Reply? {
+  if event is :chosen(_) | :canceled | :touched | :scanned(_) { @passenger_seen_at = now }
   match event {
     :ranked(ranking) => @ranking = ranking
     :device_up(device) => if @working.add(device) { return :update_services(try @live_session()) }
@@ -83,6 +89,7 @@ pub fn Kiosk.handle(edit self, event: Event, now: Uptime) -> Reply? {
     }
     :chosen(slot) => return @choose(slot, now)
     :canceled => return @cancel(now)
+    :touched => {}
     :scanned(document) => return :pass_scan(try @live_session(), document)
     :reported(slot, :ready) => @programs[slot].note_ready(now)
     :reported(slot, :pong) => @programs[slot].note_pong(now)
@@ -148,7 +155,10 @@ pub fn Kiosk.advance(edit self, now: Uptime) -> Step? {
       @choice = none
       @session = fresh
       @sessions_begun += 1
+      @passenger_seen_at = now  // The wait for a program doesn't count against the passenger.
     }
+    :warn(live) => @session = Session { ..live, phase: :warned(now) }
+    :resume(live) => @session = Session { ..live, phase: :active }
     :end(live, _) => @session = live.ended(now)
   }
 

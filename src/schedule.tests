@@ -16,3 +16,29 @@ test "a program that never becomes ready is stopped" {
   expect bench.wait(29s) == []
   expect bench.wait(1s) == [:stop(ba, :never_ready)]
 }
+
+test "a passenger who walks away is warned, and then the session ends" {
+  var bench = Bench([ba])
+  live = bench.begin(ba)
+  expect bench.wait(44s) == []
+  _ = bench.after(:reported(ba, :print(1, :pass_printer, "a busy program isn't a passenger")))
+  expect bench.wait(1s) == [:warn(live)]
+  expect bench.wait(14s) == []
+  expect bench.wait(1s) is [:end(_, :abandoned)]
+}
+
+test "a touch or a scan answers the warning" {
+  var bench = Bench([ba])
+  live = bench.begin(ba)
+  expect bench.wait(each(45s, 59s)) == [:warn(live)]
+  expect bench.after(each(kiosk.Event.touched, kiosk.Event.scanned("passport"))) is [:resume(_)]
+  expect bench.wait(44s) == []
+  expect bench.wait(1s) == [:warn(live)]
+}
+
+test "a warning that comes late still lasts its full time" {
+  var bench = Bench([ba])
+  live = bench.begin(ba)
+  bench.now += 1h
+  expect bench.wait(15s) == [:warn(live)]
+}

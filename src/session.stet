@@ -13,9 +13,9 @@ pub type SessionId = Int
 // has ended, and then it's being wiped.
 pub data Session { id: SessionId, slot: Slot, phase: Phase = :active }
 
-pub type Phase = active | wiping(since: Uptime)
+pub type Phase = active | warned(at: Uptime) | wiping(since: Uptime)
 
-pub type EndReason = finished | canceled | program_failed
+pub type EndReason = finished | canceled | abandoned | program_failed
 
 pub fn Session.is_live(self) -> Bool { @phase is not :wiping(_) }
 
