@@ -56,6 +56,7 @@ pub type Kiosk {
   pub readonly choice: Choice? = none,
   pub readonly session: Session? = none,
   pub readonly sessions_begun: Size = 0,
+  pub readonly last_served: Slot? = none,  // until the next gap
   // Programs can't move this, so none can keep an abandoned session open.
   pub readonly passenger_seen_at: Uptime = 0s,
 }
@@ -77,6 +78,10 @@ pub fn Kiosk.offered(self, slot: Slot) -> List<Service> {
 
 pub fn Kiosk.live_session(self) -> Session? {
   if @session is some(held) and held.is_live() { held } else { none }
+}
+
+pub fn Kiosk.is_in_gap(self, now: Uptime) -> Bool {
+  @session is none and @choice is none and now - @passenger_seen_at >= @timing.gap
 }
 
 pub fn Kiosk.handle(edit self, event: Event, now: Uptime) -> Reply? {
@@ -144,6 +149,7 @@ fn Kiosk.note_exit(edit self, slot: Slot, now: Uptime) -> Reply? {
 
 // Call this until it returns none.
 pub fn Kiosk.advance(edit self, now: Uptime) -> Step? {
+  if @is_in_gap(now) { @last_served = none }
   step = try schedule.next_step(self, now)
   match step {
     :start(slot) => @programs[slot].start(now)
@@ -155,6 +161,7 @@ pub fn Kiosk.advance(edit self, now: Uptime) -> Step? {
       @choice = none
       @session = fresh
       @sessions_begun += 1
+      @last_served = fresh.slot
       @passenger_seen_at = now  // The wait for a program doesn't count against the passenger.
     }
     :warn(live) => @session = Session { ..live, phase: :warned(now) }

@@ -13,6 +13,9 @@ fn priorities(kiosk: Kiosk) -> List<Slot> {
   var slots = List<Slot>()
   if kiosk.session is some(held) { slots.push(held.slot) }
   if kiosk.choice is some(choice) { slots.push(choice.slot) }
+
+  // People in a queue often share a flight, so the last program stays until there's a gap.
+  if kiosk.last_served is some(slot) { slots.push(slot) }
   slots + kiosk.ranking
 }
 

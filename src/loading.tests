@@ -29,3 +29,13 @@ test "a program that keeps failing lends its place to the next airline" {
 
   expect bench.after(:exited(ba)) == [:start(af)]
 }
+
+test "the last passenger's program stays for the next in the queue, until there's a gap" {
+  var bench = Bench([qf])
+  _ = bench.begin(qf)
+  expect bench.after(:ranked([ba])) == [] and bench.after(:canceled) == []
+  expect bench.after(:reported(qf, :wiped(1))) == [] and bench.wait(59s) == []
+  expect bench.wait(1s) == [:stop(qf, :evicted)]
+  expect bench.after(:exited(qf)) == [:start(ba)]
+  expect bench.after(:touched) == []
+}

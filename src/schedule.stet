@@ -10,6 +10,7 @@ pub fn next_step(kiosk: Kiosk, now: Uptime) -> Step? {
     else health_step(kiosk, now)
     else choice_step(kiosk, now)
     else loading.next_step(kiosk)
+    else routine_step(kiosk, now)
 }
 
 fn session_step(kiosk: Kiosk, now: Uptime) -> Step? {
@@ -49,4 +50,18 @@ fn choice_step(kiosk: Kiosk, now: Uptime) -> Step? {
   }
 
   if now - choice.made_at >= kiosk.timing.wait { :refuse(choice.slot, :timed_out) } else { none }
+}
+
+// Routine work waits for a gap, and takes down one program at a time, so that a passenger who
+// arrives meanwhile finds the others ready.
+fn routine_step(kiosk: Kiosk, now: Uptime) -> Step? {
+  if not kiosk.is_in_gap(now) { return none }
+  if kiosk.programs.any(program => program.stage is :starting | :stopping) { return none }
+  wanted = loading.wanted(kiosk)
+  for slot, program in kiosk.programs {
+    if program.stage is :running and not wanted.has(slot) { return :stop(slot, :not_needed) }
+    if program.is_due_for_restart(kiosk.timing, now) { return :stop(slot, :routine) }
+  }
+
+  none
 }

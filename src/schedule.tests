@@ -42,3 +42,22 @@ test "a warning that comes late still lasts its full time" {
   bench.now += 1h
   expect bench.wait(15s) == [:warn(live)]
 }
+
+test "routine restarts wait for a gap, and happen one at a time" {
+  var bench = Bench([ba, lh])
+  expect bench.wait(4h - 1s) == []
+  _ = bench.begin(ba)
+  expect bench.wait(30s) == [] and bench.after(:canceled) == []
+  expect bench.after(:reported(ba, :wiped(1))) == []
+  expect bench.wait(59s) == [] and bench.after(:touched) == []  // Someone is reading the menu.
+  expect bench.wait(59s) == []
+  expect bench.wait(1s) == [:stop(ba, :routine)]
+  expect bench.after(:exited(ba)) == [:start(ba)]
+  expect bench.after(:reported(ba, :ready)) == [:stop(lh, :routine)]
+}
+
+test "an airline that has left the board is unloaded in a gap" {
+  var bench = Bench([ba, lh])
+  expect bench.after(:ranked([lh])) == []
+  expect bench.wait(1m) == [:stop(ba, :not_needed)]
+}
