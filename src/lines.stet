@@ -1,0 +1,41 @@
+// Splits a stream into lines of text, for the panel and the programs alike.
+import streams
+
+// This is far more than a scan or a print job, and keeps a runaway program from filling our memory.
+pub const max_line_bytes = 1 << 20
+
+pub type Lines { reader: streams.LineReader }
+
+pub fn Lines.new() -> Lines { Lines { reader: streams.LineReader.new(max_line_bytes) } }
+
+// Returns the lines that this chunk completes, with none for each that's too long or isn't text.
+// A line without its line break is never returned, since it may be half of a print job.
+pub fn Lines.feed(edit self, take chunk: List<u8>) -> List<Text?> {
+  var complete = List<Text?>()
+  loop {
+    has_line = @reader.next_from_buffer(edit chunk, false) catch streams.LineTooLong(_) {
+      complete.push(none)
+      continue
+    }
+
+    if not has_line { return complete }
+    complete.push(as_text(@reader.line()))
+  }
+}
+
+// Many readers take a lone CR for a line break, so one in a barcode could forge an order.
+fn as_text(line: [u8]) -> Text? {
+  if line.any(byte => byte < ' ') { none } else { line.utf8() }
+}
+
+test "a line may arrive in pieces" {
+  var lines = Lines()
+  expect lines.feed("rea".bytes).is_empty()
+  expect lines.feed("dy\r\npong\npo".bytes) is [some("ready"), some("pong")]
+}
+
+test "a bad line is skipped whole" {
+  var lines = Lines()
+  bad = each(concat(["a\rb"]), List.filled(1, u8(255)), List.filled(max_line_bytes + 1, u8('x')))
+  expect lines.feed(bad) + lines.feed("pong\nready\n".bytes) is [none, some("ready")]
+}

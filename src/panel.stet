@@ -1,0 +1,44 @@
+// The lines that pass between the host and the panel, which runs the screen and the devices.
+import json { Json }
+import time
+import ./config { Config }
+import ./kiosk { Event }
+import ./menu
+import ./services { Device }
+import ./session { EndReason, Refusal, SessionId }
+
+// What the host can tell the panel.
+pub type Notice =
+  | menu(Menu)
+  | waiting(Waiting)
+  | refused(Refused)
+  | began(Began)
+  | warning(Warning)
+  | resumed(Resumed)
+  | print(Print)
+  | ended(Ended)
+
+pub data Menu { airlines: List<menu.Entry> }
+pub data Waiting { airline: Text }
+pub data Refused { airline: Text, reason: Refusal }
+pub data Began { session: SessionId, airline: Text }
+pub data Warning { session: SessionId, seconds_left: time.Seconds }
+pub data Resumed { session: SessionId }
+pub data Print { session: SessionId, printer: Device, document: Text }
+pub data Ended { session: SessionId, reason: EndReason }
+
+pub Notice is Json { tag = :member("event") }
+
+pub fn Notice.line(self) -> Text { json.encode(self) + "\n" }
+
+pub fn parse_event(line: Str, setup: Config) -> Event? {
+  if line.strip_prefix("scan ") is some(document) { return :scanned(document) }
+  match line.words().list() {
+    ["choose", code] => :chosen(try setup.slot_of(code))
+    ["touch"] => :touched
+    ["cancel"] => :canceled
+    ["up", device] => :device_up(try Device.from_name(device))
+    ["down", device] => :device_down(try Device.from_name(device))
+    else => none
+  }
+}
