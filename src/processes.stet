@@ -1,0 +1,111 @@
+// The processes of the airlines' programs.
+import children
+import cli
+import exec
+import system
+import ./config { Slot }
+import ./kiosk { Event }
+import ./lines { Lines, max_line_bytes }
+import ./protocol { Order }
+
+// How long a program has between SIGTERM and SIGKILL.
+const grace = 2s
+
+pub type Processes {
+  launcher: cli.Setting,
+  running: children.Children<Slot>,
+  outputs: Map<Slot, Output> = Map(),
+}
+
+type Output { code: Text, lines: Lines, has_sent_bad_line: Bool = false }
+
+pub fn Processes.new(take launcher: cli.Setting) -> Processes {
+  Processes { launcher, running: children.Children<Slot>.new(16 * max_line_bytes) }
+}
+
+// A start that fails shows up later, as an exit.
+pub fn Processes.start(edit self, slot: Slot, code: Str) {
+  options = exec.Start {
+    input: :pipe,
+    output: :pipe,
+    error: :inherit,
+    // A helper may hold a passenger's data too, so an exit only counts once the whole tree is gone.
+    group: :tree(0s),
+    input_permit: exec.any_input(),
+  }
+
+  started = exec.start("{@launcher.setting()} {exec.any_argument(code)}", options)
+
+  // With a limit on `after_kill`, a process that outlived it would be reported as having exited.
+  if not @running.add(slot, started, stop: exec.StopOptions { grace, after_kill: forever }) {
+    panic("a program is only started when it has no process")
+  }
+
+  @outputs[slot] = Output { code, lines: Lines() }
+}
+
+pub fn Processes.stop(edit self, slot: Slot) { @running.stop(slot) }
+
+pub fn Processes.stop_all(edit self) { @running.stop_all() }
+
+pub fn Processes.send(edit self, slot: Slot, order: Order) {
+  match @running.send(slot, order.line()) {
+    :queued => {}
+    // It has exited, or else it will miss its next ping.
+    :closed => {}
+    // A program mustn't carry on as if it had heard everything.
+    :full => {
+      log(@outputs[slot].code, "stopping, since it isn't reading its input")
+      @running.stop(slot)
+    }
+  }
+}
+
+// Waits until there may be events. Canceling this loses nothing.
+pub fn Processes.wait(edit self) { @running.wait() }
+
+pub fn Processes.take_events(edit self) -> List<Event> {
+  var events = List<Event>()
+  while @running.next() is some(news) {
+    match take news {
+      :output(slot, chunk) => events.append(@outputs[slot].reports(slot, chunk))
+      :exited(slot, ending) => {
+        log(@outputs[slot].code, "{describe(ending.status)}")
+        _ = @outputs.swap_remove(slot)
+        events.push(:exited(slot))
+      }
+      :error(_, _) | :writable(_) => {}
+    }
+  }
+
+  events
+}
+
+// A bad line isn't logged itself, since it may hold a passenger's data.
+fn Output.reports(edit self, slot: Slot, take chunk: List<u8>) -> List<Event> {
+  var events = List<Event>()
+  for line in @lines.feed(chunk) {
+    if line is some(text) and protocol.parse_report(text) is some(report) {
+      events.push(:reported(slot, report))
+    } else if not @has_sent_bad_line {
+      @has_sent_bad_line = true
+      log(@code, "ignoring lines that aren't understood")
+    }
+  }
+
+  events
+}
+
+fn describe(status: exec.ExitStatus) -> LogLine {
+  match status {
+    :exited(code) => "exited with code {code}"
+    :killed(signal) => "killed by signal {signal}"
+    :not_runnable => "the launcher isn't a program"
+    :failed(cause) => "the launcher failed: {cause}"
+    :needs_terminal => "needed the terminal"
+    :canceled | :timed_out | :too_large => "stopped"
+  }
+}
+
+// Logs a line about an airline. Its code is only letters and digits, so it needs no quotes.
+pub fn log(code: Str, message: LogLine) { Log.line("{system.unquoted_line(code)}: {message}") }

@@ -1,0 +1,54 @@
+import exec { FakeExec, FakeStreams, Script, Scripts }
+import net
+import system { FakeEnv, FakeLog }
+
+data Options { launcher: cli.Setting }
+
+Options is cli.Cli
+
+with Exec, Scripts = FakeExec.new(),
+  Net = FakeStreams.new(),
+  Env = FakeEnv { vars: Map(), arguments: ["--launcher", "launch"] },
+  Log = FakeLog.new()
+
+fn started(take script: Script) -> Processes {
+  Exec.register("launch", script)
+  var processes = Processes(cli.read<Options>("test").launcher)
+  processes.start(0, "BA")
+  processes
+}
+
+fn Processes.events_until_exit(edit self) -> List<Event> {
+  var events = List<Event>()
+  while not events.has(:exited(0)) {
+    @wait()
+    events.append(@take_events())
+  }
+
+  events
+}
+
+test "a program's lines become events, and its nonsense is kept out of the log" {
+  var processes = started(Script {
+    steps: [:stdout("ready\nJO DOE\nJO DOE\n"), :read_until("ping\n"), :stdout("pong\nwiped 1")],
+    code: 3,
+  })
+
+  processes.send(0, :ping)
+  expect processes.events_until_exit() == [:reported(0, :ready), :reported(0, :pong), :exited(0)]
+  expect Exec.calls == [["launch", "BA"]]
+  expect Log.lines == ["BA: ignoring lines that aren't understood", "BA: exited with code 3"]
+}
+
+test "a program that ignores SIGTERM hasn't exited until it's killed" {
+  var processes = started(Script { steps: [:sleep(1h)], ignores_signals: true })
+  stopped_at = Clock.monotonic()
+  processes.stop(0)
+  expect processes.events_until_exit() == [:exited(0)]
+  expect 2s <= Clock.monotonic() - stopped_at < 2.5s and Exec.signals.has(:kill)
+}
+
+test "a program that can't be started has exited" {
+  var processes = started(Script { runnable: false })
+  expect processes.events_until_exit() == [:exited(0)]
+}
