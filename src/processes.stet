@@ -70,7 +70,7 @@ pub fn Processes.take_events(edit self) -> List<Event> {
     match take news {
       :output(slot, chunk) => events.append(@outputs[slot].reports(slot, chunk))
       :exited(slot, ending) => {
-        log(@outputs[slot].code, "{describe(ending.status)}")
+        log(@outputs[slot].code, describe(ending.status))
         _ = @outputs.swap_remove(slot)
         events.push(:exited(slot))
       }

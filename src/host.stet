@@ -1,0 +1,164 @@
+// The event loop. It waits for the panel, the programs and the clock at once, passes what happens
+// to the Kiosk, and carries out what that decides.
+import cli
+import io
+import tasks
+import ./config { Config, Slot }
+import ./kiosk { Event, Kiosk, Reply, Step }
+import ./lines { Lines }
+import ./menu
+import ./panel { Notice }
+import ./processes { Processes, log }
+import ./program { Uptime }
+import ./session { EndReason, Refusal, Session }
+
+// How often deadlines are looked at while nothing is happening.
+const tick = 250ms
+
+// How long a panel may leave its pipe full. Until it reads, no session can be warned or wiped.
+const panel_patience = 5s
+
+pub table PanelLost | message: LogLine {
+  unreadable        | "can't read from the panel"
+  unwritable        | "can't write to the panel"
+}
+
+type Host {
+  setup: Config,
+  kiosk: Kiosk,
+  processes: Processes,
+  started_at: MonotonicTime,
+  panel_lines: Lines,
+  unsent_notices: Text = "",
+  published_menu: List<menu.Entry>? = none,
+}
+
+// Runs the kiosk until the panel's input ends or the task is canceled. However that happens, the
+// programs are stopped, so no passenger's session outlives the host.
+pub fn run(setup: Config, launcher: cli.Setting) {
+  var host = Host {
+    setup,
+    kiosk: Kiosk(setup),
+    processes: Processes(launcher),
+    started_at: Clock.monotonic(),
+    panel_lines: Lines(),
+  }
+
+  host.serve() catch lost {
+    host.processes.stop_all()
+    fail lost
+  }
+
+  host.processes.stop_all()
+}
+
+fn Host.serve(edit self) {
+  while not tasks.is_canceled() {
+    @take_due_steps()
+    @publish()
+    (_, input, _) =
+      tasks.race(() => @processes.wait(), () => Stdin.read(1 << 16), () => tasks.sleep(tick))
+
+    for event in @processes.take_events() { @handle(event) }
+    match take input {
+      :ok(chunk) => @read_panel(chunk)
+      :timed_out | :canceled => {}
+      :closed => return @publish()
+      :failed(_) | :malformed => fail PanelLost.unreadable
+    }
+  }
+}
+
+fn Host.read_panel(edit self, take chunk: List<u8>) {
+  for line in @panel_lines.feed(chunk) {
+    if line is some(text) and panel.parse_event(text, @setup) is some(event) {
+      @handle(event)
+      @take_due_steps()  // So a scan that's right behind a choice finds its session begun.
+    } else {
+      // The line isn't logged itself, since it may hold a passenger's data.
+      Log.line("panel: ignoring a line that isn't understood")
+    }
+  }
+}
+
+fn Host.now(self) -> Uptime { Clock.monotonic() - @started_at }
+
+fn Host.code(self, slot: Slot) -> Text { @setup.airlines[slot].code }
+
+fn Host.handle(edit self, event: Event) {
+  if @kiosk.handle(event, @now()) is some(reply) { @send_reply(reply) }
+}
+
+fn Host.send_reply(edit self, reply: Reply) {
+  match reply {
+    :wait(slot) => @notify(:waiting(panel.Waiting { airline: @code(slot) }))
+    :refuse(slot, reason) => @refuse(slot, reason)
+    :update_services(live) =>
+      @processes.send(live.slot, :services(live.id, @kiosk.offered(live.slot)))
+    :pass_scan(live, document) => @processes.send(live.slot, :scan(live.id, document))
+    :print(live, printer, document) => {
+      @notify(:print(panel.Print { session: live.id, printer, document }))
+      @processes.send(live.slot, :accepted(live.id, printer))
+    }
+    :refuse_print(slot, id, printer) => @processes.send(slot, :refused(id, printer))
+    :end(live, reason) => @end_session(live, reason)
+  }
+}
+
+fn Host.take_due_steps(edit self) {
+  now = @now()
+  while @kiosk.advance(now) is some(step) { @take_step(step) }
+}
+
+fn Host.take_step(edit self, step: Step) {
+  match step {
+    :start(slot) => {
+      log(@code(slot), "starting")
+      @processes.start(slot, @code(slot))
+    }
+    :ping(slot) => @processes.send(slot, :ping)
+    :stop(slot, reason) => {
+      log(@code(slot), "stopping, since {reason.message}")
+      @processes.stop(slot)
+    }
+    :end_rest(_) => {}
+    :refuse(slot, reason) => @refuse(slot, reason)
+    :begin(live) => {
+      log(@code(live.slot), "session {live.id} began")
+      @processes.send(live.slot, :begin(live.id, @kiosk.offered(live.slot)))
+      @notify(:began(panel.Began { session: live.id, airline: @code(live.slot) }))
+    }
+    :warn(live) =>
+      @notify(:warning(panel.Warning { session: live.id, seconds_left: @setup.seconds.warning }))
+    :resume(live) => @notify(:resumed(panel.Resumed { session: live.id }))
+    :end(live, reason) => @end_session(live, reason)
+  }
+}
+
+fn Host.refuse(edit self, slot: Slot, reason: Refusal) {
+  @notify(:refused(panel.Refused { airline: @code(slot), reason }))
+}
+
+fn Host.end_session(edit self, ended: Session, reason: EndReason) {
+  log(@code(ended.slot), "session {ended.id} ended: {reason.name}")
+  @processes.send(ended.slot, :wipe(ended.id))
+  @notify(:ended(panel.Ended { session: ended.id, reason }))
+}
+
+fn Host.notify(edit self, notice: Notice) { @unsent_notices.add(notice.line()) }
+
+// Sends the panel this round's notices, and then the menu if it has changed.
+fn Host.publish(edit self) {
+  airlines = menu.entries(@kiosk)
+  if @published_menu != airlines {
+    @notify(:menu(panel.Menu { airlines }))
+    @published_menu = airlines
+  }
+
+  if @unsent_notices.is_empty() { return }
+  tasks.limit_waits(panel_patience, () => io.write_stdout(@unsent_notices)) catch _ {
+    if not tasks.is_canceled() { fail PanelLost.unwritable }
+  }
+
+  @unsent_notices.clear()
+}
