@@ -1,8 +1,11 @@
-// The event loop. It waits for the panel, the programs and the clock at once, passes what happens
-// to the Kiosk, and carries out what that decides.
+// The event loop. It waits for the panel, the programs, the board and the clock at once, passes
+// what happens to the Kiosk, and carries out what that decides.
 import cli
 import io
+import queue
 import tasks
+import ./board { Flight }
+import ./board_watcher
 import ./config { Config, Slot }
 import ./kiosk { Event, Kiosk, Reply, Step }
 import ./lines { Lines }
@@ -29,13 +32,15 @@ type Host {
   processes: Processes,
   started_at: MonotonicTime,
   panel_lines: Lines,
+  flights: List<Flight> = [],
+  ranked_at: Uptime = 0s,
   unsent_notices: Text = "",
   published_menu: List<menu.Entry>? = none,
 }
 
 // Runs the kiosk until the panel's input ends or the task is canceled. However that happens, the
 // programs are stopped, so no passenger's session outlives the host.
-pub fn run(setup: Config, launcher: cli.Setting) {
+pub fn run(setup: Config, board_file: Path, launcher: cli.Setting) {
   var host = Host {
     setup,
     kiosk: Kiosk(setup),
@@ -44,7 +49,7 @@ pub fn run(setup: Config, launcher: cli.Setting) {
     panel_lines: Lines(),
   }
 
-  host.serve() catch lost {
+  host.serve_with_board(board_file) catch lost {
     host.processes.stop_all()
     fail lost
   }
@@ -52,14 +57,30 @@ pub fn run(setup: Config, launcher: cli.Setting) {
   host.processes.stop_all()
 }
 
-fn Host.serve(edit self) {
+fn Host.serve_with_board(edit self, board_file: Path) {
+  poll = @setup.seconds.board_poll
+  queue.Queue<List<Flight>>.new(1).with_handle(boards => {
+    tasks.cancel_when(
+      () => @serve(() => queue.pop(boards)),
+      () => board_watcher.watch(board_file, poll, flights => { _ = queue.put(boards, flights) }),
+    )
+  })
+}
+
+fn Host.serve(edit self, next_board: concurrent fn() -> tasks.Next<List<Flight>>) {
   while not tasks.is_canceled() {
     @take_due_steps()
     @publish()
-    (_, input, _) =
-      tasks.race(() => @processes.wait(), () => Stdin.read(1 << 16), () => tasks.sleep(tick))
+    (_, input, news, _) = tasks.race(
+      () => @processes.wait(),
+      () => Stdin.read(1 << 16),
+      () => next_board(),
+      () => tasks.sleep(tick),
+    )
 
     for event in @processes.take_events() { @handle(event) }
+    if news is :ok(flights) { @flights = flights }
+    if news is :ok(_) or @now() - @ranked_at >= @setup.seconds.board_poll { @rank_airlines() }
     match take input {
       :ok(chunk) => @read_panel(chunk)
       :timed_out | :canceled => {}
@@ -67,6 +88,12 @@ fn Host.serve(edit self) {
       :failed(_) | :malformed => fail PanelLost.unreadable
     }
   }
+}
+
+// Flights open and close as time passes, so this is needed even when no new board arrives.
+fn Host.rank_airlines(edit self) {
+  @handle(:ranked(board.rank(@flights, @setup, Clock.now())))
+  @ranked_at = @now()
 }
 
 fn Host.read_panel(edit self, take chunk: List<u8>) {

@@ -1,4 +1,4 @@
-// kiosk-host --config FILE --launcher PROGRAM
+// kiosk-host --config FILE --board FILE --launcher PROGRAM
 //
 // Hosts the airlines' check-in programs on a shared kiosk. README.md describes the lines that it
 // exchanges with them and with the panel.
@@ -12,11 +12,13 @@ import ./host
 // Keeps the right airlines' check-in programs running on a shared kiosk.
 data Options {
   config: cli.File,       // the kiosk's memory and airlines, as JSON
+  board: cli.File,        // the departures, as JSON, which is read again as it changes
   launcher: cli.Setting,  // runs the program of the airline whose code it's given
 }
 
 Options is cli.Cli {
   config as "--config FILE"
+  board as "--board FILE"
   launcher as "--launcher PROGRAM"
 }
 
@@ -30,7 +32,7 @@ fn main() -> u8 {
   }
 
   (exit_code, received) = sockets.until_signal([:int, :term, :hup], shutdown_limit, () => {
-    host.run(setup, options.launcher) catch lost {
+    host.run(setup, options.board.path(), options.launcher) catch lost {
       return io.report(1, "kiosk-host: {lost.message}")
     }
 

@@ -3,6 +3,7 @@
 import json
 import tasks
 import server/scenarios { HostProcess, run_command, start_command, wait, write_file }
+import ./board { Flight }
 import ./samples { sample_config }
 
 // Prints a bag tag for each scan, apart from a few scans that tell it how to behave.
@@ -36,7 +37,16 @@ fn on_machine(scene: fn()) {
   })
 }
 
-const arguments = "--config kiosk.json --launcher launch"
+const arguments = "--config kiosk.json --board board.json --launcher launch"
+
+// Each flight is an airline and the time until it leaves.
+fn post_board(flights: [(Str, Duration)]) {
+  now = Clock.now()
+  write_file("board.json", json.encode(flights.map(((airline, after)) => Flight {
+    airline,
+    departs: now + after,
+  })))
+}
 
 type Panel { host: HostProcess, lines_read: Size = 0 }
 
@@ -66,6 +76,14 @@ fn Panel.send(edit self, line: Str) -> List<Text> {
 
 fn Panel.menu(self) -> Text {
   @host.stdout().lines().last_where(is_menu) else panic("no menu was published")
+}
+
+fn Panel.ready_airlines(self) -> Text {
+  airlines = json.parse(@menu()).at("airlines").items().list()
+  airlines
+    .filter(entry => entry.at("status").text() == "ready")
+    .map(entry => copy entry.at("code").text())
+    .join(" ")
 }
 
 fn Panel.has_logged(self, text: Str) -> Bool { @host.stderr().contains(text) }
@@ -146,5 +164,59 @@ test "a bad config stops the host from starting" with scenarios {
     write_file("kiosk.json", `{"memory_mb": 1, "airlines": [], "secnods": {}}`)
     refused = run_command(arguments)
     expect refused.exit_code == 2 and refused.stdout == "" and refused.stderr.contains("secnods")
+  })
+}
+
+test "the loaded programs follow the board and the clock" with scenarios {
+  on_machine(() => {
+    post_board([("BA", 1h), ("LH", 2h)])
+    panel = Panel()
+    expect panel.ready_airlines() == "BA LH"
+    post_board([("QF", 31m), ("LH", 2h)])
+    wait(6s)
+    expect panel.ready_airlines() == "QF"
+    wait(1m)
+    expect panel.ready_airlines() == "LH"
+  })
+}
+
+test "a damaged board leaves the last good one in use" with scenarios {
+  on_machine(() => {
+    post_board([("BA", 1h), ("LH", 3h + 1m)])
+    panel = Panel()
+    write_file("board.json", `[{"airline": "QF", "depa`)
+    wait(70s)
+    expect panel.ready_airlines() == "BA LH" and panel.host.stderr().count("board: ") == 1
+    post_board([("QF", 1h)])
+    wait(6s)
+    expect panel.ready_airlines() == "QF"
+  })
+}
+
+test "a board whose disk has hung doesn't hold up a passenger" with scenarios {
+  on_machine(() => {
+    post_board([("BA", 1h)])
+    var panel = Panel()
+    scenarios.set_disk_fault(:stalled("board.json"))
+    wait(6s)
+    expect panel.send("choose BA") == ["waiting,airline:BA", "began,session:1,airline:BA"]
+    scenarios.set_disk_fault(:ok)
+  })
+}
+
+test "a session carries on while the board, a device and a second choice all compete"
+    with scenarios {
+  on_machine(() => {
+    post_board([("BA", 1h), ("LH", 1h)])
+    var panel = Panel()
+    _ = panel.send("choose BA")
+    post_board([("QF", 1h)])
+    wait(3s)  // The panel's lines now arrive with the next poll, and with both programs' pings.
+    expect panel.send("up tag_printer\nchoose QF\nscan DOE") + panel.watch(30s)
+      == ["refused,airline:QF,reason:busy", "print,session:1,printer:tag_printer,document:DOE"]
+    expect panel.ready_airlines() == "BA LH"
+    _ = panel.send("scan finish")
+    wait(61s)
+    expect panel.ready_airlines() == "QF"
   })
 }

@@ -3,6 +3,6 @@
 set -eu
 
 echo '{"memory_mb": 1, "airlines": []}' > kiosk.json
-"$PROGRAM" --config kiosk.json --launcher true < /dev/null > out
+"$PROGRAM" --config kiosk.json --board board.json --launcher true < /dev/null > out
 echo '{"event":"menu","airlines":[]}' | diff - out
 "$PROGRAM" --help | grep -q usage
