@@ -1,8 +1,67 @@
 #!/bin/sh
-# Tests the built program, $PROGRAM. It runs in an empty folder.
+# Runs the built host with real processes and signals.
 set -eu
+. "$(dirname "$0")/helpers.sh"
+DEMO=$(cd "$(dirname "$0")/../demo" && pwd)
+export DEMO
 
-echo '{"memory_mb": 1, "airlines": []}' > kiosk.json
-"$PROGRAM" --config kiosk.json --board board.json --launcher true < /dev/null > out
-echo '{"event":"menu","airlines":[]}' | diff - out
-"$PROGRAM" --help | grep -q usage
+sed 's/"seconds": .*/"seconds": {"ping": 0.2, "pong": 3, "wipe": 2}/' "$DEMO/kiosk.json" > kiosk.json
+"$DEMO/departures" > board.json
+
+# LH never wipes, ignores SIGTERM, and keeps a helper outside its process group.
+cat > launch <<'LAUNCH'
+#!/bin/sh
+echo $$ > "$1.pid"
+[ "$1" = LH ] || exec "$DEMO/airline" "$1"
+trap '' TERM
+setsid sh -c 'echo $$ > helper.pid; exec sleep 120' < /dev/null > /dev/null &
+echo ready
+while read -r order _; do
+  if [ "$order" = ping ]; then echo pong; fi
+done
+LAUNCH
+chmod +x launch
+
+is_dead() { ! grep -qs '^State:.[^Z]' "/proc/$1/status"; }
+has_restarted() { [ -s "$1.pid" ] && [ "$(cat "$1.pid")" != "$2" ]; }
+
+echo "The board's airlines are loaded, and a passenger gets a bag tag."
+start_host ./launch
+await published '"British Airways","status":"ready"'
+send 'up tag_printer' 'choose BA' 'scan DOE/JO'
+await published '{"event":"ended","session":1,"reason":"finished"}'
+published '"printer":"tag_printer","document":"BA tag for DOE/JO"' || fail "no tag was printed"
+if logged DOE; then fail "the log has a passenger's data"; fi
+
+echo "A program that won't wipe is dead, with its helper, before the next session."
+send 'choose LH'
+await published '"began","session":2'
+await test -s helper.pid
+hoarder=$(cat LH.pid) helper=$(cat helper.pid)
+send cancel 'choose BA'
+await published '"began","session":3'
+is_dead "$hoarder" && is_dead "$helper" || fail "the last session's processes are alive"
+
+echo "A frozen program loses its session, and is restarted."
+frozen=$(cat BA.pid)
+kill -STOP "$frozen"
+await published '"session":3,"reason":"program_failed"'
+await has_restarted BA "$frozen"
+is_dead "$frozen" || fail "the frozen program is alive"
+
+echo "No program outlives the host, however it ends."
+stop_host
+for file in *.pid; do is_dead "$(cat "$file")" || fail "$file outlived the host"; done
+for signal in TERM KILL; do
+  rm ./*.pid
+  start_host ./launch
+  await test -s helper.pid -a -s BA.pid
+  kill -"$signal" "$host"
+  if wait "$host"; then fail "the host didn't end by SIG$signal"; fi
+  for file in *.pid; do await is_dead "$(cat "$file")"; done
+done
+
+echo "A launcher that's missing makes its airlines unavailable."
+start_host ./missing
+await published '"British Airways","status":"unavailable"'
+stop_host
