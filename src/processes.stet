@@ -53,10 +53,10 @@ pub fn Processes.send(edit self, slot: Slot, order: Order) {
     :queued => {}
     // It has exited, or else it will miss its next ping.
     :closed => {}
-    // A program mustn't carry on as if it had heard everything.
+    // It mustn't carry on as if it had heard everything. With no more pings, it's soon frozen.
     :full => {
-      log(@outputs[slot].code, "stopping, since it isn't reading its input")
-      @running.stop(slot)
+      log(@outputs[slot].code, "closing its input, which it isn't reading")
+      @running.close(slot)
     }
   }
 }

@@ -52,3 +52,11 @@ test "a program that can't be started has exited" {
   var processes = started(Script { runnable: false })
   expect processes.events_until_exit() == [:exited(0)]
 }
+
+test "a program that has missed an order gets no later ones" {
+  var processes = started(Script { steps: [:sleep(1s), :read_until("ping\n"), :stdout("pong\n")] })
+  for _ in 0..18 { processes.send(0, :scan(1, "x".repeat(max_line_bytes))) }
+  processes.send(0, :ping)
+  expect processes.events_until_exit() == [:exited(0)]
+  expect Log.lines.count(line => line.contains("closing its input")) == 1
+}

@@ -33,7 +33,7 @@ await logged "panel: ignoring a line"
 send "scan $(head -c 1048000 /dev/zero | tr '\0' x)"
 await published '"session":1,"reason":"finished"'
 [ "$(grep '"event":"print"' out | tr -cd x | wc -c)" = 1048000 ] || fail "the tag isn't whole"
-await logged "A3: stopping"
+await logged "A3: stopping, since it's frozen"
 stop_host
 if published stolen; then fail "another airline printed"; fi
 [ "$(wc -l < log)" -lt 200 ] || fail "the log was flooded"
