@@ -60,7 +60,14 @@ pub type Kiosk {
   // Programs can't move this, so none can keep an abandoned session open.
   pub readonly passenger_seen_at: Uptime = 0s,
 }
+  // The programs that have a process fit in the kiosk's memory.
   claim @programs.sum(program => Int(program.memory_in_use())) <= @memory_mb
+  // A session's program is running, unless the session has ended and it's being stopped.
+  claim if @session is some(held) {
+    held.slot < @programs.size
+      and (@programs[held.slot].stage is :running
+        or (@programs[held.slot].stage is :stopping and held.phase is :wiping(_)))
+  }
 
 pub fn Kiosk.new(setup: Config) -> Kiosk {
   Kiosk {
@@ -85,6 +92,53 @@ pub fn Kiosk.is_in_gap(self, now: Uptime) -> Bool {
 }
 
 pub fn Kiosk.handle(edit self, event: Event, now: Uptime) -> Reply? {
+  // A session is forgotten when its process is dead, or its program confirms the wipe that it was
+  // asked for, and at no other time.
+  claim if old @session is some(held) {
+    if event == :exited(held.slot)
+        or (held.phase is :wiping(_) and event == :reported(held.slot, :wiped(held.id))) {
+      @session is none
+    } else {
+      @session == held
+        or (result is some(:end(_, _)) and @session == Session { ..held, phase: :wiping(now) })
+    }
+  } else {
+    @session is none
+  }
+
+  // Only the passenger's program gets scans and can print, and only on a printer that works.
+  claim if result is some(:pass_scan(live, _)) { @session == live and live.phase is not :wiping(_) }
+  claim if result is some(:print(live, printer, document)) {
+    @session == live
+      and live.phase is not :wiping(_)
+      and @working.has(printer)
+      and event == :reported(live.slot, :print(live.id, printer, document))
+  }
+
+  // A device is working if its last report said so.
+  claim every device: Device {
+    @working.has(device)
+      == (event == :device_up(device)
+        or ((old @working).has(device) and event != :device_down(device)))
+  }
+
+  // Only a passenger puts off the warning, and no event counts as walking away.
+  claim @passenger_seen_at
+    == if event is :chosen(_) | :canceled | :touched | :scanned(_) {
+      now
+    } else {
+      old @passenger_seen_at
+    }
+
+  claim result is not some(:end(_, :abandoned))
+
+  // A program's memory is counted until its process has exited.
+  claim @programs.size == old @programs.size
+  claim every slot in 0..@programs.size {
+    event == :exited(slot)
+      or @programs[slot].memory_in_use() == (old @programs)[slot].memory_in_use()
+  }
+
   if event is :chosen(_) | :canceled | :touched | :scanned(_) { @passenger_seen_at = now }
   match event {
     :ranked(ranking) => @ranking = ranking
@@ -149,6 +203,57 @@ fn Kiosk.note_exit(edit self, slot: Slot, now: Uptime) -> Reply? {
 
 // Call this until it returns none.
 pub fn Kiosk.advance(edit self, now: Uptime) -> Step? {
+  // A passenger's program is never stopped, except for a fault of its own after the session's end.
+  claim if result is some(:stop(slot, reason))
+      and old @session is some(held)
+      and held.slot == slot {
+    held.phase is :wiping(_) and reason is :frozen | :never_wiped
+  }
+
+  // A session begins only when the last is forgotten, and no step forgets one.
+  claim match result {
+    some(:begin(fresh)) => old @session is none
+      and @session == fresh
+      and (old @choice)?.slot == fresh.slot
+      and fresh.phase is :active
+    some(:warn(live)) => old @session == live
+      and live.phase is :active
+      and @session == Session { ..live, phase: :warned(now) }
+    some(:resume(live)) => old @session == live
+      and live.phase is :warned(_)
+      and @session == Session { ..live, phase: :active }
+    some(:end(live, _)) => old @session == live
+      and @session == Session { ..live, phase: :wiping(now) }
+    else => @session == old @session
+  }
+
+  // Unless its program is frozen, a quiet session is warned, and it's ended just when the warning
+  // has gone unanswered for its full time.
+  claim if old @session is some(held) and not (old @programs)[held.slot].is_frozen(@timing, now) {
+    seen_at = old @passenger_seen_at
+    (result is some(:warn(_))) == (held.phase is :active and now - seen_at >= @timing.idle)
+      and (result is some(:end(_, _)))
+        == (held.phase is :warned(at) and seen_at < at and now - at >= @timing.warning)
+  }
+
+  // Routine work waits until nobody has been at the kiosk for a while.
+  claim if result is some(:stop(_, :routine | :not_needed)) {
+    @session is none and @choice is none and now - @passenger_seen_at >= @timing.gap
+  }
+
+  // A program's memory is counted from its start, and no step frees any.
+  claim @programs.size == old @programs.size
+  claim every slot in 0..@programs.size {
+    was = (old @programs)[slot]
+    if result == :start(slot) {
+      was.stage is :unloaded and @programs[slot].memory_in_use() == was.airline.memory_mb
+    } else {
+      @programs[slot].memory_in_use() == was.memory_in_use()
+    }
+  }
+
+  claim identical(@working, old @working)
+
   if @is_in_gap(now) { @last_served = none }
   step = try schedule.next_step(self, now)
   match step {

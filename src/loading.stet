@@ -8,10 +8,9 @@ fn has_lost_its_place(program: Program) -> Bool {
   program.stage is :resting and program.failures_in_a_row >= 3
 }
 
-// The passengers at the kiosk come before those that the board says to expect.
+// A passenger who is waiting comes before those that the board says to expect.
 fn priorities(kiosk: Kiosk) -> List<Slot> {
   var slots = List<Slot>()
-  if kiosk.session is some(held) { slots.push(held.slot) }
   if kiosk.choice is some(choice) { slots.push(choice.slot) }
 
   // People in a queue often share a flight, so the last program stays until there's a gap.
@@ -22,8 +21,19 @@ fn priorities(kiosk: Kiosk) -> List<Slot> {
 // Returns the programs that should be loaded, most important first. One that doesn't fit is passed
 // over, and a smaller one may take the room.
 pub fn wanted(kiosk: Kiosk) -> List<Slot> {
+  claim if kiosk.session is some(held) { result.has(held.slot) }
+
   var slots = List<Slot>(), room = Int(kiosk.memory_mb)
+
+  // A session's program stays whatever else is wanted, and the others share the room that's left.
+  if kiosk.session is some(held) {
+    slots.push(held.slot)
+    room -= kiosk.programs[held.slot].airline.memory_mb
+  }
+
   for slot in priorities(kiosk) {
+    invariant if kiosk.session is some(held) { slots.has(held.slot) }
+
     program = kiosk.programs[slot]
     if slots.has(slot) or has_lost_its_place(program) or program.airline.memory_mb > room {
       continue
@@ -51,6 +61,12 @@ pub fn next_step(kiosk: Kiosk) -> Step? {
 
 // Returns the loaded program that's lowest on the board, apart from those to keep.
 fn least_needed(kiosk: Kiosk, keep: [Slot]) -> Slot? {
+  claim if result is some(slot) {
+    slot < kiosk.programs.size
+      and kiosk.programs[slot].stage is :starting | :running
+      and not keep.has(slot)
+  }
+
   var spare = List<Slot>()
   for slot, program in kiosk.programs {
     if program.stage is :starting | :running and not keep.has(slot) { spare.push(slot) }

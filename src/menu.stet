@@ -10,6 +10,13 @@ pub data Entry { code: Text, name: Text, status: Status, services: List<Service>
 
 // Every airline is listed, in the config's order, so that buttons don't move under a finger.
 pub fn entries(kiosk: Kiosk) -> List<Entry> {
+  // No service is offered without its device.
+  claim every listed in result {
+    (kiosk.working.has(:tag_printer) or not listed.services.has(:bag_tags))
+      and (kiosk.working.has(:pass_printer) or not listed.services.has(:boarding_pass))
+      and (kiosk.working.has(:scanner) or not listed.services.has(:passport_check))
+  }
+
   List.filled_by(kiosk.programs.size, slot => entry(kiosk, slot))
 }
 
