@@ -60,6 +60,8 @@ pub type Kiosk {
   // Programs can't move this, so none can keep an abandoned session open.
   pub readonly passenger_seen_at: Uptime = 0s,
 }
+  // The limits that the other claims go by never move.
+  claim every method { @memory_mb == old @memory_mb and @timing == old @timing }
   // The programs that have a process fit in the kiosk's memory.
   claim @programs.sum(program => Int(program.memory_in_use())) <= @memory_mb
   // A session's program is running, unless the session has ended and it's being stopped.
@@ -252,7 +254,9 @@ pub fn Kiosk.advance(edit self, now: Uptime) -> Step? {
     }
   }
 
+  // No step changes a device or puts off a warning.
   claim identical(@working, old @working)
+  claim @passenger_seen_at == if result is some(:begin(_)) { now } else { old @passenger_seen_at }
 
   if @is_in_gap(now) { @last_served = none }
   step = try schedule.next_step(self, now)
