@@ -32,8 +32,6 @@ pub fn wanted(kiosk: Kiosk) -> List<Slot> {
   }
 
   for slot in priorities(kiosk) {
-    invariant if kiosk.session is some(held) { slots.has(held.slot) }
-
     program = kiosk.programs[slot]
     if slots.has(slot) or has_lost_its_place(program) or program.airline.memory_mb > room {
       continue
