@@ -17,3 +17,26 @@
 4. Only the airline that I chose gets my scans or can print, and only during my session.
 5. If I walk away, my session is ended, but never without a warning and time to answer it.
 6. The loaded programs never need more memory than the kiosk has.
+
+## Other rules
+- Between airlines with as many open flights, the one that leaves first wins. One that doesn't fit
+  is passed over for a smaller one. Flights of airlines that aren't in the config are ignored.
+- While the board is missing, damaged or hung, the last good one is used, and its flights still open
+  and close. With none at all, programs are only loaded when they're chosen.
+- The last passenger's program stays loaded until the next gap, unless a passenger needs its room.
+- In a gap, programs that the board doesn't call for are unloaded, and old ones are restarted, one at
+  a time. A touch on the menu ends a gap.
+- A program that fails makes its airline unavailable for 1 s, then 5 s, 30 s and 5 minutes for each
+  failure in a row. From the third, another airline may have its room meanwhile. Running for
+  5 minutes clears the count.
+- To stop a program, the host sends SIGTERM, and SIGKILL 2 s later. It counts as dead once the
+  processes that it started are gone too, apart from any that the host has no right to kill.
+- A choice is refused as busy during a session or another choice. During a wipe, it waits.
+- A scan outside a session is dropped, even while a passenger is waiting for one.
+- Only the panel can show that a passenger is still there. Nothing that a program does counts.
+- `accepted` means that a print job was passed to the panel, and not that paper came out.
+- A line that isn't understood is ignored. The host logs that, but never a line, a scan or a print
+  job. What a program writes to standard error goes to the log as it is.
+- A program that leaves 16 MiB of orders unread gets no more, and so is soon treated as frozen.
+- A panel that holds up the host's output for 5 s is lost.
+- Nothing is saved. Sessions are numbered from 1 in each run.
