@@ -70,6 +70,8 @@ pub type Kiosk {
       and (@programs[held.slot].stage is :running
         or (@programs[held.slot].stage is :stopping and held.phase is :wiping(_)))
   }
+  // Nobody waits behind a live session, so a cancel always reaches that session.
+  claim if @session is some(held) { held.phase is :wiping(_) or @choice is none }
 
 pub fn Kiosk.new(setup: Config) -> Kiosk {
   Kiosk {
@@ -108,6 +110,23 @@ pub fn Kiosk.handle(edit self, event: Event, now: Uptime) -> Reply? {
     @session is none
   }
 
+  // An event ends a live session just when its passenger cancels, or its own program finishes or
+  // dies. The reason says which it was, and the session is live no more.
+  claim (result is some(:end(_, _)))
+    == (old @session is some(held)
+      and held.phase is not :wiping(_)
+      and (event is :canceled
+        or event == :reported(held.slot, :done(held.id))
+        or event == :exited(held.slot)))
+  claim if result is some(:end(live, reason)) {
+    old @session == live and @session != live and match reason {
+      :canceled => event is :canceled
+      :finished => event == :reported(live.slot, :done(live.id))
+      :program_failed => event == :exited(live.slot)
+      :abandoned => false
+    }
+  }
+
   // Only the passenger's program gets scans and can print, and only on a printer that works.
   claim if result is some(:pass_scan(live, _)) { @session == live and live.phase is not :wiping(_) }
   claim if result is some(:print(live, printer, document)) {
@@ -124,15 +143,13 @@ pub fn Kiosk.handle(edit self, event: Event, now: Uptime) -> Reply? {
         or ((old @working).has(device) and event != :device_down(device)))
   }
 
-  // Only a passenger puts off the warning, and no event counts as walking away.
+  // Only a passenger puts off the warning.
   claim @passenger_seen_at
     == if event is :chosen(_) | :canceled | :touched | :scanned(_) {
       now
     } else {
       old @passenger_seen_at
     }
-
-  claim result is not some(:end(_, :abandoned))
 
   // A program's memory is counted until its process has exited.
   claim @programs.size == old @programs.size

@@ -69,6 +69,16 @@ test "a session ends when its own program dies" {
   expect bench.reply_to(:exited(ba)) == :end(live, :program_failed)
 }
 
+test "neither another airline nor a device can end a session" {
+  var bench = Bench([ba, lh])
+  device = each(Device.all)
+  _ = bench.after(:device_up(device))
+  live = bench.begin(ba)
+  expect bench.reply_to(:reported(lh, :done(live.id))) is none
+  expect bench.reply_to(:device_down(device)) == :update_services(live)
+  expect bench.wait(1s) == [] and bench.kiosk.session == live
+}
+
 test "a session is ended before its frozen program is stopped" {
   var bench = Bench([ba])
   live = bench.begin(ba)
