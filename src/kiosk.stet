@@ -70,6 +70,8 @@ pub type Kiosk {
       and (@programs[held.slot].stage is :running
         or (@programs[held.slot].stage is :stopping and held.phase is :wiping(_)))
   }
+  // The session that's held has the latest number.
+  claim if @session is some(held) { held.id == @sessions_begun }
   // Nobody waits behind a live session, so a cancel always reaches that session.
   claim if @session is some(held) { held.phase is :wiping(_) or @choice is none }
 
@@ -126,6 +128,9 @@ pub fn Kiosk.handle(edit self, event: Event, now: Uptime) -> Reply? {
       :abandoned => false
     }
   }
+
+  // No event takes a session's number back, to be given again.
+  claim @sessions_begun == old @sessions_begun
 
   // Only the passenger's program gets scans and can print, and only on a printer that works.
   claim if result is some(:pass_scan(live, _)) { @session == live and live.phase is not :wiping(_) }
@@ -244,6 +249,13 @@ pub fn Kiosk.advance(edit self, now: Uptime) -> Step? {
     some(:end(live, _)) => old @session == live
       and @session == Session { ..live, phase: :wiping(now) }
     else => @session == old @session
+  }
+
+  // A session's number is above all the earlier ones, so a late `wiped` can't be taken for its own.
+  claim if result is some(:begin(fresh)) {
+    fresh.id == old @sessions_begun + 1 and @sessions_begun == fresh.id
+  } else {
+    @sessions_begun == old @sessions_begun
   }
 
   // Unless its program is frozen, a quiet session is warned, and it's ended just when the warning

@@ -16,6 +16,16 @@ test "the next session waits until the last is confirmed wiped" {
   expect bench.reply_to(:reported(ba, :done(1))) is none
 }
 
+test "an earlier session's wipe doesn't count for a later one with the same airline" {
+  var bench = Bench([ba])
+  for id in 1..=3 {
+    expect bench.begin(ba).id == id and bench.after(:canceled) == []
+    for earlier in 0..id { _ = bench.after(:reported(ba, :wiped(earlier))) }
+    expect bench.kiosk.session is not none
+    _ = bench.after(:reported(ba, :wiped(id)))
+  }
+}
+
 test "without a confirmation, the next session waits until the process is dead" {
   var bench = Bench([ba, lh])
   first = bench.begin(ba)
