@@ -1,6 +1,7 @@
 // The kiosk's state, and the two ways that it changes. `handle` takes in an event from outside, and
 // `advance` takes a step that's due. Neither uses a port: they return what the host has to do.
 import ./config { Config, Megabytes, Slot, Timing }
+import ./kiosk_terms { follows_event, follows_step, has_missed_ping, is_true_reason }
 import ./program { Program, StopReason, Uptime }
 import ./schedule
 import ./services { Device, Printer, Service }
@@ -163,6 +164,11 @@ pub fn Kiosk.handle(edit self, event: Event, now: Uptime) -> Reply? {
       or @programs[slot].memory_in_use() == (old @programs)[slot].memory_in_use()
   }
 
+  // What's known of a program is what it has really done.
+  claim every slot in 0..@programs.size {
+    follows_event((old @programs)[slot], @programs[slot], slot, event, now)
+  }
+
   if event is :chosen(_) | :canceled | :touched | :scanned(_) { @passenger_seen_at = now }
   match event {
     :ranked(ranking) => @ranking = ranking
@@ -234,6 +240,20 @@ pub fn Kiosk.advance(edit self, now: Uptime) -> Step? {
     held.phase is :wiping(_) and reason is :frozen | :never_wiped
   }
 
+  // The reason that's given for a stop is true.
+  claim if result is some(:stop(slot, reason)) { is_true_reason(old self, slot, reason, now) }
+
+  // A step ends a live session only as abandoned, or else just when its program is frozen.
+  claim if old @session is some(held) {
+    (result == :end(held, :program_failed))
+      == (held.phase is not :wiping(_)
+        and has_missed_ping((old @programs)[held.slot], @timing, now))
+  }
+
+  claim if result is some(:end(live, reason)) {
+    live.phase is not :wiping(_) and reason is :abandoned | :program_failed
+  }
+
   // A session begins only when the last is forgotten, and no step forgets one.
   claim match result {
     some(:begin(fresh)) => old @session is none
@@ -260,7 +280,8 @@ pub fn Kiosk.advance(edit self, now: Uptime) -> Step? {
 
   // Unless its program is frozen, a quiet session is warned, and it's ended just when the warning
   // has gone unanswered for its full time.
-  claim if old @session is some(held) and not (old @programs)[held.slot].is_frozen(@timing, now) {
+  claim if old @session is some(held)
+      and not has_missed_ping((old @programs)[held.slot], @timing, now) {
     seen_at = old @passenger_seen_at
     (result is some(:warn(_))) == (held.phase is :active and now - seen_at >= @timing.idle)
       and (result is some(:end(_, _)))
@@ -281,6 +302,11 @@ pub fn Kiosk.advance(edit self, now: Uptime) -> Step? {
     } else {
       @programs[slot].memory_in_use() == was.memory_in_use()
     }
+  }
+
+  // A program's deadlines run from the steps that were really taken.
+  claim every slot in 0..@programs.size {
+    follows_step((old @programs)[slot], @programs[slot], slot, result, now)
   }
 
   // No step changes a device or puts off a warning.

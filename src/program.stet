@@ -25,13 +25,13 @@ pub table StopReason | is_fault: Bool | message: LogLine {
 pub type Program {
   pub readonly airline: Airline,
   pub readonly stage: Stage = :unloaded,
-  since: Uptime = 0s,  // when it reached this stage
-  heartbeat: Heartbeat = :answered(0s),
+  pub readonly since: Uptime = 0s,  // when it reached this stage
+  pub readonly heartbeat: Heartbeat = :answered(0s),
   is_stop_planned: Bool = false,
   pub readonly failures_in_a_row: Size = 0,
 }
 
-type Heartbeat = answered(Uptime) | asked(Uptime)
+pub type Heartbeat = answered(Uptime) | asked(Uptime)
 
 // A program that has run for this long is forgiven its earlier failures.
 const steady_run = 5m
@@ -46,6 +46,8 @@ table rest_after(failures_in_a_row: Size) -> Duration {
 pub fn Program.new(take airline: Airline) -> Program { Program { airline } }
 
 pub fn Program.memory_in_use(self) -> u32 {
+  claim result == if @stage is :unloaded | :resting { 0 } else { @airline.memory_mb }
+
   if @stage.has_process { @airline.memory_mb } else { 0 }
 }
 

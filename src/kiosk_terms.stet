@@ -1,0 +1,79 @@
+// The terms that the Kiosk's claims are written in. They read only fields, and call none of the
+// code that they judge, so that one slip can't change both.
+import ./config { Slot, Timing }
+import ./kiosk { Event, Kiosk, Step }
+import ./program { Program, StopReason, Uptime }
+
+pub spec fn has_missed_ping(program: Program, timing: Timing, now: Uptime) -> Bool {
+  program.stage is :running and program.heartbeat is :asked(at) and now - at >= timing.pong
+}
+
+spec fn has_missed_start(program: Program, timing: Timing, now: Uptime) -> Bool {
+  program.stage is :starting and now - program.since >= timing.start
+}
+
+spec fn has_missed_wipe(kiosk: Kiosk, slot: Slot, now: Uptime) -> Bool {
+  kiosk.session is some(held)
+    and held.slot == slot
+    and held.phase is :wiping(since)
+    and now - since >= kiosk.timing.wipe
+}
+
+pub spec fn is_true_reason(kiosk: Kiosk, slot: Slot, reason: StopReason, now: Uptime) -> Bool {
+  kiosk.programs.get(slot) is some(program) and match reason {
+    :frozen => has_missed_ping(program, kiosk.timing, now)
+    :never_ready => has_missed_start(program, kiosk.timing, now)
+    :never_wiped => program.stage is :running and has_missed_wipe(kiosk, slot, now)
+    :routine => program.stage is :running and now - program.since >= kiosk.timing.routine_restart
+    :not_needed => program.stage is :running
+    :evicted => program.stage is :starting | :running
+  }
+}
+
+// Only a program's own `ready`, `pong` or exit changes it, and each of those is noted.
+pub spec fn follows_event(
+  was: Program,
+  program: Program,
+  slot: Slot,
+  event: Event,
+  now: Uptime,
+) -> Bool {
+  program.airline == was.airline
+    and if event == :exited(slot) {
+      program.stage is :unloaded | :resting and program.since == now
+    } else if event == :reported(slot, :ready) and was.stage is :starting {
+      program.stage is :running and program.since == now and program.heartbeat == :answered(now)
+    } else if event == :reported(slot, :pong) and was.heartbeat is :asked(_) {
+      program.stage == was.stage
+        and program.since == was.since
+        and program.heartbeat == :answered(now)
+    } else {
+      program == was
+    }
+}
+
+// Only a step that names a program changes it.
+pub spec fn follows_step(
+  was: Program,
+  program: Program,
+  slot: Slot,
+  step: Step?,
+  now: Uptime,
+) -> Bool {
+  program.airline == was.airline
+    and if step == :start(slot) {
+      program.stage is :starting and program.since == now
+    } else if step == :ping(slot) {
+      was.heartbeat is :answered(_)
+        and program.heartbeat == :asked(now)
+        and program.stage is :running
+        and was.stage is :running
+        and program.since == was.since
+    } else if step is some(:stop(stopped, _)) and stopped == slot {
+      program.stage is :stopping
+    } else if step == :end_rest(slot) {
+      was.stage is :resting and program.stage is :unloaded
+    } else {
+      program == was
+    }
+}
