@@ -1,7 +1,9 @@
 // The kiosk's state, and the two ways that it changes. `handle` takes in an event from outside, and
 // `advance` takes a step that's due. Neither uses a port: they return what the host has to do.
 import ./config { Config, Megabytes, Slot, Timing }
-import ./kiosk_terms { follows_event, follows_step, has_missed_ping, is_true_reason }
+import ./kiosk_terms {
+  can_serve, follows_event, follows_step, has_missed_ping, is_settled, is_true_reason,
+}
 import ./program { Program, StopReason, Uptime }
 import ./schedule
 import ./services { Device, Printer, Service }
@@ -133,6 +135,22 @@ pub fn Kiosk.handle(edit self, event: Event, now: Uptime) -> Reply? {
   // No event takes a session's number back, to be given again.
   claim @sessions_begun == old @sessions_begun
 
+  // A choice is accepted unless another passenger has the kiosk or the airline can't serve, and it
+  // then stands until it's canceled.
+  claim if event is :chosen(slot) {
+    if old @choice is not none or (old @session is some(held) and held.phase is not :wiping(_)) {
+      result == :refuse(slot, :busy) and @choice == old @choice
+    } else if can_serve(self, slot) {
+      result == :wait(slot) and @choice == Choice { slot, made_at: now }
+    } else {
+      result == :refuse(slot, :unavailable) and @choice is none
+    }
+  } else if event is :canceled and old @choice is some(choice) {
+    result == :refuse(choice.slot, :canceled) and @choice is none
+  } else {
+    result is not some(:wait(_) | :refuse(_, _)) and @choice == old @choice
+  }
+
   // Only the passenger's program gets scans and can print, and only on a printer that works.
   claim if result is some(:pass_scan(live, _)) { @session == live and live.phase is not :wiping(_) }
   claim if result is some(:print(live, printer, document)) {
@@ -233,6 +251,9 @@ fn Kiosk.note_exit(edit self, slot: Slot, now: Uptime) -> Reply? {
 
 // Call this until it returns none.
 pub fn Kiosk.advance(edit self, now: Uptime) -> Step? {
+  // The steps don't run out while a program or a passenger is overdue for one.
+  claim if result is none { is_settled(self, now) }
+
   // A passenger's program is never stopped, except for a fault of its own after the session's end.
   claim if result is some(:stop(slot, reason))
       and old @session is some(held)
@@ -278,14 +299,26 @@ pub fn Kiosk.advance(edit self, now: Uptime) -> Step? {
     @sessions_begun == old @sessions_begun
   }
 
-  // Unless its program is frozen, a quiet session is warned, and it's ended just when the warning
-  // has gone unanswered for its full time.
+  // Unless its program is frozen, a quiet session is warned. It resumes just when the warning is
+  // answered, and it's ended just when the warning has gone unanswered for its full time.
   claim if old @session is some(held)
       and not has_missed_ping((old @programs)[held.slot], @timing, now) {
     seen_at = old @passenger_seen_at
     (result is some(:warn(_))) == (held.phase is :active and now - seen_at >= @timing.idle)
+      and (result is some(:resume(_))) == (held.phase is :warned(at) and seen_at >= at)
       and (result is some(:end(_, _)))
         == (held.phase is :warned(at) and seen_at < at and now - at >= @timing.warning)
+  }
+
+  // A passenger waits until their session begins, unless the airline can't serve them or their
+  // time runs out, and then they're told so.
+  claim @choice == if result is some(:begin(_) | :refuse(_, _)) { none } else { old @choice }
+  claim if result is some(:refuse(slot, reason)) {
+    old @choice is some(choice) and choice.slot == slot and match reason {
+      :unavailable => not can_serve(self, slot)
+      :timed_out => now - choice.made_at >= @timing.wait
+      :busy | :canceled => false
+    }
   }
 
   // Routine work waits until nobody has been at the kiosk for a while.

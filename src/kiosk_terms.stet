@@ -3,6 +3,7 @@
 import ./config { Slot, Timing }
 import ./kiosk { Event, Kiosk, Step }
 import ./program { Program, StopReason, Uptime }
+import ./services { Service }
 
 pub spec fn has_missed_ping(program: Program, timing: Timing, now: Uptime) -> Bool {
   program.stage is :running and program.heartbeat is :asked(at) and now - at >= timing.pong
@@ -28,6 +29,46 @@ pub spec fn is_true_reason(kiosk: Kiosk, slot: Slot, reason: StopReason, now: Up
     :not_needed => program.stage is :running
     :evicted => program.stage is :starting | :running
   }
+}
+
+// The airline has a service whose device works, and its program isn't resting after a failure.
+pub spec fn can_serve(kiosk: Kiosk, slot: Slot) -> Bool {
+  kiosk.programs.get(slot) is some(program)
+    and program.stage is not :resting
+    and any service in program.airline.services { has_device_for(kiosk, service) }
+}
+
+spec fn has_device_for(kiosk: Kiosk, service: Service) -> Bool {
+  match service {
+    :check_in => true
+    :passport_check => kiosk.working.has(:scanner)
+    :boarding_pass => kiosk.working.has(:pass_printer)
+    :bag_tags => kiosk.working.has(:tag_printer)
+  }
+}
+
+// Every program that's due a ping has had it, every one at fault is being stopped, and a passenger
+// is only left waiting for a wipe or a load, and not past the limit.
+pub spec fn is_settled(kiosk: Kiosk, now: Uptime) -> Bool {
+  timing = kiosk.timing
+  are_programs_settled = every slot, program in kiosk.programs {
+    not (program.stage is :running
+        and program.heartbeat is :answered(at)
+        and now - at >= timing.ping)
+      and not has_missed_ping(program, timing, now)
+      and not has_missed_start(program, timing, now)
+      and not (program.stage is :running and has_missed_wipe(kiosk, slot, now))
+      and not (program.stage is :resting and now - program.since >= 5m)
+  }
+
+  are_programs_settled
+    and if kiosk.choice is some(choice) {
+      now - choice.made_at < timing.wait
+        and kiosk.programs.get(choice.slot) is some(chosen)
+        and (kiosk.session is not none or chosen.stage is not :running)
+    } else {
+      true
+    }
 }
 
 // Only a program's own `ready`, `pong` or exit changes it, and each of those is noted.
