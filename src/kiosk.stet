@@ -2,7 +2,7 @@
 // `advance` takes a step that's due. Neither uses a port: they return what the host has to do.
 import ./config { Config, Megabytes, Slot, Timing }
 import ./kiosk_terms {
-  can_serve, follows_event, follows_step, has_missed_ping, is_settled, is_true_reason,
+  can_offer, can_serve, follows_event, follows_step, has_missed_ping, is_settled, is_true_reason,
 }
 import ./program { Program, StopReason, Uptime }
 import ./schedule
@@ -79,6 +79,14 @@ pub type Kiosk {
   claim if @session is some(held) { held.phase is :wiping(_) or @choice is none }
 
 pub fn Kiosk.new(setup: Config) -> Kiosk {
+  // The limits are the config's. No device is up, and no program or session has begun.
+  claim result.memory_mb == setup.memory_mb and result.timing == setup.seconds
+  claim result.working.is_empty() and result.session is none and result.choice is none
+  claim result.programs.size == setup.airlines.size
+  claim every slot, program in result.programs {
+    program.airline == setup.airlines[slot] and program.stage is :unloaded
+  }
+
   Kiosk {
     memory_mb: setup.memory_mb,
     timing: setup.seconds,
@@ -88,6 +96,8 @@ pub fn Kiosk.new(setup: Config) -> Kiosk {
 
 // Returns what an airline can offer now, which is nothing while its program is resting.
 pub fn Kiosk.offered(self, slot: Slot) -> List<Service> {
+  claim every service: Service { result.has(service) == can_offer(self, slot, service) }
+
   program = @programs[slot]
   if program.stage is :resting { [] } else { services.offered(program.airline.services, @working) }
 }
@@ -152,12 +162,31 @@ pub fn Kiosk.handle(edit self, event: Event, now: Uptime) -> Reply? {
   }
 
   // Only the passenger's program gets scans and can print, and only on a printer that works.
-  claim if result is some(:pass_scan(live, _)) { @session == live and live.phase is not :wiping(_) }
+  claim if result is some(:pass_scan(live, document)) {
+    @session == live and live.phase is not :wiping(_) and event == :scanned(document)
+  }
+
   claim if result is some(:print(live, printer, document)) {
     @session == live
       and live.phase is not :wiping(_)
       and @working.has(printer)
       and event == :reported(live.slot, :print(live.id, printer, document))
+  }
+
+  // That program does get every scan and its turn at a printer, and hears when a device changes.
+  claim if old @session is some(held) and held.phase is not :wiping(_) {
+    match event {
+      :scanned(document) => result == :pass_scan(held, document)
+      :reported(slot, :print(id, printer, document)) => result
+        == if slot == held.slot and id == held.id and @working.has(printer) {
+          :print(held, printer, document)
+        } else {
+          :refuse_print(slot, id, printer)
+        }
+      :device_up(device) => (old @working).has(device) or result == :update_services(held)
+      :device_down(device) => not (old @working).has(device) or result == :update_services(held)
+      else => true
+    }
   }
 
   // A device is working if its last report said so.

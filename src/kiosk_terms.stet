@@ -31,11 +31,16 @@ pub spec fn is_true_reason(kiosk: Kiosk, slot: Slot, reason: StopReason, now: Up
   }
 }
 
-// The airline has a service whose device works, and its program isn't resting after a failure.
-pub spec fn can_serve(kiosk: Kiosk, slot: Slot) -> Bool {
+// The airline has this service, its device works, and the program isn't resting after a failure.
+pub spec fn can_offer(kiosk: Kiosk, slot: Slot, service: Service) -> Bool {
   kiosk.programs.get(slot) is some(program)
     and program.stage is not :resting
-    and any service in program.airline.services { has_device_for(kiosk, service) }
+    and program.airline.services.has(service)
+    and has_device_for(kiosk, service)
+}
+
+pub spec fn can_serve(kiosk: Kiosk, slot: Slot) -> Bool {
+  any service: Service { can_offer(kiosk, slot, service) }
 }
 
 spec fn has_device_for(kiosk: Kiosk, service: Service) -> Bool {

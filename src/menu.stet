@@ -1,6 +1,7 @@
 // The menu that passengers choose from.
 import ./config { Slot }
 import ./kiosk { Kiosk }
+import ./kiosk_terms { can_offer }
 import ./services { Service }
 
 // A passenger who chooses an airline that's `on_request` waits while its program is loaded.
@@ -15,6 +16,20 @@ pub fn entries(kiosk: Kiosk) -> List<Entry> {
     (kiosk.working.has(:tag_printer) or not listed.services.has(:bag_tags))
       and (kiosk.working.has(:pass_printer) or not listed.services.has(:boarding_pass))
       and (kiosk.working.has(:scanner) or not listed.services.has(:passport_check))
+  }
+
+  // Each airline is listed with all that it can offer, and is unavailable just when that's nothing.
+  claim result.size == kiosk.programs.size
+  claim every slot, listed in result {
+    program = kiosk.programs[slot]
+    listed.code == program.airline.code
+      and listed.name == program.airline.name
+      and (every service: Service {
+        listed.services.has(service) == can_offer(kiosk, slot, service)
+      })
+      and (listed.status is :unavailable) == listed.services.is_empty()
+      and (listed.status is :ready)
+        == (program.stage is :running and not listed.services.is_empty())
   }
 
   List.filled_by(kiosk.programs.size, slot => entry(kiosk, slot))
