@@ -2,7 +2,8 @@
 // `advance` takes a step that's due. Neither uses a port: they return what the host has to do.
 import ./config { Config, Megabytes, Slot, Timing }
 import ./kiosk_terms {
-  can_offer, can_serve, follows_event, follows_step, has_missed_ping, is_settled, is_true_reason,
+  can_offer, can_serve, follows_event, follows_step, has_missed_ping, is_called_for, is_settled,
+  is_true_reason,
 }
 import ./program { Program, StopReason, Uptime }
 import ./schedule
@@ -189,6 +190,9 @@ pub fn Kiosk.handle(edit self, event: Event, now: Uptime) -> Reply? {
     }
   }
 
+  // The ranking is the board's latest.
+  claim @ranking == if event is :ranked(ranking) { ranking } else { old @ranking }
+
   // A device is working if its last report said so.
   claim every device: Device {
     @working.has(device)
@@ -350,9 +354,15 @@ pub fn Kiosk.advance(edit self, now: Uptime) -> Step? {
     }
   }
 
-  // Routine work waits until nobody has been at the kiosk for a while.
+  // A program is only started for a passenger or for the board.
+  claim if result is some(:start(slot)) { is_called_for(self, slot) }
+
+  // Routine work waits until nobody has been at the kiosk for a while, and for the last to be done.
   claim if result is some(:stop(_, :routine | :not_needed)) {
-    @session is none and @choice is none and now - @passenger_seen_at >= @timing.gap
+    @session is none
+      and @choice is none
+      and now - @passenger_seen_at >= @timing.gap
+      and every program in old @programs { program.stage is not :starting | :stopping }
   }
 
   // A program's memory is counted from its start, and no step frees any.
@@ -371,8 +381,8 @@ pub fn Kiosk.advance(edit self, now: Uptime) -> Step? {
     follows_step((old @programs)[slot], @programs[slot], slot, result, now)
   }
 
-  // No step changes a device or puts off a warning.
-  claim identical(@working, old @working)
+  // No step changes a device or the ranking, or puts off a warning.
+  claim identical(@working, old @working) and @ranking == old @ranking
   claim @passenger_seen_at == if result is some(:begin(_)) { now } else { old @passenger_seen_at }
 
   if @is_in_gap(now) { @last_served = none }

@@ -26,9 +26,47 @@ pub spec fn is_true_reason(kiosk: Kiosk, slot: Slot, reason: StopReason, now: Up
     :never_ready => has_missed_start(program, kiosk.timing, now)
     :never_wiped => program.stage is :running and has_missed_wipe(kiosk, slot, now)
     :routine => program.stage is :running and now - program.since >= kiosk.timing.routine_restart
-    :not_needed => program.stage is :running
+    :not_needed => program.stage is :running and not has_place_on_board(kiosk, slot)
     :evicted => program.stage is :starting | :running
+      and kiosk.choice?.slot != slot
+      and any other in 0..kiosk.programs.size { lacks_room(kiosk, other) }
   }
+}
+
+// The airline is on the board, and its program fits together with all those that rank above it.
+pub spec fn has_place_on_board(kiosk: Kiosk, slot: Slot) -> Bool {
+  any rank in 0..kiosk.ranking.size {
+    kiosk.ranking[rank] == slot
+      and memory_of(kiosk.programs, kiosk.ranking[..rank + 1]) <= kiosk.memory_mb
+  }
+}
+
+pub spec fn memory_of(programs: [Program], slots: [Slot]) -> Int {
+  slots.sum(slot => if programs.get(slot) is some(program) {
+    Int(program.airline.memory_mb)
+  } else {
+    0
+  })
+}
+
+pub spec fn is_called_for(kiosk: Kiosk, slot: Int) -> Bool {
+  (kiosk.choice is some(choice) and choice.slot == slot)
+    or (kiosk.last_served is some(last) and last == slot)
+    or any ranked in kiosk.ranking { ranked == slot }
+}
+
+// The program is called for, and wouldn't fit even once those that are being stopped have gone.
+pub spec fn lacks_room(kiosk: Kiosk, slot: Int) -> Bool {
+  staying = kiosk.programs.sum(program => if program.stage is :starting | :running {
+    Int(program.airline.memory_mb)
+  } else {
+    0
+  })
+
+  kiosk.programs.get(slot) is some(program)
+    and program.stage is :unloaded
+    and is_called_for(kiosk, slot)
+    and staying + program.airline.memory_mb > kiosk.memory_mb
 }
 
 // The airline has this service, its device works, and the program isn't resting after a failure.

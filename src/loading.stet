@@ -1,6 +1,7 @@
 // Decides which programs should be in memory, and what to start or evict to get there.
 import ./config { Slot }
 import ./kiosk { Kiosk, Step }
+import ./kiosk_terms { has_place_on_board, is_called_for, memory_of }
 import ./program { Program }
 
 // A program keeps its place through its first rests, which are too short to load another in.
@@ -22,6 +23,16 @@ fn priorities(kiosk: Kiosk) -> List<Slot> {
 // over, and a smaller one may take the room.
 pub fn wanted(kiosk: Kiosk) -> List<Slot> {
   claim if kiosk.session is some(held) { result.has(held.slot) }
+  claim if kiosk.choice is some(choice) and kiosk.programs.get(choice.slot) is some(chosen) {
+    if chosen.stage is :starting | :running { result.has(choice.slot) }
+  }
+
+  claim every slot in result { kiosk.session?.slot == slot or is_called_for(kiosk, slot) }
+  claim if kiosk.session is none and kiosk.choice is none and kiosk.last_served is none {
+    every slot, program in kiosk.programs {
+      if has_place_on_board(kiosk, slot) and program.stage is not :resting { result.has(slot) }
+    }
+  }
 
   var slots = List<Slot>(), room = Int(kiosk.memory_mb)
 
@@ -31,7 +42,37 @@ pub fn wanted(kiosk: Kiosk) -> List<Slot> {
     room -= kiosk.programs[held.slot].airline.memory_mb
   }
 
-  for slot in priorities(kiosk) {
+  candidates = priorities(kiosk)
+  spec first_room = room
+  prove if kiosk.choice is some(choice)
+      and kiosk.programs.get(choice.slot) is some(chosen)
+      and chosen.stage is :starting | :running {
+    slots.has(choice.slot) or chosen.airline.memory_mb <= room
+  } by {
+    if kiosk.choice is some(choice)
+        and kiosk.session is some(held)
+        and choice.slot < kiosk.programs.size
+        and choice.slot != held.slot {
+      two_fit(kiosk.programs, choice.slot, held.slot)
+    }
+  }
+
+  for at, slot in candidates {
+    invariant if kiosk.choice is some(choice)
+        and kiosk.programs.get(choice.slot) is some(chosen)
+        and chosen.stage is :starting | :running {
+      slots.has(choice.slot) or (at == 0 and room == first_room)
+    }
+
+    invariant room >= first_room - memory_of(kiosk.programs, candidates[..at])
+    invariant every rank in 0..at {
+      if memory_of(kiosk.programs, candidates[..rank + 1]) <= first_room
+          and kiosk.programs.get(candidates[rank]) is some(ranked)
+          and ranked.stage is not :resting {
+        slots.has(candidates[rank])
+      }
+    }
+
     program = kiosk.programs[slot]
     if slots.has(slot) or has_lost_its_place(program) or program.airline.memory_mb > room {
       continue
@@ -71,4 +112,17 @@ fn least_needed(kiosk: Kiosk, keep: [Slot]) -> Slot? {
   }
 
   spare.max_by(slot => kiosk.ranking.find(slot) else kiosk.ranking.size)
+}
+
+proof fn two_fit(programs: [Program], a: Size, b: Size) {
+  require a < programs.size and b < programs.size and a != b
+  claim programs[a].memory_in_use() + programs[b].memory_in_use()
+    <= programs.sum(program => Int(program.memory_in_use()))
+
+  sum_without(programs, a, program => Int(program.memory_in_use()))
+  sum_without(
+    programs.without(a),
+    if b < a { b } else { b - 1 },
+    program => Int(program.memory_in_use()),
+  )
 }
