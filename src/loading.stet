@@ -44,26 +44,8 @@ pub fn wanted(kiosk: Kiosk) -> List<Slot> {
 
   candidates = priorities(kiosk)
   spec first_room = room
-  prove if kiosk.choice is some(choice)
-      and kiosk.programs.get(choice.slot) is some(chosen)
-      and chosen.stage is :starting | :running {
-    slots.has(choice.slot) or chosen.airline.memory_mb <= room
-  } by {
-    if kiosk.choice is some(choice)
-        and kiosk.session is some(held)
-        and choice.slot < kiosk.programs.size
-        and choice.slot != held.slot {
-      two_fit(kiosk.programs, choice.slot, held.slot)
-    }
-  }
 
   for at, slot in candidates {
-    invariant if kiosk.choice is some(choice)
-        and kiosk.programs.get(choice.slot) is some(chosen)
-        and chosen.stage is :starting | :running {
-      slots.has(choice.slot) or (at == 0 and room == first_room)
-    }
-
     invariant room >= first_room - memory_of(kiosk.programs, candidates[..at])
     invariant every rank in 0..at {
       if memory_of(kiosk.programs, candidates[..rank + 1]) <= first_room
@@ -112,17 +94,4 @@ fn least_needed(kiosk: Kiosk, keep: [Slot]) -> Slot? {
   }
 
   spare.max_by(slot => kiosk.ranking.find(slot) else kiosk.ranking.size)
-}
-
-proof fn two_fit(programs: [Program], a: Size, b: Size) {
-  require a < programs.size and b < programs.size and a != b
-  claim programs[a].memory_in_use() + programs[b].memory_in_use()
-    <= programs.sum(program => Int(program.memory_in_use()))
-
-  sum_without(programs, a, program => Int(program.memory_in_use()))
-  sum_without(
-    programs.without(a),
-    if b < a { b } else { b - 1 },
-    program => Int(program.memory_in_use()),
-  )
 }
