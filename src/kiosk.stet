@@ -2,8 +2,8 @@
 // `advance` takes a step that's due. Neither uses a port: they return what the host has to do.
 import ./config { Config, Megabytes, Slot, Timing }
 import ./kiosk_terms {
-  can_offer, can_serve, follows_event, follows_step, has_missed_ping, is_called_for, is_settled,
-  is_true_reason,
+  can_offer, can_serve, follows_event, follows_step, has_missed_ping, is_called_for, is_gap,
+  is_settled, is_time_for_routine_work, is_true_reason, owes_load, owes_restart,
 }
 import ./program { Program, StopReason, Uptime }
 import ./schedule
@@ -68,6 +68,8 @@ pub type Kiosk {
   claim every method { @memory_mb == old @memory_mb and @timing == old @timing }
   // The programs that have a process fit in the kiosk's memory.
   claim @programs.sum(program => Int(program.memory_in_use())) <= @memory_mb
+  // Any one program fits by itself, so room can always be made for a passenger's choice.
+  claim every program in @programs { program.airline.memory_mb <= @memory_mb }
   // A session's program is running, unless the session has ended and it's being stopped.
   claim if @session is some(held) {
     held.slot < @programs.size
@@ -287,6 +289,10 @@ pub fn Kiosk.advance(edit self, now: Uptime) -> Step? {
   // The steps don't run out while a program or a passenger is overdue for one.
   claim if result is none { is_settled(self, now) }
 
+  // Nor do they while a load or a routine restart is owed. A gap gives the board all the room.
+  claim if result is none { not owes_load(self) and not owes_restart(self, now) }
+  claim if is_gap(old self, now) { @last_served is none }
+
   // A passenger's program is never stopped, except for a fault of its own after the session's end.
   claim if result is some(:stop(slot, reason))
       and old @session is some(held)
@@ -359,10 +365,7 @@ pub fn Kiosk.advance(edit self, now: Uptime) -> Step? {
 
   // Routine work waits until nobody has been at the kiosk for a while, and for the last to be done.
   claim if result is some(:stop(_, :routine | :not_needed)) {
-    @session is none
-      and @choice is none
-      and now - @passenger_seen_at >= @timing.gap
-      and every program in old @programs { program.stage is not :starting | :stopping }
+    is_time_for_routine_work(old self, now)
   }
 
   // A program's memory is counted from its start, and no step frees any.

@@ -25,12 +25,29 @@ pub spec fn is_true_reason(kiosk: Kiosk, slot: Slot, reason: StopReason, now: Up
     :frozen => has_missed_ping(program, kiosk.timing, now)
     :never_ready => has_missed_start(program, kiosk.timing, now)
     :never_wiped => program.stage is :running and has_missed_wipe(kiosk, slot, now)
-    :routine => program.stage is :running and now - program.since >= kiosk.timing.routine_restart
+    :routine => is_old(program, kiosk.timing, now)
     :not_needed => program.stage is :running and not has_place_on_board(kiosk, slot)
-    :evicted => program.stage is :starting | :running
-      and kiosk.choice?.slot != slot
-      and any other in 0..kiosk.programs.size { lacks_room(kiosk, other) }
+    :evicted => may_evict(kiosk, slot)
   }
+}
+
+spec fn is_old(program: Program, timing: Timing, now: Uptime) -> Bool {
+  program.stage is :running and now - program.since >= timing.routine_restart
+}
+
+// No passenger is waiting for this program, and another one lacks room.
+pub spec fn may_evict(kiosk: Kiosk, slot: Slot) -> Bool {
+  kiosk.programs.get(slot) is some(program)
+    and program.stage is :starting | :running
+    and kiosk.choice?.slot != slot
+    and any other in 0..kiosk.programs.size { lacks_room(kiosk, other) }
+}
+
+pub spec fn has_room_to_start(kiosk: Kiosk, slot: Slot) -> Bool {
+  in_use = kiosk.programs.sum(program => Int(program.memory_in_use()))
+  kiosk.programs.get(slot) is some(program)
+    and program.stage is :unloaded
+    and in_use + program.airline.memory_mb <= kiosk.memory_mb
 }
 
 // The airline is on the board, and its program fits together with all those that rank above it.
@@ -56,7 +73,7 @@ pub spec fn is_called_for(kiosk: Kiosk, slot: Int) -> Bool {
 }
 
 // The program is called for, and wouldn't fit even once those that are being stopped have gone.
-pub spec fn lacks_room(kiosk: Kiosk, slot: Int) -> Bool {
+spec fn lacks_room(kiosk: Kiosk, slot: Int) -> Bool {
   staying = kiosk.programs.sum(program => if program.stage is :starting | :running {
     Int(program.airline.memory_mb)
   } else {
@@ -112,6 +129,35 @@ pub spec fn is_settled(kiosk: Kiosk, now: Uptime) -> Bool {
     } else {
       true
     }
+}
+
+// Nothing is on its way out, and yet a program is missing for the passenger whose turn it is, or
+// for an airline with a place on the board once the last passenger's has no claim to the room.
+pub spec fn owes_load(kiosk: Kiosk) -> Bool {
+  kiosk.session is none
+    and (every program in kiosk.programs { program.stage is not :stopping })
+    and any slot, program in kiosk.programs {
+      program.stage is :unloaded and match kiosk.choice {
+        some(choice) => choice.slot == slot
+        none => kiosk.last_served is none and has_place_on_board(kiosk, slot)
+      }
+    }
+}
+
+pub spec fn is_gap(kiosk: Kiosk, now: Uptime) -> Bool {
+  kiosk.session is none
+    and kiosk.choice is none
+    and now - kiosk.passenger_seen_at >= kiosk.timing.gap
+}
+
+pub spec fn is_time_for_routine_work(kiosk: Kiosk, now: Uptime) -> Bool {
+  is_gap(kiosk, now)
+    and every program in kiosk.programs { program.stage is not :starting | :stopping }
+}
+
+pub spec fn owes_restart(kiosk: Kiosk, now: Uptime) -> Bool {
+  is_time_for_routine_work(kiosk, now)
+    and any program in kiosk.programs { is_old(program, kiosk.timing, now) }
 }
 
 // Only a program's own `ready`, `pong` or exit changes it, and each of those is noted.

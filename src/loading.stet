@@ -1,7 +1,11 @@
 // Decides which programs should be in memory, and what to start or evict to get there.
+part proofs/loading
+
 import ./config { Slot }
 import ./kiosk { Kiosk, Step }
-import ./kiosk_terms { has_place_on_board, is_called_for, memory_of }
+import ./kiosk_terms {
+  has_place_on_board, has_room_to_start, is_called_for, may_evict, memory_of, owes_load,
+}
 import ./program { Program }
 
 // A program keeps its place through its first rests, which are too short to load another in.
@@ -24,7 +28,10 @@ fn priorities(kiosk: Kiosk) -> List<Slot> {
 pub fn wanted(kiosk: Kiosk) -> List<Slot> {
   claim if kiosk.session is some(held) { result.has(held.slot) }
   claim if kiosk.choice is some(choice) and kiosk.programs.get(choice.slot) is some(chosen) {
-    if chosen.stage is :starting | :running { result.has(choice.slot) }
+    if chosen.stage is :starting | :running
+        or (chosen.stage is :unloaded and kiosk.session is none) {
+      result.has(choice.slot)
+    }
   }
 
   claim every slot in result { kiosk.session?.slot == slot or is_called_for(kiosk, slot) }
@@ -34,10 +41,15 @@ pub fn wanted(kiosk: Kiosk) -> List<Slot> {
     }
   }
 
+  claim memory_kept(kiosk.programs, result, kiosk.programs.size) <= kiosk.memory_mb
+
   var slots = List<Slot>(), room = Int(kiosk.memory_mb)
+
+  proof keeps_nothing(kiosk.programs, kiosk.programs.size)
 
   // A session's program stays whatever else is wanted, and the others share the room that's left.
   if kiosk.session is some(held) {
+    proof keeps_one_more(kiosk.programs, slots, held.slot, kiosk.programs.size)
     slots.push(held.slot)
     room -= kiosk.programs[held.slot].airline.memory_mb
   }
@@ -46,6 +58,8 @@ pub fn wanted(kiosk: Kiosk) -> List<Slot> {
   spec first_room = room
 
   for at, slot in candidates {
+    invariant room >= 0
+      and room == kiosk.memory_mb - memory_kept(kiosk.programs, slots, kiosk.programs.size)
     invariant room >= first_room - memory_of(kiosk.programs, candidates[..at])
     invariant every rank in 0..at {
       if memory_of(kiosk.programs, candidates[..rank + 1]) <= first_room
@@ -60,6 +74,7 @@ pub fn wanted(kiosk: Kiosk) -> List<Slot> {
       continue
     }
 
+    proof keeps_one_more(kiosk.programs, slots, slot, kiosk.programs.size)
     slots.push(slot)
     room -= program.airline.memory_mb
   }
@@ -69,6 +84,13 @@ pub fn wanted(kiosk: Kiosk) -> List<Slot> {
 
 // Works on one missing program at a time, so that memory that's freed for it can't go to another.
 pub fn next_step(kiosk: Kiosk) -> Step? {
+  claim match result {
+    some(:start(slot)) => is_called_for(kiosk, slot) and has_room_to_start(kiosk, slot)
+    some(:stop(slot, :evicted)) => may_evict(kiosk, slot) and kiosk.session?.slot != slot
+    some(_) => false
+    none => not owes_load(kiosk)
+  }
+
   keep = wanted(kiosk)
   missing = try keep.first_where(slot => kiosk.programs[slot].stage is :unloaded)
   needed = Int(kiosk.programs[missing].airline.memory_mb)
@@ -77,6 +99,7 @@ pub fn next_step(kiosk: Kiosk) -> Step? {
 
   stopping = kiosk.programs.filter(program => program.stage is :stopping)
   if needed <= free + stopping.sum(program => Int(program.memory_in_use())) { return none }
+  proof others_hold_the_room(kiosk.programs, keep, missing, kiosk.programs.size)
   :stop(try least_needed(kiosk, keep), :evicted)
 }
 
@@ -86,6 +109,12 @@ fn least_needed(kiosk: Kiosk, keep: [Slot]) -> Slot? {
     slot < kiosk.programs.size
       and kiosk.programs[slot].stage is :starting | :running
       and not keep.has(slot)
+  }
+
+  claim if result is none {
+    every slot, program in kiosk.programs {
+      program.stage is not :starting | :running or keep.has(slot)
+    }
   }
 
   var spare = List<Slot>()
