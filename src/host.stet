@@ -13,6 +13,7 @@ import ./menu
 import ./panel { Notice }
 import ./processes { Processes, log }
 import ./program { Uptime }
+import ./protocol { Order }
 import ./session { EndReason, Refusal, Session }
 
 // How often deadlines are looked at while nothing is happening.
@@ -113,10 +114,28 @@ fn Host.now(self) -> Uptime { Clock.monotonic() - @started_at }
 fn Host.code(self, slot: Slot) -> Text { @setup.airlines[slot].code }
 
 fn Host.handle(edit self, event: Event) {
+  // The Kiosk hears the event as it came, and its reply is carried out.
+  claim Kiosk.handle(event: event) called and Kiosk.handle.calls.size == 1
+  claim after Kiosk.handle returned some(reply) { Host.send_reply(reply: reply) called }
+  claim before Host.send_reply(_, reply) { last Kiosk.handle returned some(reply) }
+
   if @kiosk.handle(event, @now()) is some(reply) { @send_reply(reply) }
 }
 
 fn Host.send_reply(edit self, reply: Reply) {
+  // The program and the panel are each told what the reply calls for, and nothing else.
+  claim Processes.send.calls.size <= 1 and Host.notify.calls.size <= 1
+  claim match reply {
+    :wait(slot) => only_notifies(:waiting(panel.Waiting { airline: @code(slot) }))
+    :refuse(slot, reason) => only_notifies(:refused(panel.Refused { airline: @code(slot), reason }))
+    :update_services(live) => only_orders(live.slot, :services(live.id, @kiosk.offered(live.slot)))
+    :pass_scan(live, document) => only_orders(live.slot, :scan(live.id, document))
+    :print(live, printer, document) => orders(live.slot, :accepted(live.id, printer))
+      and notifies(:print(panel.Print { session: live.id, printer, document }))
+    :refuse_print(slot, id, printer) => only_orders(slot, :refused(id, printer))
+    :end(live, reason) => has_ended(live, reason)
+  }
+
   match reply {
     :wait(slot) => @notify(:waiting(panel.Waiting { airline: @code(slot) }))
     :refuse(slot, reason) => @refuse(slot, reason)
@@ -133,11 +152,41 @@ fn Host.send_reply(edit self, reply: Reply) {
 }
 
 fn Host.take_due_steps(edit self) {
+  // Every step is carried out, as the Kiosk gave it, until there are no more.
+  claim after Kiosk.advance returned some(step) { Host.take_step(step: step) called }
+  claim before Host.take_step(_, step) { last Kiosk.advance returned some(step) }
+  claim last Kiosk.advance returned none
+
   now = @now()
   while @kiosk.advance(now) is some(step) { @take_step(step) }
 }
 
 fn Host.take_step(edit self, step: Step) {
+  // A process is started or stopped just when the step says so, whatever the reason.
+  claim before Processes.start(_, slot, code) {
+    step == :start(slot) and code == (old self).code(slot)
+  }
+
+  claim before Processes.stop(_, slot) { step is :stop(stopped, _) and stopped == slot }
+
+  // The program and the panel are each told what the step calls for, and nothing else.
+  claim Processes.send.calls.size <= 1 and Host.notify.calls.size <= 1
+  claim match step {
+    :start(_) => Processes.start called and is_silent()
+    :stop(_, _) => Processes.stop called and is_silent()
+    :ping(slot) => only_orders(slot, :ping)
+    :end_rest(_) => is_silent()
+    :refuse(slot, reason) => only_notifies(:refused(panel.Refused { airline: @code(slot), reason }))
+    :begin(live) => orders(live.slot, :begin(live.id, @kiosk.offered(live.slot)))
+      and notifies(:began(panel.Began { session: live.id, airline: @code(live.slot) }))
+    :warn(live) => only_notifies(:warning(panel.Warning {
+      session: live.id,
+      seconds_left: @setup.seconds.warning,
+    }))
+    :resume(live) => only_notifies(:resumed(panel.Resumed { session: live.id }))
+    :end(live, reason) => has_ended(live, reason)
+  }
+
   match step {
     :start(slot) => {
       log(@code(slot), "starting")
@@ -188,4 +237,22 @@ fn Host.publish(edit self) {
   }
 
   @unsent_notices.clear()
+}
+
+spec fn orders(slot: Slot, order: Order) -> Bool { Processes.send(slot: slot, order: order) called }
+
+spec fn notifies(notice: Notice) -> Bool { Host.notify(notice: notice) called }
+
+spec fn only_orders(slot: Slot, order: Order) -> Bool {
+  orders(slot, order) and Host.notify never called
+}
+
+spec fn only_notifies(notice: Notice) -> Bool { notifies(notice) and Processes.send never called }
+
+spec fn is_silent() -> Bool { Processes.send never called and Host.notify never called }
+
+// However a session ended, its program is told to wipe it.
+spec fn has_ended(ended: Session, reason: EndReason) -> Bool {
+  orders(ended.slot, :wipe(ended.id))
+    and notifies(:ended(panel.Ended { session: ended.id, reason }))
 }

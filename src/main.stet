@@ -8,6 +8,8 @@ import settings
 import sockets
 import ./config { Config }
 import ./host
+import ./kiosk { Kiosk }
+import ./processes { Processes }
 
 // Keeps the right airlines' check-in programs running on a shared kiosk.
 data Options {
@@ -21,6 +23,22 @@ Options is cli.Cli {
   board as "--board FILE"
   launcher as "--launcher PROGRAM"
 }
+
+// The claims in host.stet cover every way to change the Kiosk, reach a program or tell the panel.
+claim never uses Kiosk.handle except [host.Host.handle]
+claim never uses Kiosk.advance except [host.Host.take_due_steps]
+claim never uses host.Host.send_reply except [host.Host.handle]
+claim never uses host.Host.take_step except [host.Host.take_due_steps]
+
+claim never uses host.Host.notify except [
+  host.Host.take_step,
+  host.Host.send_reply,
+  host.Host.publish,
+]
+
+claim never uses Processes.send except [host.Host.take_step, host.Host.send_reply]
+claim never uses Processes.start except [host.Host.take_step]
+claim never uses Processes.stop except [host.Host.take_step]
 
 // How long the programs have to die after a signal, before the host ends anyway.
 const shutdown_limit = 15s
