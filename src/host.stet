@@ -221,10 +221,22 @@ fn Host.end_session(edit self, ended: Session, reason: EndReason) {
   @notify(:ended(panel.Ended { session: ended.id, reason }))
 }
 
-fn Host.notify(edit self, notice: Notice) { @unsent_notices.add(notice.line()) }
+fn Host.notify(edit self, notice: Notice) {
+  claim @unsent_notices == old @unsent_notices + notice.line()
+
+  @unsent_notices.add(notice.line())
+}
 
 // Sends the panel this round's notices, and then the menu if it has changed.
 fn Host.publish(edit self) {
+  // The only menu that's sent is the Kiosk's as it is now, and it's sent whenever it has changed.
+  claim before Host.notify(_, notice) {
+    notice == :menu(panel.Menu { airlines: menu.entries(old @kiosk) })
+  }
+
+  claim @published_menu == menu.entries(@kiosk)
+  claim @published_menu == old @published_menu or Host.notify called
+
   airlines = menu.entries(@kiosk)
   if @published_menu != airlines {
     @notify(:menu(panel.Menu { airlines }))

@@ -11,6 +11,11 @@ pub fn Lines.new() -> Lines { Lines { reader: streams.LineReader.new(max_line_by
 // Returns the lines that this chunk completes, with none for each that's too long or isn't text.
 // A line without its line break is never returned, since it may be half of a print job.
 pub fn Lines.feed(edit self, take chunk: List<u8>) -> List<Text?> {
+  // No line holds a control character, so a scan that's passed on can't become two orders.
+  claim every line in result {
+    if line is some(text) { text.bytes.all(byte => byte >= ' ') }
+  }
+
   var complete = List<Text?>()
   loop {
     has_line = @reader.next_from_buffer(edit chunk, false) catch streams.LineTooLong(_) {

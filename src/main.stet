@@ -36,6 +36,7 @@ claim never uses host.Host.notify except [
   host.Host.publish,
 ]
 
+claim never uses Stdout except [host.Host.publish, cli.read, cli.report]
 claim never uses Processes.send except [host.Host.take_step, host.Host.send_reply]
 claim never uses Processes.start except [host.Host.take_step]
 claim never uses Processes.stop except [host.Host.take_step]

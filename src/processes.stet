@@ -44,11 +44,21 @@ pub fn Processes.start(edit self, slot: Slot, code: Str) {
   @outputs[slot] = Output { code, lines: Lines() }
 }
 
-pub fn Processes.stop(edit self, slot: Slot) { @running.stop(slot) }
+pub fn Processes.stop(edit self, slot: Slot) {
+  claim children.Children<Slot>.stop(key: slot) called
+
+  @running.stop(slot)
+}
 
 pub fn Processes.stop_all(edit self) { @running.stop_all() }
 
 pub fn Processes.send(edit self, slot: Slot, order: Order) {
+  // An order goes to its own program alone.
+  claim children.Children<Slot>.send called
+  claim before children.Children<Slot>.send(_, key, bytes) {
+    key == slot and bytes == order.line().bytes
+  }
+
   match @running.send(slot, order.line()) {
     :queued => {}
     // It has exited, or else it will miss its next ping.
@@ -83,6 +93,9 @@ pub fn Processes.take_events(edit self) -> List<Event> {
 
 // A bad line isn't logged itself, since it may hold a passenger's data.
 fn Output.reports(edit self, slot: Slot, take chunk: List<u8>) -> List<Event> {
+  // A program can only speak for itself, and never for another, the panel or the host.
+  claim every event in result { event is :reported(sender, _) and sender == slot }
+
   var events = List<Event>()
   for line in @lines.feed(chunk) {
     if line is some(text) and protocol.parse_report(text) is some(report) {
