@@ -3,8 +3,8 @@
 import json
 import tasks
 import server/scenarios { HostProcess, run_command, start_command, wait, write_file }
-import ./board { Flight }
 import ./samples { sample_config }
+import ./scenes { arguments, post_board, say }
 
 // Prints a bag tag for each scan, apart from a few scans that tell it how to behave.
 fn airline_program() -> u8 {
@@ -26,26 +26,11 @@ fn airline_program() -> u8 {
   0
 }
 
-fn say(line: Str) {
-  io.write_stdout("{line}\n") catch _ {}
-}
-
 fn on_machine(scene: fn()) {
   scenarios.run(main, autostart: false, other_programs: _ => airline_program(), () => {
     write_file("kiosk.json", json.encode(sample_config()))
     scene()
   })
-}
-
-const arguments = "--config kiosk.json --board board.json --launcher launch"
-
-// Each flight is an airline and the time until it leaves.
-fn post_board(flights: [(Str, Duration)]) {
-  now = Clock.now()
-  write_file("board.json", json.encode(flights.map(((airline, after)) => Flight {
-    airline,
-    departs: now + after,
-  })))
 }
 
 type Panel { host: HostProcess, lines_read: Size = 0 }
