@@ -21,6 +21,7 @@ pub data Actor {
   started_at: MonotonicTime,
   faults: Set<Fault> = Set(),
   session: Int? = none,  // from `begin` until `wipe`
+  last_session: Int? = none,
   has_data: Bool = false,
   services: List<Text> = [],
   heard: List<Text> = [],  // its scans, and the answers to its print jobs
@@ -37,6 +38,7 @@ fn Actor.hear(edit self, line: Str) -> Text? {
     ["ping"] => return "pong"
     ["begin", id, ..] => {
       @session = id.to_int()
+      @last_session = @session
       @has_data = true
       @services = line.words().list()[2..].map(word => copy word)
     }

@@ -7,7 +7,7 @@ import ./main as command
 import ./samples { ba, lh, sample_config }
 import ./scenes { arguments, post_board }
 
-const timing = Timing {
+pub const timing = Timing {
   idle: 8s,
   warning: 4s,
   wipe: 3s,
@@ -20,7 +20,7 @@ const timing = Timing {
 with Cast = Actors {}
 
 // The scene starts with BA and LH loaded.
-fn with_cast(scene: fn(HostProcess)) {
+pub fn with_cast(scene: fn(HostProcess)) {
   scenarios.run(command.main, autostart: false, other_programs: _ => perform(), () => {
     write_file("kiosk.json", json.encode(Config { ..sample_config(), seconds: timing }))
     post_board([("BA", 1h), ("LH", 2h)])
