@@ -101,7 +101,10 @@ fn Host.read_panel(edit self, take chunk: List<u8>) {
   for line in @panel_lines.feed(chunk) {
     if line is some(text) and panel.parse_event(text, @setup) is some(event) {
       @handle(event)
-      @take_due_steps()  // So a scan that's right behind a choice finds its session begun.
+
+      // A scan that's right behind a choice has to find its session begun. After any other line the
+      // steps wait, since a passenger's answer to the warning may be further on in this chunk.
+      if event is :chosen(_) { @take_due_steps() }
     } else {
       // The line isn't logged itself, since it may hold a passenger's data.
       Log.line("panel: ignoring a line that isn't understood")

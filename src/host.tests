@@ -58,3 +58,20 @@ test "a routine restart replaces each process, and waits for the passenger" with
       == [(ba, false), (lh, false), (ba, true), (lh, true)]
   })
 }
+
+test "an answer to the warning counts, even if the host was held up before reading it"
+    with scenarios {
+  ahead = each("", "up scanner\n", "nonsense\n")
+  held_up = each(3s, 5s, 20s)
+  with_cast(host => {
+    host.type_text("choose BA\n")
+    wait(10s)
+    expect host.stdout().contains("warning")
+    host.signal(:stop)
+    host.type_text("{ahead}touch\n")
+    wait(held_up)
+    host.signal(:cont)
+    wait(1s)
+    expect host.stdout().contains("resumed") and not host.stdout().contains("ended")
+  })
+}
