@@ -247,6 +247,9 @@ fn Host.publish(edit self) {
   }
 
   if @unsent_notices.is_empty() { return }
+
+  // A program's time to answer is already running, so its orders can't wait behind a slow panel.
+  @processes.flush()
   tasks.limit_waits(panel_patience, () => io.write_stdout(@unsent_notices)) catch _ {
     if not tasks.is_canceled() { fail PanelLost.unwritable }
   }

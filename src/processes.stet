@@ -3,6 +3,7 @@ import children
 import cli
 import exec
 import system
+import tasks
 import ./config { Slot }
 import ./kiosk { Event }
 import ./lines { Lines, max_line_bytes }
@@ -15,6 +16,7 @@ pub type Processes {
   launcher: cli.Setting,
   running: children.Children<Slot>,
   outputs: Map<Slot, Output> = Map(),
+  early_events: List<Event> = [],  // what a flush came across
 }
 
 type Output { code: Text, lines: Lines, has_sent_bad_line: Bool = false }
@@ -71,11 +73,21 @@ pub fn Processes.send(edit self, slot: Slot, order: Order) {
   }
 }
 
+// Writes the orders that are queued, as far as it can without waiting.
+pub fn Processes.flush(edit self) {
+  tasks.limit_waits(0s, () => @running.wait())
+
+  // Until these are taken out, the next `wait` wouldn't read the answers to those orders.
+  @early_events = @take_events()
+}
+
 // Waits until there may be events. Canceling this loses nothing.
-pub fn Processes.wait(edit self) { @running.wait() }
+pub fn Processes.wait(edit self) {
+  if @early_events.is_empty() { @running.wait() } else { @flush() }
+}
 
 pub fn Processes.take_events(edit self) -> List<Event> {
-  var events = List<Event>()
+  var events = replace(edit @early_events, [])
   while @running.next() is some(news) {
     match take news {
       :output(slot, chunk) => events.append(@outputs[slot].reports(slot, chunk))

@@ -1,5 +1,6 @@
 import exec { FakeExec, FakeStreams, Script, Scripts }
 import net
+import sim
 import system { FakeEnv, FakeLog }
 
 data Options { launcher: cli.Setting }
@@ -38,6 +39,27 @@ test "a program's lines become events, and its nonsense is kept out of the log" 
   expect processes.events_until_exit() == [:reported(0, :ready), :reported(0, :pong), :exited(0)]
   expect Exec.calls == [["launch", "BA"]]
   expect Log.lines == ["BA: ignoring lines that aren't understood", "BA: exited with code 3"]
+}
+
+test "a flush sends the orders, and the next wait has all that was said before and since" {
+  sim.set_max_delay(0ms)  // A real poll of a pipe takes no time, and a flush allows it none.
+  var processes = started(Script {
+    steps: [
+      :stdout("ready\n"),
+      :read_until("wipe 1\n"),
+      :sleep(1s),
+      :stdout("wiped 1\n"),
+      :sleep(1h),
+    ],
+  })
+
+  _ = tasks.sleep(1s)
+  processes.send(0, :wipe(1))
+  processes.flush()
+  _ = tasks.sleep(2s)
+  processes.wait()
+  expect processes.take_events() == [:reported(0, :ready), :reported(0, :wiped(1))]
+  expect processes.take_events() == []
 }
 
 test "a program that ignores SIGTERM hasn't exited until it's killed" {

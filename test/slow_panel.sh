@@ -1,0 +1,60 @@
+#!/bin/sh
+# Runs the built host with a panel that's slow to read, though not for long enough to be lost.
+set -eu
+. "$(dirname "$0")/helpers.sh"
+
+echo '[]' > board.json
+
+# In its first session, the program says what's in ./last_words after a pause of this many seconds.
+cat > launch <<'LAUNCH'
+#!/bin/sh
+echo ready
+while read -r order session _; do
+  case $order in
+    ping) echo pong ;;
+    begin) if [ "$session" = 1 ]; then sleep "$PAUSE"; cat last_words; fi ;;
+    wipe) sleep 0.5; echo "wiped $session" ;;
+  esac
+done
+LAUNCH
+chmod +x launch
+
+# This tag fills the pipe to the panel, which the runtime enlarges to 1 MiB.
+tag="print 1 tag_printer $(head -c 1048500 /dev/zero | tr '\0' x)"
+
+# Starts a session with these `seconds`. The panel reads nothing for the first four seconds.
+start_slow_session() {
+  echo "{\"memory_mb\": 1, \"seconds\": $1, \"airlines\":
+    [{\"code\": \"BA\", \"name\": \"British\", \"memory_mb\": 1, \"services\": [\"bag_tags\"]}]}" > kiosk.json
+  rm -f panel screen
+  mkfifo panel screen
+  : > out
+  : > log
+  { sleep 4; cat > out; } < screen &
+  "$PROGRAM" --config kiosk.json --board board.json --launcher ./launch < panel > screen 2> log &
+  host=$!
+  exec 3> panel
+  send 'up tag_printer' 'choose BA'
+}
+
+echo "A program isn't blamed for the time that the panel holds up the host."
+printf '%s\n' "$tag" 'done 1' > last_words
+export PAUSE=0
+start_slow_session '{"wipe": 3}'
+await published '"session":1,"reason":"finished"'
+send 'choose BA'
+await logged "session 2 began"
+if logged "didn't confirm a wipe"; then fail "a program that wipes promptly was stopped"; fi
+stop_host
+wait
+
+echo "Nor is a passenger, who answers the warning meanwhile."
+printf '%s\n' "$tag" > last_words
+export PAUSE=1
+start_slow_session '{"idle": 0.2, "warning": 3, "board_poll": 0.5}'
+await logged "session 1 began"
+sleep 1.5
+send 'up scanner' touch
+await published '{"event":"resumed","session":1}'
+stop_host
+wait
