@@ -29,8 +29,9 @@
 - A program that fails makes its airline unavailable for 1 s, then 5 s, 30 s and 5 minutes for each
   failure in a row. From the third, another airline may have its room meanwhile. Running for
   5 minutes clears the count.
-- To stop a program, the host sends SIGTERM, and SIGKILL 2 s later. It counts as dead once the
-  processes that it started are gone too, apart from any that the host has no right to kill.
+- To stop a program, the host sends SIGTERM, and SIGKILL 2 s later. One that has let its input pipe
+  fill up gets SIGKILL at once. It counts as dead once the processes that it started are gone too,
+  apart from any that the host has no right to kill.
 - A choice is refused as busy during a session or another choice. During a wipe, it waits.
 - A scan outside a session is dropped, even while a passenger is waiting for one.
 - Only the panel can show that a passenger is still there. Nothing that a program does counts.

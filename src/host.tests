@@ -1,7 +1,9 @@
 // These tests run the real main with a Cast of programs, and look at what happens to the processes.
 import json
-import server/scenarios { HostProcess, start_command, wait, write_file }
-import ./cast { Actors, Cast, cue, living, perform, running }
+import sim
+import tasks
+import server/scenarios { HostProcess, move_clock, start_command, wait, write_file }
+import ./cast { Actors, Cast, Fault, cue, living, perform, running }
 import ./config { Config, Timing }
 import ./main as command
 import ./samples { ba, lh, sample_config }
@@ -73,5 +75,68 @@ test "an answer to the warning counts, even if the host was held up before readi
     host.signal(:cont)
     wait(1s)
     expect host.stdout().contains("resumed") and not host.stdout().contains("ended")
+  })
+}
+
+test "a session that ends in three ways at once ends once, and is cleared first" with scenarios {
+  is_hoarding = each(false, true)
+  next = each("LH", "QF")
+  with_cast(host => {
+    host.type_text("choose BA\n")
+    wait(1s)
+    if is_hoarding {
+      for fault in [Fault.hoards, :lingers] { Cast.afflict(ba, fault) }
+    }
+
+    program = running(ba) else panic("BA is loaded")
+    simulate(only: [], () => {
+      _ = tasks.all(
+        () => cue(ba, "done 1"),
+        () => host.type_text("cancel\nchoose {next}\n"),
+        () => {
+          _ = tasks.sleep(1ms * Sim.below(4))
+          program.process.signal(:kill)
+        },
+      )
+      wait(1s)
+    })
+
+    expect host.stdout().count(`"ended"`) == 1
+    expect living().filter(actor => actor.has_data).map(actor => actor.session) is [some(2)]
+  })
+}
+
+test "setting the machine's date moves no deadline" with scenarios {
+  change = each(24h, -24h)
+  with_cast(host => {
+    host.type_text("choose BA\n")
+    wait(1s)
+    move_clock(change)
+    wait(6.5s)
+    expect not host.stdout().contains("warning")
+    wait(5s)
+    expect host.stdout().contains("abandoned")
+  })
+}
+
+test "however the host ends, its programs are asked to stop and then killed" with scenarios {
+  sim.set_max_delay(0ms)  // A flush allows a pipe no time, and a real one needs none.
+  ending = each("input", "output", "signal")
+  with_cast(host => {
+    host.type_text("choose BA\n")
+    wait(1s)
+    Cast.afflict(ba, :lingers)
+    match ending {
+      "input" => host.close_input()
+      "output" => {
+        host.close_output()
+        host.type_text("cancel\n")
+      }
+      else => host.signal(:term)
+    }
+
+    wait(1s)
+    expect living().map(actor => actor.slot) == [ba] and host.exit_code() is none
+    expect host.wait_for_exit(2s) is not none and living().is_empty()
   })
 }

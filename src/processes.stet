@@ -49,10 +49,14 @@ pub fn Processes.start(edit self, slot: Slot, code: Str) {
 pub fn Processes.stop(edit self, slot: Slot) {
   claim children.Children<Slot>.stop(key: slot) called
 
+  @flush()  // A child with input still queued would be killed at once, with no SIGTERM.
   @running.stop(slot)
 }
 
-pub fn Processes.stop_all(edit self) { @running.stop_all() }
+pub fn Processes.stop_all(edit self) {
+  @flush()
+  @running.stop_all()
+}
 
 pub fn Processes.send(edit self, slot: Slot, order: Order) {
   // An order goes to its own program alone.

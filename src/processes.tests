@@ -70,6 +70,21 @@ test "a program that ignores SIGTERM hasn't exited until it's killed" {
   expect 2s <= Clock.monotonic() - stopped_at < 2.5s and Exec.signals.has(:kill)
 }
 
+test "a program gets its time to exit, even with an order on its way" {
+  sim.set_max_delay(0ms)
+  var processes = started(Script { steps: [:sleep(1h)], ignores_signals: true })
+  stopped_at = Clock.monotonic()
+  processes.send(0, :ping)
+  if each(false, true) {
+    processes.stop_all()
+  } else {
+    processes.stop(0)
+    expect processes.events_until_exit() == [:exited(0)]
+  }
+
+  expect Exec.signals.first() == :term and 2s <= Clock.monotonic() - stopped_at < 2.5s
+}
+
 test "a program that can't be started has exited" {
   var processes = started(Script { runnable: false })
   expect processes.events_until_exit() == [:exited(0)]

@@ -49,6 +49,15 @@ await published '"session":3,"reason":"program_failed"'
 await has_restarted BA "$frozen"
 is_dead "$frozen" || fail "the frozen program is alive"
 
+echo "A program that crashes only counts as dead once its helper is."
+send 'choose LH'
+await published '"began","session":4'
+await has_restarted helper "$helper"
+helper=$(cat helper.pid)
+kill -KILL "$(cat LH.pid)"
+await published '"session":4,"reason":"program_failed"'
+is_dead "$helper" || fail "the session was forgotten while its helper was alive"
+
 echo "No program outlives the host, however it ends."
 stop_host
 for file in *.pid; do is_dead "$(cat "$file")" || fail "$file outlived the host"; done
@@ -60,6 +69,19 @@ for signal in TERM KILL; do
   if wait "$host"; then fail "the host didn't end by SIG$signal"; fi
   for file in *.pid; do await is_dead "$(cat "$file")"; done
 done
+
+echo "A routine restart sends SIGTERM first, even when a ping is due at the same moment."
+cat > polite <<'LAUNCH'
+#!/bin/sh
+trap 'echo "$1 got SIGTERM" >&2; exit' TERM
+echo ready
+while read -r _; do echo pong; done
+LAUNCH
+chmod +x polite
+sed 's/"seconds": .*/"seconds": {"gap": 0.1, "ping": 0.1, "routine_restart": 0.6}/' "$DEMO/kiosk.json" > kiosk.json
+start_host ./polite
+await logged "BA got SIGTERM"
+stop_host
 
 echo "A launcher that's missing makes its airlines unavailable."
 start_host ./missing
