@@ -59,6 +59,10 @@ pub fn run(setup: Config, board_file: Path, launcher: cli.Setting) {
 }
 
 fn Host.serve_with_board(edit self, board_file: Path) {
+  // While it serves, the host neither starts its Kiosk afresh nor stops programs behind its back.
+  claim never uses Kiosk.new
+  claim never uses Processes.stop_all
+
   poll = @setup.seconds.board_poll
   queue.Queue<List<Flight>>.new(1).with_handle(boards => {
     tasks.cancel_when(

@@ -3,7 +3,7 @@
 import ./config { Config, Megabytes, Slot, Timing }
 import ./kiosk_terms {
   can_offer, can_serve, follows_event, follows_step, has_missed_ping, is_called_for, is_gap,
-  is_settled, is_time_for_routine_work, is_true_reason, owes_load, owes_restart,
+  is_settled, is_time_for_routine_work, is_true_reason, owes_load, owes_routine_work,
 }
 import ./program { Program, StopReason, Uptime }
 import ./schedule
@@ -289,8 +289,8 @@ pub fn Kiosk.advance(edit self, now: Uptime) -> Step? {
   // The steps don't run out while a program or a passenger is overdue for one.
   claim if result is none { is_settled(self, now) }
 
-  // Nor do they while a load or a routine restart is owed. A gap gives the board all the room.
-  claim if result is none { not owes_load(self) and not owes_restart(self, now) }
+  // Nor do they while a load or routine work is owed. A gap gives the board all the room.
+  claim if result is none { not owes_load(self) and not owes_routine_work(self, now) }
   claim if is_gap(old self, now) { @last_served is none }
 
   // A passenger's program is never stopped, except for a fault of its own after the session's end.

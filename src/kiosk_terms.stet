@@ -155,9 +155,12 @@ pub spec fn is_time_for_routine_work(kiosk: Kiosk, now: Uptime) -> Bool {
     and every program in kiosk.programs { program.stage is not :starting | :stopping }
 }
 
-pub spec fn owes_restart(kiosk: Kiosk, now: Uptime) -> Bool {
-  is_time_for_routine_work(kiosk, now)
-    and any program in kiosk.programs { is_old(program, kiosk.timing, now) }
+// It's time for routine work, and a program is old or has left the board.
+pub spec fn owes_routine_work(kiosk: Kiosk, now: Uptime) -> Bool {
+  is_time_for_routine_work(kiosk, now) and any slot, program in kiosk.programs {
+    is_old(program, kiosk.timing, now)
+      or (program.stage is :running and not is_called_for(kiosk, slot))
+  }
 }
 
 // Only a program's own `ready`, `pong` or exit changes it, and each of those is noted.

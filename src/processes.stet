@@ -27,6 +27,13 @@ pub fn Processes.new(take launcher: cli.Setting) -> Processes {
 
 // A start that fails shows up later, as an exit.
 pub fn Processes.start(edit self, slot: Slot, code: Str) {
+  // The next session waits for an exit, so that's the whole tree's, and is never assumed after a
+  // time.
+  claim before exec.start(_, options) { options.group is :tree(_) }
+  claim before children.Children<Slot>.add(_, key, _, _, stop) {
+    key == slot and stop.after_kill == forever
+  }
+
   options = exec.Start {
     input: :pipe,
     output: :pipe,

@@ -1,6 +1,6 @@
 // Decides what the kiosk does next.
 import ./kiosk { Kiosk, Step }
-import ./kiosk_terms { is_time_for_routine_work, is_true_reason, owes_restart }
+import ./kiosk_terms { is_time_for_routine_work, is_true_reason, owes_routine_work }
 import ./loading
 import ./program { Program, Uptime }
 import ./session { Session }
@@ -64,7 +64,7 @@ fn routine_step(kiosk: Kiosk, now: Uptime) -> Step? {
       and is_true_reason(kiosk, slot, reason, now)
       and is_time_for_routine_work(kiosk, now)
     some(_) => false
-    none => not owes_restart(kiosk, now)
+    none => not owes_routine_work(kiosk, now)
   }
 
   if not kiosk.is_in_gap(now) { return none }
