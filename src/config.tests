@@ -14,6 +14,13 @@ test "a time that's left out has its default" {
   expect config.slot_of("U2") == 1 and config.slot_of("LH") is none
 }
 
+test "the defaults are those in README.md" {
+  listed = `"idle": 45, "warning": 15, "wipe": 5, "start": 30, "wait": 60, "ping": 5, "pong": 10,`
+    + `"gap": 60, "routine_restart": 14400, "check_in_opens": 10800, "check_in_closes": 1800,`
+    + `"board_poll": 5`
+  expect json.decode_strict<Config>(sample.replace(`"idle": 1.5`, listed)).seconds == Timing {}
+}
+
 test "a config that can't work is refused" {
   expect complaint("256", "513").contains("more memory than the kiosk has")
   expect complaint("256", "0").contains("memory_mb")

@@ -2,6 +2,7 @@
 import json
 import sim
 import tasks
+import unix
 import server/scenarios { HostProcess, move_clock, start_command, wait, write_file }
 import ./cast { Actors, Cast, Fault, cue, living, perform, running }
 import ./config { Config, Timing }
@@ -98,7 +99,7 @@ test "a session that ends in three ways at once ends once, and is cleared first"
           program.process.signal(:kill)
         },
       )
-      wait(1s)
+      wait(0.5s)
     })
 
     expect host.stdout().count(`"ended"`) == 1
@@ -121,7 +122,7 @@ test "setting the machine's date moves no deadline" with scenarios {
 
 test "however the host ends, its programs are asked to stop and then killed" with scenarios {
   sim.set_max_delay(0ms)  // A flush allows a pipe no time, and a real one needs none.
-  ending = each("input", "output", "signal")
+  ending = each("input", "output", "term", "int", "hup")
   with_cast(host => {
     host.type_text("choose BA\n")
     wait(1s)
@@ -132,11 +133,19 @@ test "however the host ends, its programs are asked to stop and then killed" wit
         host.close_output()
         host.type_text("cancel\n")
       }
-      else => host.signal(:term)
+      else => host.signal(unix.SignalKind.from_name(ending) else panic("it names a signal"))
     }
 
     wait(1s)
     expect living().map(actor => actor.slot) == [ba] and host.exit_code() is none
     expect host.wait_for_exit(2s) is not none and living().is_empty()
+  })
+}
+
+test "a scan that's right behind a choice reaches its session" with scenarios {
+  with_cast(host => {
+    host.type_text("choose BA\nscan DOE\n")
+    wait(1s)
+    expect running(ba) is some(actor) and actor.heard == ["scan 1 DOE"]
   })
 }

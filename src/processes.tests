@@ -62,6 +62,15 @@ test "a flush sends the orders, and the next wait has all that was said before a
   expect processes.take_events() == []
 }
 
+test "what a flush came across doesn't wait for the program to say more" {
+  sim.set_max_delay(0ms)
+  var processes = started(Script { steps: [:stdout("ready\n"), :sleep(1h)] })
+  _ = tasks.sleep(1s)
+  processes.flush()
+  processes.wait()
+  expect processes.take_events() == [:reported(0, :ready)]
+}
+
 test "a program that ignores SIGTERM hasn't exited until it's killed" {
   var processes = started(Script { steps: [:sleep(1h)], ignores_signals: true })
   stopped_at = Clock.monotonic()

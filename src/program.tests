@@ -45,3 +45,22 @@ test "each failure in a row earns a longer rest, until the program runs steadily
   program.note_exit(now + 5m)
   expect program.has_rested(now + 5m + 1s)
 }
+
+test "a crash is a failure, even if the program's last exit was planned" {
+  var program = running_program()
+  program.stop(:routine, 1s)
+  program.note_exit(1s)
+  program.start(1s)
+  program.note_exit(2s)
+  expect program.stage == :resting
+}
+
+test "a run of less than five minutes doesn't clear the count of failures" {
+  var program = running_program()
+  program.note_exit(0s)
+  program.end_rest(1s)
+  program.start(1s)
+  program.note_ready(1s)
+  program.note_exit(1s + 5m - 1ms)
+  expect program.failures_in_a_row == 2
+}
