@@ -1,12 +1,12 @@
 // Decides what the kiosk does next.
 import ./kiosk { Kiosk, Step }
-import ./kiosk_terms { is_time_for_routine_work, is_true_reason, owes_routine_work }
+import ./kiosk_terms { is_gap, is_time_for_routine_work, is_true_reason, owes_routine_work }
 import ./loading
 import ./program { Program, Uptime }
 import ./session { Session }
 
 pub fn next_step(kiosk: Kiosk, now: Uptime) -> Step? {
-  proved require not kiosk.is_in_gap(now) or kiosk.last_served is none
+  proved require not is_gap(kiosk, now) or kiosk.last_served is none
 
   // The session comes first, so that it's ended before its frozen program is stopped.
   session_step(kiosk, now)
@@ -58,7 +58,7 @@ fn choice_step(kiosk: Kiosk, now: Uptime) -> Step? {
 // Routine work waits for a gap, and takes down one program at a time, so that a passenger who
 // arrives meanwhile finds the others ready.
 fn routine_step(kiosk: Kiosk, now: Uptime) -> Step? {
-  proved require not kiosk.is_in_gap(now) or kiosk.last_served is none
+  proved require not is_gap(kiosk, now) or kiosk.last_served is none
   claim match result {
     some(:stop(slot, reason)) => reason is :routine | :not_needed
       and is_true_reason(kiosk, slot, reason, now)
