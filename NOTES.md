@@ -9,6 +9,8 @@
   since a busy airline may never have one.
 - **May a frozen program be stopped while a passenger is using it?** Yes, since that isn't done to
   load another. Its session is ended first.
+- **When does the time to answer a warning start?** When the host issues it. The panel doesn't say
+  when it has shown one, so a panel that's behind in its reading leaves the passenger less time.
 
 ## Rules that must always hold
 1. The program that I'm using is never taken away to load another, or for a routine restart.
@@ -35,6 +37,7 @@
 - A choice is refused as busy during a session or another choice. During a wipe, it waits.
 - A scan outside a session is dropped, even while a passenger is waiting for one.
 - Only the panel can show that a passenger is still there. Nothing that a program does counts.
+- An answer to the warning that comes in while the host is held up still counts.
 - `accepted` means that a print job was passed to the panel, and not that paper came out.
 - A line that isn't understood is ignored. The host logs that, but never a line, a scan or a print
   job. What a program writes to standard error goes to the log as it is.

@@ -80,22 +80,54 @@ A line from the panel or a program is UTF-8 of up to 1 MiB, with no character be
 encode DATA that's binary or has several lines, in base64 for example.
 
 ## What's proved
-These hold for the decisions in src/kiosk.stet and src/menu.stet, whatever events come in whatever order:
+**The decisions,** in src/kiosk.stet and src/menu.stet, whatever events come in whatever order:
 - A program isn't stopped during its session. Until that's wiped, it's only stopped for being frozen
-  or failing to wipe, and never to load another.
+  or failing to wipe, and never to load another. Nor is one evicted while a passenger waits for it.
 - A session begins only after the last one's program has confirmed that session's wipe, or has been
-  reported dead.
-- The menu never has bag tags, or any other service, unless its device was last reported up.
-- Only the program of a live session gets scans or can print, and only on a printer that's up.
-- Unless its program is frozen, a quiet session is warned, and the host ends it unasked just when
-  the warning has gone unanswered for its full time.
+  reported dead. Each session has a new number, so an earlier wipe can't count for it.
+- The menu never has bag tags, or any other service, unless its device was last reported up. It has
+  all of an airline's other services, unless that program is resting after a failure.
+- Only the program of a live session gets scans or can print, and only on a printer that's up. It
+  does get each scan, and hears of each change in the devices.
+- A session ends just when its passenger cancels, its own program finishes, dies or freezes, or a
+  warning has gone unanswered for its full time. The reason that's given is the true one. Unless
+  its program is frozen, a quiet session is warned.
+- A program is stopped as frozen, late to start or unwiped only once it has missed that deadline,
+  and none that has missed one is left alone. It's evicted only when a program that's called for
+  lacks room, and it's unloaded only if it's off the board or doesn't fit with those ranked above it.
+- A choice is accepted unless the kiosk is busy or the airline can offer nothing. Once the last
+  session is cleared, room is made and the session begins when the program is ready, unless the
+  passenger cancels, the airline becomes unavailable or the wait runs out.
 - The declared memory of the programs that have started and not yet exited fits in the kiosk's.
-- Routine restarts happen only in a gap.
+- Routine restarts happen only in a gap, and one at a time. In a gap, they do happen, and the
+  board's airlines are loaded from the top for as long as they fit. Both wait for any program
+  that's being stopped, and a restart also waits for one that's starting.
+
+**Carrying them out,** in src/host.stet and src/processes.stet:
+- Each decision is passed on to the right program and to the panel's queue. So every session that
+  ends is sent a `wipe`, and every stop is asked of the process, whatever the reason.
+- While it serves, the host gives no other order or notice, and starts or stops no other process.
+  Each menu that it queues is the current one.
+- A program's lines only speak for that program, and the panel's never do. No line that's read holds
+  a character below a space.
+
+**Where the proofs stop.** They start from the events and the times that the Kiosk is given, and end
+where a line is queued or std is asked to start or stop a process. They're about calls that return,
+so they don't rule out a panic, which would end the host and its programs.
 
 ## What's only tested
-Ranking the board, choosing what to load, noticing a frozen program, and that restarts and waiting
-passengers do get their turn. So is all that lies between the decisions and the outside: reading and
-writing lines, publishing the menu, and starting processes, killing them and seeing that they're
-dead. src/main.tests does that on a simulated machine, and test/ with real processes.
+- Ranking the board, which program is evicted first, loading a smaller airline when a larger one
+  doesn't fit, keeping the last passenger's program, and how long a failed program rests.
+- The wording of each line, reading the board and the clock, and that the loop passes on every event
+  and keeps up with its deadlines, even behind a slow panel.
+- That lines arrive, that a stopped process and its helpers really die, and that the log holds no
+  passenger's data.
 
-The config is checked when the host starts. A program's memory and its `wiped` are taken on trust.
+src/runs.tests checks the six rules in NOTES.md on generated runs of the whole host, on a simulated
+machine whose programs crash, freeze, hoard data and ignore SIGTERM. src/rules.tests does the like
+for the decisions alone. src/main.tests and src/host.tests have fixed scenes, and the scripts in
+test/ use real processes.
+
+## What's checked at run time, or trusted
+The config is checked when the host starts. That a program has no process is checked at each start.
+A program's memory and its `wiped`, and what the panel says about the devices, are taken on trust.
