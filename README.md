@@ -106,8 +106,8 @@ encode DATA that's binary or has several lines, in base64 for example.
 **Carrying them out,** in src/host.stet and src/processes.stet:
 - Each decision is passed on to the right program and to the panel's queue. So every session that
   ends is sent a `wipe`, and every stop is asked of the process, whatever the reason.
-- While it serves, the host gives no other order or notice, and starts or stops no other process.
-  Each menu that it queues is the current one.
+- While it serves, src/host.stet gives no other order or notice, and asks for no other start or
+  stop. Each menu that it queues is the current one.
 - A program's lines only speak for that program, and the panel's never do. No line that's read holds
   a character below a space.
 

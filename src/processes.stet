@@ -55,6 +55,7 @@ pub fn Processes.start(edit self, slot: Slot, code: Str) {
 
 pub fn Processes.stop(edit self, slot: Slot) {
   claim children.Children<Slot>.stop(key: slot) called
+  claim before children.Children<Slot>.stop(_, key) { key == slot }
 
   @flush()  // A child with input still queued would be killed at once, with no SIGTERM.
   @running.stop(slot)
