@@ -1,0 +1,40 @@
+#!/bin/sh
+# Runs the built host with a log whose reader has stopped, and a program that fills it.
+set -eu
+. "$(dirname "$0")/helpers.sh"
+DEMO=$(cd "$(dirname "$0")/../demo" && pwd)
+export DEMO
+
+sed 's/"seconds": .*/"seconds": {"idle": 1, "warning": 1}/' "$DEMO/kiosk.json" > kiosk.json
+"$DEMO/departures" > board.json
+
+cat > launch <<'LAUNCH'
+#!/bin/sh
+if [ "$1" = LH ]; then yes chatter >&2 & fi
+exec "$DEMO/airline" "$1"
+LAUNCH
+chmod +x launch
+
+offers_tags() { grep '"event":"menu"' out | tail -n 1 | grep -q bag_tags; }
+offers_no_tags() { ! offers_tags; }
+
+mkfifo panel unread
+: > out
+: > log
+exec 4<> unread
+timeout -s KILL 50 "$PROGRAM" --config kiosk.json --board board.json --launcher ./launch \
+  < panel > out 2> unread &
+host=$!
+exec 3> panel
+await published '"Lufthansa","status":"ready"'
+sleep 0.5
+
+echo "An abandoned session is ended, and a failed printer leaves the menu."
+send 'up tag_printer' 'choose BA' nonsense
+await published '"session":1,"reason":"abandoned"'
+offers_tags || fail "bag tags weren't offered"
+send 'down tag_printer'
+await offers_no_tags
+
+echo "The host still ends with its input."
+stop_host
