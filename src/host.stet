@@ -42,6 +42,9 @@ type Host {
 // Runs the kiosk until the panel's input ends or the task is canceled. However that happens, the
 // programs are stopped, so no passenger's session outlives the host.
 pub fn run(setup: Config, board_file: Path, launcher: cli.Setting) {
+  // `Log` blocks every task while standard error is full, and no deadline would be kept.
+  claim never uses Log
+
   var host = Host {
     setup,
     kiosk: Kiosk(setup),
