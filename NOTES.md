@@ -41,6 +41,8 @@
 - `accepted` means that a print job was passed to the panel, and not that paper came out.
 - A line that isn't understood is ignored. The host logs that, but never a line, a scan or a print
   job. What a program writes to standard error goes to the log as it is.
+- While the log isn't being read, the host keeps up to 10,000 lines for it, drops the rest, and
+  carries on. A program that writes to it may block, and is then treated as frozen.
 - A program that leaves 16 MiB of orders unread gets no more, and so is soon treated as frozen.
 - A panel that holds up the host's output for 5 s is lost.
 - Nothing is saved. Sessions are numbered from 1 in each run.

@@ -4,6 +4,7 @@ import io
 import json
 import tasks
 import ./board { Flight }
+import ./logbook
 
 // Reports the flights at every poll until it's canceled. While the file is missing or damaged it
 // reports nothing, so the last good board stays in use.
@@ -12,12 +13,12 @@ pub fn watch(file: Path, poll: Duration, report: fn(take List<Flight>)) {
   loop {
     {
       report(read_flights(file))
-      if not was_readable { Log.line("board: it can be read again") }
+      if not was_readable { logbook.add("board: it can be read again") }
       was_readable = true
     } catch problem {
       if tasks.is_canceled() { return }
       if was_readable {
-        Log.line("board: keeping the flights that were last read: {problem}")
+        logbook.add("board: keeping the flights that were last read: {problem}")
       }
 
       was_readable = false

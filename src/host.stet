@@ -9,6 +9,7 @@ import ./board_watcher
 import ./config { Config, Slot }
 import ./kiosk { Event, Kiosk, Reply, Step }
 import ./lines { Lines }
+import ./logbook
 import ./menu
 import ./panel { Notice }
 import ./processes { Processes, log }
@@ -114,7 +115,7 @@ fn Host.read_panel(edit self, take chunk: List<u8>) {
       if event is :chosen(_) { @take_due_steps() }
     } else {
       // The line isn't logged itself, since it may hold a passenger's data.
-      Log.line("panel: ignoring a line that isn't understood")
+      logbook.add("panel: ignoring a line that isn't understood")
     }
   }
 }

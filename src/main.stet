@@ -9,6 +9,7 @@ import sockets
 import ./config { Config }
 import ./host
 import ./kiosk { Kiosk }
+import ./logbook { Backlog }
 import ./processes { Processes }
 
 // Keeps the right airlines' check-in programs running on a shared kiosk.
@@ -50,14 +51,21 @@ fn main() -> u8 {
     return io.report(2, "kiosk-host: {e}")
   }
 
-  (exit_code, received) = sockets.until_signal([:int, :term, :hup], shutdown_limit, () => {
-    host.run(setup, options.board.path(), options.launcher) catch lost {
-      return io.report(1, "kiosk-host: {lost.message}")
-    }
+  with Backlog = logbook.new_backlog() {
+    (exit_code, received) = logbook.keep_during(() => {
+      sockets.until_signal([:int, :term, :hup], shutdown_limit, () => serve(setup, options))
+    })
 
-    0
-  })
+    if received is some(signal) { Signals.exit_with_signal(signal) }
+    exit_code
+  }
+}
 
-  if received is some(signal) { Signals.exit_with_signal(signal) }
-  exit_code
+fn serve(setup: Config, options: Options) -> u8 {
+  host.run(setup, options.board.path(), options.launcher) catch lost {
+    logbook.add("kiosk-host: {lost.message}")
+    return 1
+  }
+
+  0
 }

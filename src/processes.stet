@@ -7,6 +7,7 @@ import tasks
 import ./config { Slot }
 import ./kiosk { Event }
 import ./lines { Lines, max_line_bytes }
+import ./logbook
 import ./protocol { Order }
 
 // How long a program has between SIGTERM and SIGKILL.
@@ -145,4 +146,4 @@ fn describe(status: exec.ExitStatus) -> LogLine {
 }
 
 // Logs a line about an airline. Its code is only letters and digits, so it needs no quotes.
-pub fn log(code: Str, message: LogLine) { Log.line("{system.unquoted_line(code)}: {message}") }
+pub fn log(code: Str, message: LogLine) { logbook.add("{system.unquoted_line(code)}: {message}") }

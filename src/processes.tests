@@ -1,7 +1,9 @@
 import exec { FakeExec, FakeStreams, Script, Scripts }
 import net
+import queue
 import sim
-import system { FakeEnv, FakeLog }
+import system { FakeEnv }
+import ./logbook { Backlog }
 
 data Options { launcher: cli.Setting }
 
@@ -10,7 +12,9 @@ Options is cli.Cli
 with Exec, Scripts = FakeExec.new(),
   Net = FakeStreams.new(),
   Env = FakeEnv { vars: Map(), arguments: ["--launcher", "launch"] },
-  Log = FakeLog.new()
+  Backlog = logbook.new_backlog()
+
+fn logged() -> List<Text> { queue.drain(logbook.backlog).map(line => line.unquoted()) }
 
 fn started(take script: Script) -> Processes {
   Exec.register("launch", script)
@@ -38,7 +42,7 @@ test "a program's lines become events, and its nonsense is kept out of the log" 
   processes.send(0, :ping)
   expect processes.events_until_exit() == [:reported(0, :ready), :reported(0, :pong), :exited(0)]
   expect Exec.calls == [["launch", "BA"]]
-  expect Log.lines == ["BA: ignoring lines that aren't understood", "BA: exited with code 3"]
+  expect logged() == ["BA: ignoring lines that aren't understood", "BA: exited with code 3"]
 }
 
 test "a flush sends the orders, and the next wait has all that was said before and since" {
@@ -104,5 +108,5 @@ test "a program that has missed an order gets no later ones" {
   for _ in 0..18 { processes.send(0, :scan(1, "x".repeat(max_line_bytes))) }
   processes.send(0, :ping)
   expect processes.events_until_exit() == [:exited(0)]
-  expect Log.lines.count(line => line.contains("closing its input")) == 1
+  expect logged().count(line => line.contains("closing its input")) == 1
 }

@@ -38,3 +38,21 @@ await offers_no_tags
 
 echo "The host still ends with its input."
 stop_host
+
+echo "A log that's read again has the lines that were kept, and says that there's a hole."
+rm unread
+mkfifo unread
+: > out
+{ await published waiting; cat > log; } < unread &
+"$PROGRAM" --config kiosk.json --board board.json --launcher "$DEMO/airline" < panel > out 2> unread &
+host=$!
+exec 3> panel
+await published '"British Airways","status":"ready"'
+yes nonsense | head -n 200000 >&3
+send 'choose QF'
+await logged "some lines may be missing"
+await published began
+send cancel
+stop_host
+wait
+logged "BA: starting" && logged "session 1 ended" || fail "the log has lost its start or its end"
