@@ -79,6 +79,19 @@ test "an answer to the warning counts, even if the host was held up before readi
   })
 }
 
+test "so does an answer that's too long to be read at once" with scenarios {
+  with_cast(host => {
+    host.type_text("choose BA\n")
+    wait(10s)
+    host.signal(:stop)
+    host.type_text("scan {"x".repeat(200_000)}\n")
+    wait(5s)
+    host.signal(:cont)
+    wait(1s)
+    expect host.stdout().contains("resumed") and not host.stdout().contains("ended")
+  })
+}
+
 test "a session that ends in three ways at once ends once, and is cleared first" with scenarios {
   is_hoarding = each(false, true)
   next = each("LH", "QF")

@@ -58,3 +58,20 @@ send 'up scanner' touch
 await published '{"event":"resumed","session":1}'
 stop_host
 wait
+
+echo "A passenger who is only shown the warning afterward has the rest of its time."
+start_slow_session '{"idle": 0.7, "warning": 3}'
+await published '"warning"'
+sleep 0.5
+send touch
+await published '{"event":"resumed","session":1}'
+stop_host
+wait
+
+echo "A program whose pong is behind its print jobs isn't called frozen."
+printf '%s\n' "$tag" "$tag" 'done 1' > last_words
+start_slow_session '{"ping": 0.7, "pong": 3}'
+await published '"ended"'
+published '"reason":"finished"' || fail "a sound program lost its session"
+stop_host
+wait
