@@ -92,6 +92,37 @@ test "so does an answer that's too long to be read at once" with scenarios {
   })
 }
 
+// The host isn't run for a while, from some time before the warning's last second.
+data HoldUp { starts: Tenths, lasts_seconds: u8, is_whole_machine: Bool, scan_kb: u8 }
+
+type Tenths = Int where 1 <= it <= 90
+
+test "a hold-up costs nobody their session, and it's still cleared afterward" (hold_up: HoldUp)
+    with scenarios {
+  with_cast(host => {
+    host.type_text("choose BA\n")
+    wait(100ms * hold_up.starts)
+    program = (running(ba) else panic("BA is loaded")).process
+
+    // A program that stops first is left with a ping to answer.
+    if hold_up.is_whole_machine { program.signal(:stop) }
+    wait(timing.ping)
+    host.signal(:stop)
+    scan = "x".repeat(1 + 1000 * Int(hold_up.scan_kb))
+    host.type_text("scan {scan}\n")
+    wait(1s * hold_up.lasts_seconds)
+    host.signal(:cont)
+    wait(tick)
+    program.signal(:cont)
+
+    wait(timing.idle + timing.warning - 1s)
+    expect not host.stdout().contains("ended")
+    expect running(ba) is some(actor) and actor.heard == ["scan 1 {scan}"]
+    wait(2s)
+    expect host.stdout().contains("abandoned") and not living().any(each => each.has_data)
+  })
+}
+
 test "a session that ends in three ways at once ends once, and is cleared first" with scenarios {
   is_hoarding = each(false, true)
   next = each("LH", "QF")
