@@ -37,7 +37,9 @@
 - A choice is refused as busy during a session or another choice. During a wipe, it waits.
 - A scan outside a session is dropped, even while a passenger is waiting for one.
 - Only the panel can show that a passenger is still there. Nothing that a program does counts.
-- An answer to the warning that comes in while the host is held up still counts.
+- When the host is held up, as by a slow panel, only half a second of that counts against a warning
+  or a program's deadline. So an answer that comes in meanwhile still counts. The time until a
+  passenger is warned runs on regardless.
 - `accepted` means that a print job was passed to the panel, and not that paper came out.
 - A line that isn't understood is ignored. The host logs that, but never a line, a scan or a print
   job. What a program writes to standard error goes to the log as it is.

@@ -16,9 +16,7 @@ import ./processes { Processes, log }
 import ./program { Uptime }
 import ./protocol { Order }
 import ./session { EndReason, Refusal, Session }
-
-// How often deadlines are looked at while nothing is happening.
-const tick = 250ms
+import ./stopwatch { Stopwatch, tick }
 
 // How long a panel may leave its pipe full. Until it reads, no session can be warned or wiped.
 const panel_patience = 5s
@@ -32,7 +30,7 @@ type Host {
   setup: Config,
   kiosk: Kiosk,
   processes: Processes,
-  started_at: MonotonicTime,
+  stopwatch: Stopwatch,
   panel_lines: Lines,
   flights: List<Flight> = [],
   ranked_at: Uptime = 0s,
@@ -50,7 +48,7 @@ pub fn run(setup: Config, board_file: Path, launcher: cli.Setting) {
     setup,
     kiosk: Kiosk(setup),
     processes: Processes(launcher),
-    started_at: Clock.monotonic(),
+    stopwatch: Stopwatch(Clock.monotonic()),
     panel_lines: Lines(),
   }
 
@@ -87,6 +85,8 @@ fn Host.serve(edit self, next_board: concurrent fn() -> tasks.Next<List<Flight>>
       () => tasks.sleep(tick),
     )
 
+    left_out = @stopwatch.count_round(Clock.monotonic())
+    if left_out > 0s { @handle(:held_up(left_out)) }
     for event in @processes.take_events() { @handle(event) }
     if news is :ok(flights) { @flights = flights }
     if news is :ok(_) or @now() - @ranked_at >= @setup.seconds.board_poll { @rank_airlines() }
@@ -120,7 +120,7 @@ fn Host.read_panel(edit self, take chunk: List<u8>) {
   }
 }
 
-fn Host.now(self) -> Uptime { Clock.monotonic() - @started_at }
+fn Host.now(self) -> Uptime { @stopwatch.uptime }
 
 fn Host.code(self, slot: Slot) -> Text { @setup.airlines[slot].code }
 

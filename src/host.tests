@@ -123,6 +123,23 @@ test "a hold-up costs nobody their session, and it's still cleared afterward" (h
   })
 }
 
+test "hold-ups don't put off the warning, and however many there are, the session ends"
+    with scenarios {
+  with_cast(host => {
+    host.type_text("choose BA\n")
+    wait(tick)
+    for count in 1..=10 {
+      host.signal(:stop)
+      wait(4.5s)
+      host.signal(:cont)
+      wait(50ms)
+      expect host.stdout().contains("warning") == (count >= 2)
+    }
+
+    expect host.stdout().contains("abandoned")
+  })
+}
+
 test "a session that ends in three ways at once ends once, and is cleared first" with scenarios {
   is_hoarding = each(false, true)
   next = each("LH", "QF")

@@ -20,6 +20,7 @@ pub type Event =
   | scanned(Text)
   | reported(Slot, Report)
   | exited(Slot)
+  | held_up(Duration)  // time that has passed, and that the Uptime leaves out
 
 // What a program can tell the host.
 pub type Report =
@@ -202,10 +203,12 @@ pub fn Kiosk.handle(edit self, event: Event, now: Uptime) -> Reply? {
         or ((old @working).has(device) and event != :device_down(device)))
   }
 
-  // Only a passenger puts off the warning.
+  // Only a passenger puts off the warning. A hold-up doesn't, since a program can cause one.
   claim @passenger_seen_at
     == if event is :chosen(_) | :canceled | :touched | :scanned(_) {
       now
+    } else if event is :held_up(time) and @session is some(held) and held.phase is :active {
+      old @passenger_seen_at - time
     } else {
       old @passenger_seen_at
     }
@@ -246,6 +249,7 @@ pub fn Kiosk.handle(edit self, event: Event, now: Uptime) -> Reply? {
       }
     }
     :exited(slot) => return @note_exit(slot, now)
+    :held_up(time) => if @session?.phase is some(:active) { @passenger_seen_at -= time }
   }
 
   none

@@ -1,7 +1,7 @@
 // What the host knows about one airline's program, from its start to its exit.
 import ./config { Airline, Timing }
 
-// The time since the host started. Setting the machine's clock doesn't move it.
+// The time since the host started, less its hold-ups. Setting the machine's clock doesn't move it.
 pub type Uptime = Duration
 
 // A program that has failed is `resting` until it may be tried again.

@@ -36,6 +36,14 @@ test "a touch or a scan answers the warning" {
   expect bench.wait(1s) == [:warn(live)]
 }
 
+test "a hold-up doesn't undo an answer to the warning" {
+  var bench = Bench([ba])
+  live = bench.begin(ba)
+  expect bench.wait(50s) == [:warn(live)]
+  _ = bench.reply_to(:touched)
+  expect bench.after(:held_up(1h)) is [:resume(_)]
+}
+
 test "a warning that comes late still lasts its full time" {
   var bench = Bench([ba])
   live = bench.begin(ba)
