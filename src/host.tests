@@ -140,6 +140,22 @@ test "hold-ups don't put off the warning, and however many there are, the sessio
   })
 }
 
+test "a tag isn't accepted when the news that its printer failed is already waiting"
+    with scenarios {
+  with_cast(host => {
+    host.type_text("up tag_printer\nchoose BA\n")
+    wait(1s)
+    host.signal(:stop)
+    host.type_text("down tag_printer\n")
+    wait(1s)
+    cue(ba, "print 1 tag_printer LHR")
+    wait(1s)
+    host.signal(:cont)
+    wait(1s)
+    expect running(ba) is some(actor) and actor.heard == ["refused 1 tag_printer"]
+  })
+}
+
 test "a session that ends in three ways at once ends once, and is cleared first" with scenarios {
   is_hoarding = each(false, true)
   next = each("LH", "QF")
