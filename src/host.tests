@@ -156,6 +156,23 @@ test "a tag isn't accepted when the news that its printer failed is already wait
   })
 }
 
+test "a print job is judged by all that the panel has said by then" with scenarios {
+  said = List.filled_by(2, _ => each("touch", "cancel", "up tag_printer", "down tag_printer"))
+  with_cast(host => {
+    host.type_text("up tag_printer\nchoose BA\n")
+    wait(1s)
+    host.signal(:stop)
+    for line in said { host.type_text("{line}\n") }
+    cue(ba, "print 1 tag_printer LHR\ndone 1")
+    wait(1s)
+    host.signal(:cont)
+    wait(1s)
+    is_down = said.last_where(line => line.ends_with("printer")) == "down tag_printer"
+    expect host.stdout().contains("LHR") == (not is_down and not said.has("cancel"))
+    expect host.stdout().contains(if said.has("cancel") { "canceled" } else { "finished" })
+  })
+}
+
 test "a session that ends in three ways at once ends once, and is cleared first" with scenarios {
   is_hoarding = each(false, true)
   next = each("LH", "QF")
