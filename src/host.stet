@@ -87,12 +87,21 @@ fn Host.serve(edit self, next_board: concurrent fn() -> tasks.Next<List<Flight>>
 
     left_out = @stopwatch.count_round(Clock.monotonic())
     if left_out > 0s { @handle(:held_up(left_out)) }
-    for event in @processes.take_events() { @handle(event) }
+
+    // A print job can't be taken back. So it, and whatever follows it, comes after the panel's
+    // lines, which may say that its printer has failed or its passenger has gone.
+    var events = @processes.take_events()
+    first_print = events.find_where(event => event is :reported(_, :print(_, _, _)))
+    later_events = events.split_off(first_print else events.size)
+
+    for event in events { @handle(event) }
     if news is :ok(flights) { @flights = flights }
     if news is :ok(_) or @now() - @ranked_at >= @setup.seconds.board_poll { @rank_airlines() }
-    match take input {
-      :ok(chunk) => @read_panel(chunk)
-      :timed_out | :canceled => {}
+    if input is :ok(chunk) { @read_panel(chunk) }
+    for event in later_events { @handle(event) }
+
+    match input {
+      :ok(_) | :timed_out | :canceled => {}
       :closed => return @publish()
       :failed(_) | :malformed => fail PanelLost.unreadable
     }
