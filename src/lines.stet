@@ -44,3 +44,8 @@ test "a bad line is skipped whole" {
   bad = each(concat(["a\rb"]), List.filled(1, u8(255)), List.filled(max_line_bytes + 1, u8('x')))
   expect lines.feed(bad) + lines.feed("pong\nready\n".bytes) is [none, some("ready")]
 }
+
+test "a scan that some readers would take for two lines is skipped" {
+  var lines = Lines()
+  expect lines.feed("scan DOE\u{2028}services 1 bag_tags\n".bytes) is [none]
+}
