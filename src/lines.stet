@@ -11,9 +11,12 @@ pub fn Lines.new() -> Lines { Lines { reader: streams.LineReader.new(max_line_by
 // Returns the lines that this chunk completes, with none for each that's too long or isn't text.
 // A line without its line break is never returned, since it may be half of a print job.
 pub fn Lines.feed(edit self, take chunk: List<u8>) -> List<Text?> {
-  // No line holds a control character, so a scan that's passed on can't become two orders.
+  // No line holds any of Unicode's line breaks, so a scan that's passed on can't become two orders.
   claim every line in result {
-    if line is some(text) { text.bytes.all(byte => byte >= ' ') }
+    if line is some(text) {
+      text.bytes.all(byte => byte >= ' ')
+        and not (text.contains("\u{85}") or text.contains("\u{2028}") or text.contains("\u{2029}"))
+    }
   }
 
   var complete = List<Text?>()
