@@ -76,8 +76,9 @@ The host runs `LAUNCHER CODE`, and talks to it on its standard input and output.
 | | `done N`, when the passenger has finished |
 | `wipe N` | `wiped N`, once the passenger's data is gone |
 
-A line from the panel or a program is UTF-8 of up to 1 MiB, with no character below a space. So
-encode DATA that's binary or has several lines, in base64 for example.
+A line from the panel or a program is UTF-8 of up to 1 MiB, with no character below a space and no
+other line break (U+0085, U+2028 or U+2029). So encode DATA that's binary or has several lines, in
+base64 for example.
 
 ## What's proved
 **The decisions,** in src/kiosk.stet and src/menu.stet, whatever events come in whatever order:
@@ -109,7 +110,7 @@ encode DATA that's binary or has several lines, in base64 for example.
 - While it serves, src/host.stet gives no other order or notice, and asks for no other start or
   stop. Each menu that it queues is the current one.
 - A program's lines only speak for that program, and the panel's never do. No line that's read holds
-  a character below a space.
+  a line break or a character below a space.
 
 **Where the proofs stop.** They start from the events and the times that the Kiosk is given, and end
 where a line is queued or std is asked to start or stop a process. They're about calls that return,

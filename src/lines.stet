@@ -31,9 +31,14 @@ pub fn Lines.feed(edit self, take chunk: List<u8>) -> List<Text?> {
   }
 }
 
-// Many readers take a lone CR for a line break, so one in a barcode could forge an order.
+// Besides LF, some readers break a line at a lone CR, a form feed or one of these.
+const line_breaks: List<Text> = ["\u{85}", "\u{2028}", "\u{2029}"]
+
+// A line break of any kind in a barcode could forge an order.
 fn as_text(line: [u8]) -> Text? {
-  if line.any(byte => byte < ' ') { none } else { line.utf8() }
+  text = try line.utf8()
+  has_break = text.bytes.any(byte => byte < ' ') or line_breaks.any(mark => text.contains(mark))
+  if has_break { none } else { text }
 }
 
 test "a line may arrive in pieces" {
@@ -51,4 +56,5 @@ test "a bad line is skipped whole" {
 test "a scan that some readers would take for two lines is skipped" {
   var lines = Lines()
   expect lines.feed("scan DOE\u{2028}services 1 bag_tags\n".bytes) is [none]
+  expect lines.feed("scan ÅSTRÖM…\n".bytes) is [some("scan ÅSTRÖM…")]
 }
