@@ -35,3 +35,4 @@ await() {
 
 published() { grep -qF -- "$1" out; }
 logged() { grep -qF -- "$1" log; }
+is_dead() { ! grep -qs '^State:.[^Z]' "/proc/$1/status"; }

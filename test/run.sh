@@ -22,7 +22,6 @@ done
 LAUNCH
 chmod +x launch
 
-is_dead() { ! grep -qs '^State:.[^Z]' "/proc/$1/status"; }
 has_restarted() { [ -s "$1.pid" ] && [ "$(cat "$1.pid")" != "$2" ]; }
 
 echo "The board's airlines are loaded, and a passenger gets a bag tag."
