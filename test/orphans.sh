@@ -33,9 +33,33 @@ expect_all_dead() {
   for file in *.pid; do is_dead "$(cat "$file")" || fail "$file is alive $1"; done
 }
 
-echo "A program whose watcher is killed only counts as dead once its helpers are."
+echo "Whichever is killed, and however, a program only counts as dead once its helpers are."
+for victim in launcher watcher; do
+  for signal in KILL SEGV TERM; do
+    start_session
+    kill -"$signal" "$(cat $victim.pid)"
+    await published '"reason":"program_failed"'
+    expect_all_dead "after SIG$signal to the $victim"
+    stop_host
+  done
+done
+
+echo "Nor do they outlive the host, when the watcher is killed as it ends."
+start_session
+kill -STOP "$(cat launcher.pid)"
+exec 3>&-
+sleep 0.5
+kill -KILL "$(cat watcher.pid)"
+stop_host
+expect_all_dead "after the host has ended"
+
+echo "A process that the host's own script started is left alone."
+printf '#!/bin/sh\nsleep 40 < /dev/null & echo $! > feed\nexec "%s" "$@"\n' "$PROGRAM" > wrapper
+chmod +x wrapper
+PROGRAM=./wrapper
 start_session
 kill -KILL "$(cat watcher.pid)"
 await published '"reason":"program_failed"'
-expect_all_dead "after its session was forgotten"
 stop_host
+if is_dead "$(cat feed)"; then fail "the host killed a process that wasn't a program's"; fi
+kill "$(cat feed)"
