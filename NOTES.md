@@ -34,6 +34,8 @@
 - To stop a program, the host sends SIGTERM, and SIGKILL 2 s later. One that has let its input pipe
   fill up gets SIGKILL at once. It counts as dead once the processes that it started are gone too,
   apart from any that the host has no right to kill.
+- On Linux, the host adopts the orphans of every process below it, and kills them when a program
+  exits. Children that it was started with are spared, but not their orphans.
 - A choice is refused as busy during a session or another choice. During a wipe, it waits.
 - A scan outside a session is dropped, even while a passenger is waiting for one.
 - Only the panel can show that a passenger is still there. Nothing that a program does counts.

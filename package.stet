@@ -4,5 +4,5 @@ stet 55 sha384:26ddffcae810c9e652173bd82c143449b901fbec22662ef3d37be99e9c436ea6b
 limits src/main.stet
   may read $--config, $--board
   may run $--launcher *
-  only src/processes may use programs except Exec.standard_stream
+  only src/processes, src/orphans may use programs except Exec.standard_stream
   only src/logbook may use Exec.standard_stream

@@ -8,6 +8,7 @@ import ./config { Slot }
 import ./kiosk { Event }
 import ./lines { Lines, max_line_bytes }
 import ./logbook
+import ./orphans { Orphans }
 import ./protocol { Order }
 
 // How long a program has between SIGTERM and SIGKILL.
@@ -16,14 +17,20 @@ const grace = 2s
 pub type Processes {
   launcher: cli.Setting,
   running: children.Children<Slot>,
+  orphans: Orphans,
   outputs: Map<Slot, Output> = Map(),
+  unswept_exits: List<Slot> = [],  // held back until no orphan is left
   early_events: List<Event> = [],  // what a flush came across
 }
 
 type Output { code: Text, lines: Lines, has_sent_bad_line: Bool = false }
 
 pub fn Processes.new(take launcher: cli.Setting) -> Processes {
-  Processes { launcher, running: children.Children<Slot>.new(16 * max_line_bytes) }
+  Processes {
+    launcher,
+    running: children.Children<Slot>.new(16 * max_line_bytes),
+    orphans: Orphans(),
+  }
 }
 
 // A start that fails shows up later, as an exit.
@@ -65,6 +72,9 @@ pub fn Processes.stop(edit self, slot: Slot) {
 pub fn Processes.stop_all(edit self) {
   @flush()
   @running.stop_all()
+  tasks.uncanceled(grace, () => {
+    while not @orphans.sweep() and tasks.sleep(10ms) is :woke {}
+  })
 }
 
 pub fn Processes.send(edit self, slot: Slot, order: Order) {
@@ -107,10 +117,14 @@ pub fn Processes.take_events(edit self) -> List<Event> {
       :exited(slot, ending) => {
         log(@outputs[slot].code, describe(ending.status))
         _ = @outputs.swap_remove(slot)
-        events.push(:exited(slot))
+        @unswept_exits.push(slot)
       }
       :error(_, _) | :writable(_) => {}
     }
+  }
+
+  if not @unswept_exits.is_empty() and @orphans.sweep() {
+    for slot in replace(edit @unswept_exits, []) { events.push(:exited(slot)) }
   }
 
   events

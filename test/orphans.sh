@@ -8,14 +8,15 @@ export DEMO
 cp "$DEMO/kiosk.json" .
 echo '[]' > board.json
 
-# BA's launcher has a helper, which has one of its own in another session. The launcher's parent is
-# the process that the runtime starts to watch the tree.
+# BA's launcher has a helper that ignores SIGTERM, which has one of its own in another session. The
+# launcher's parent is the process that the runtime starts to watch the tree.
 cat > launch <<'LAUNCH'
 #!/bin/sh
 if [ "$1" = BA ]; then
   echo $$ > launcher.pid
   echo $PPID > watcher.pid
-  sh -c 'echo $$ > helper.pid; setsid sleep 40 & echo $! > stray.pid; wait' < /dev/null > /dev/null &
+  sh -c 'trap "" TERM; echo $$ > helper.pid; setsid sleep 40 & echo $! > stray.pid; wait' \
+    < /dev/null > /dev/null &
 fi
 exec "$DEMO/airline" "$1"
 LAUNCH
@@ -34,19 +35,17 @@ expect_all_dead() {
 }
 
 echo "Whichever is killed, and however, a program only counts as dead once its helpers are."
-for victim in launcher watcher; do
-  for signal in KILL SEGV TERM; do
-    start_session
-    kill -"$signal" "$(cat $victim.pid)"
-    await published '"reason":"program_failed"'
-    expect_all_dead "after SIG$signal to the $victim"
-    stop_host
-  done
+# The watcher blocks every signal that it can.
+for blow in KILL:launcher SEGV:launcher TERM:launcher KILL:watcher; do
+  start_session
+  kill -"${blow%:*}" "$(cat "${blow#*:}.pid")"
+  await published '"reason":"program_failed"'
+  expect_all_dead "after $blow"
+  stop_host
 done
 
 echo "Nor do they outlive the host, when the watcher is killed as it ends."
 start_session
-kill -STOP "$(cat launcher.pid)"
 exec 3>&-
 sleep 0.5
 kill -KILL "$(cat watcher.pid)"
