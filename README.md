@@ -95,14 +95,16 @@ base64 for example.
   its program is frozen, a quiet session is warned.
 - A program is stopped as frozen, late to start or unwiped only once it has missed that deadline,
   and none that has missed one is left alone. It's evicted only when a program that's called for
-  lacks room, and it's unloaded only if it's off the board or doesn't fit with those ranked above it.
+  lacks room. It's unloaded only if it's off the board or doesn't fit with those ranked above it,
+  and the same goes for an eviction, unless there's a passenger or has been one since the last gap.
 - A choice is accepted unless the kiosk is busy or the airline can offer nothing. Once the last
   session is cleared, room is made and the session begins when the program is ready, unless the
   passenger cancels, the airline becomes unavailable or the wait runs out.
 - The declared memory of the programs that have started and not yet exited fits in the kiosk's.
 - Routine restarts happen only in a gap, and one at a time. In a gap, they do happen, and the
   board's airlines are loaded from the top for as long as they fit. Both wait for any program
-  that's being stopped, and a restart also waits for one that's starting.
+  that's being stopped, and a restart also waits for one that's starting, and for those airlines to
+  be started again. A program doesn't rest after a routine restart, an eviction or an unloading.
 
 **Carrying them out,** in src/host.stet and src/processes.stet:
 - Each decision is passed on to the right program and to the panel's queue. So every session that

@@ -2,8 +2,9 @@
 // `advance` takes a step that's due. Neither uses a port: they return what the host has to do.
 import ./config { Config, Megabytes, Slot, Timing }
 import ./kiosk_terms {
-  can_offer, can_serve, follows_event, follows_step, has_missed_ping, is_called_for, is_gap,
-  is_settled, is_time_for_routine_work, is_true_reason, owes_load, owes_routine_work,
+  can_offer, can_serve, follows_event, follows_step, has_missed_ping, is_board_loaded,
+  is_called_for, is_gap, is_settled, is_time_for_routine_work, is_true_reason, owes_load,
+  owes_routine_work,
 }
 import ./program { Program, StopReason, Uptime }
 import ./schedule
@@ -146,8 +147,8 @@ pub fn Kiosk.handle(edit self, event: Event, now: Uptime) -> Reply? {
     }
   }
 
-  // No event takes a session's number back, to be given again.
-  claim @sessions_begun == old @sessions_begun
+  // No event takes a session's number back, to be given again, or changes who was served last.
+  claim @sessions_begun == old @sessions_begun and @last_served == old @last_served
 
   // A choice is accepted unless another passenger has the kiosk or the airline can't serve, and it
   // then stands until it's canceled.
@@ -293,9 +294,18 @@ pub fn Kiosk.advance(edit self, now: Uptime) -> Step? {
   // The steps don't run out while a program or a passenger is overdue for one.
   claim if result is none { is_settled(self, now) }
 
-  // Nor do they while a load or routine work is owed. A gap gives the board all the room.
+  // Nor do they while a load or routine work is owed.
   claim if result is none { not owes_load(self) and not owes_routine_work(self, now) }
-  claim if is_gap(old self, now) { @last_served is none }
+
+  // The last passenger's program is remembered until a gap, which gives the board all the room.
+  claim @last_served
+    == if result is some(:begin(fresh)) {
+      fresh.slot
+    } else if is_gap(old self, now) {
+      none
+    } else {
+      old @last_served
+    }
 
   // A passenger's program is never stopped, except for a fault of its own after the session's end.
   claim if result is some(:stop(slot, reason))
@@ -369,7 +379,7 @@ pub fn Kiosk.advance(edit self, now: Uptime) -> Step? {
 
   // Routine work waits until nobody has been at the kiosk for a while, and for the last to be done.
   claim if result is some(:stop(_, :routine | :not_needed)) {
-    is_time_for_routine_work(old self, now)
+    is_time_for_routine_work(old self, now) and is_board_loaded(old self)
   }
 
   // A program's memory is counted from its start, and no step frees any.

@@ -35,11 +35,16 @@ spec fn is_old(program: Program, timing: Timing, now: Uptime) -> Bool {
   program.stage is :running and now - program.since >= timing.routine_restart
 }
 
-// No passenger is waiting for this program, and another one lacks room.
+// No passenger is waiting for this program, and another one lacks room. Only a passenger's program
+// can take the room of one that has a place on the board.
 pub spec fn may_evict(kiosk: Kiosk, slot: Slot) -> Bool {
   kiosk.programs.get(slot) is some(program)
     and program.stage is :starting | :running
     and kiosk.choice?.slot != slot
+    and (kiosk.session is not none
+      or kiosk.choice is not none
+      or kiosk.last_served is not none
+      or not has_place_on_board(kiosk, slot))
     and any other in 0..kiosk.programs.size { lacks_room(kiosk, other) }
 }
 
@@ -144,6 +149,14 @@ pub spec fn owes_load(kiosk: Kiosk) -> Bool {
     }
 }
 
+// No program with a place on the board is waiting to be started, as one is halfway through a
+// restart.
+pub spec fn is_board_loaded(kiosk: Kiosk) -> Bool {
+  every slot, program in kiosk.programs {
+    program.stage is not :unloaded or not has_place_on_board(kiosk, slot)
+  }
+}
+
 pub spec fn is_gap(kiosk: Kiosk, now: Uptime) -> Bool {
   kiosk.session is none
     and kiosk.choice is none
@@ -163,7 +176,8 @@ pub spec fn owes_routine_work(kiosk: Kiosk, now: Uptime) -> Bool {
   }
 }
 
-// Only a program's own `ready`, `pong` or exit changes it, and each of those is noted.
+// Only a program's own `ready`, `pong` or exit changes it, and each of those is noted. It rests
+// after any exit but a planned one.
 pub spec fn follows_event(
   was: Program,
   program: Program,
@@ -172,8 +186,10 @@ pub spec fn follows_event(
   now: Uptime,
 ) -> Bool {
   program.airline == was.airline
+    and program.is_stop_planned == was.is_stop_planned
     and if event == :exited(slot) {
-      program.stage is :unloaded | :resting and program.since == now
+      program.stage == (if was.is_stop_planned { :unloaded } else { :resting })
+        and program.since == now
     } else if event == :reported(slot, :ready) and was.stage is :starting {
       program.stage is :running and program.since == now and program.heartbeat == :answered(now)
     } else if event == :reported(slot, :pong) and was.heartbeat is :asked(_) {
@@ -195,15 +211,17 @@ pub spec fn follows_step(
 ) -> Bool {
   program.airline == was.airline
     and if step == :start(slot) {
-      program.stage is :starting and program.since == now
+      program.stage is :starting and program.since == now and not program.is_stop_planned
     } else if step == :ping(slot) {
       was.heartbeat is :answered(_)
         and program.heartbeat == :asked(now)
         and program.stage is :running
         and was.stage is :running
         and program.since == was.since
-    } else if step is some(:stop(stopped, _)) and stopped == slot {
+        and program.is_stop_planned == was.is_stop_planned
+    } else if step is some(:stop(stopped, reason)) and stopped == slot {
       program.stage is :stopping
+        and program.is_stop_planned == (reason is :evicted | :not_needed | :routine)
     } else if step == :end_rest(slot) {
       was.stage is :resting and program.stage is :unloaded
     } else {

@@ -27,7 +27,7 @@ pub type Program {
   pub readonly stage: Stage = :unloaded,
   pub readonly since: Uptime = 0s,  // when it reached this stage
   pub readonly heartbeat: Heartbeat = :answered(0s),
-  is_stop_planned: Bool = false,
+  pub readonly is_stop_planned: Bool = false,
   pub readonly failures_in_a_row: Size = 0,
 }
 
