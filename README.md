@@ -111,6 +111,8 @@ base64 for example.
   ends is sent a `wipe`, and every stop is asked of the process, whatever the reason.
 - While it serves, src/host.stet gives no other order or notice, and asks for no other start or
   stop. Each menu that it queues is the current one.
+- src/processes.stet starts, stops and writes to a program only when it's asked to, and reports an
+  exit only after std has.
 - A program's lines only speak for that program, and the panel's never do. No line that's read holds
   a line break or a character below a space.
 

@@ -2,7 +2,9 @@
 //
 // Hosts the airlines' check-in programs on a shared kiosk. README.md describes the lines that it
 // exchanges with them and with the panel.
+import children
 import cli
+import exec
 import io
 import settings
 import sockets
@@ -41,6 +43,13 @@ claim never uses Stdout except [host.Host.publish, cli.read, cli.report]
 claim never uses Processes.send except [host.Host.take_step, host.Host.send_reply]
 claim never uses Processes.start except [host.Host.take_step]
 claim never uses Processes.stop except [host.Host.take_step]
+
+// Nor does processes.stet start, stop or write to a program of its own accord.
+claim never uses exec.start except [Processes.start]
+claim never uses children.Children.send except [Processes.send]
+claim never uses children.Children.stop except [Processes.stop, Processes.stop_all]
+claim never uses children.Children.stop_all except [Processes.stop_all]
+claim never uses children.Children.set_time_limit
 
 // How long the programs have to die after a signal, before the host ends anyway.
 const shutdown_limit = 15s

@@ -38,8 +38,8 @@ pub fn Processes.start(edit self, slot: Slot, code: Str) {
   // The next session waits for an exit, so that's the whole tree's, and is never assumed after a
   // time.
   claim before exec.start(_, options) { options.group is :tree(_) }
-  claim before children.Children<Slot>.add(_, key, _, _, stop) {
-    key == slot and stop.after_kill == forever
+  claim before children.Children<Slot>.add(_, key, _, timeout, stop) {
+    key == slot and timeout == forever and stop.after_kill == forever
   }
 
   options = exec.Start {
@@ -110,6 +110,21 @@ pub fn Processes.wait(edit self) {
 }
 
 pub fn Processes.take_events(edit self) -> List<Event> {
+  // What's read is put down to the program that wrote it, and only a real exit is reported.
+  claim before Output.reports(_, sender, _) {
+    last children.Children<Slot>.next returned some(:output(writer, _)) and writer == sender
+  }
+
+  claim every slot: Slot {
+    if result.has(:exited(slot)) or @unswept_exits.has(slot) {
+      (old @early_events).has(:exited(slot))
+        or (old @unswept_exits).has(slot)
+        or any children.Children<Slot>.next returned news {
+          news is some(:exited(dead, _)) and dead == slot
+        }
+    }
+  }
+
   var events = replace(edit @early_events, [])
   while @running.next() is some(news) {
     match take news {
