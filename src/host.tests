@@ -173,6 +173,20 @@ test "a print job is judged by all that the panel has said by then" with scenari
   })
 }
 
+test "the last notices are sent, even if the panel's input ends in the same round" with scenarios {
+  with_cast(host => {
+    host.type_text("up tag_printer\nchoose BA\n")
+    wait(1s)
+    host.signal(:stop)
+    cue(ba, "print 1 tag_printer LHR\ndone 1")
+    host.close_input()
+    wait(1s)
+    host.signal(:cont)
+    expect host.wait_for_exit(5s) == 0
+    expect host.stdout().contains("LHR") and host.stdout().contains("finished")
+  })
+}
+
 test "a session that ends in three ways at once ends once, and is cleared first" with scenarios {
   is_hoarding = each(false, true)
   next = each("LH", "QF")
