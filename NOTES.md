@@ -10,7 +10,22 @@
 - **May a frozen program be stopped while a passenger is using it?** Yes, since that isn't done to
   load another. Its session is ended first.
 - **When does the time to answer a warning start?** When the host issues it. The panel doesn't say
-  when it has shown one, so a panel that's behind in its reading leaves the passenger less time.
+  when it has shown one, so a panel that's behind in its reading leaves the passenger less time, or
+  none, unless it's so far behind that it holds up the host. The alternative is a new line from the
+  panel, which starts the time.
+- **Who may answer a warning?** Anyone. A touch, a scan or even a refused choice resumes the session,
+  so someone who walks up in time carries on with the last passenger's. The alternative is for the
+  panel to ask whether it's the same person, and send `cancel` if not.
+- **May the next session start while a process that the host has no right to kill is alive?** Yes,
+  within 10 s, and that includes a program that the launcher runs under sudo. The alternative is to
+  take the kiosk out of service until it has gone.
+- **Should a print job be able to close the kiosk?** Today it can, when the panel takes too long to
+  read it, or is itself stuck writing a long scan. The alternative is to refuse jobs while the panel
+  is behind.
+- **Is a board with one bad row damaged?** Yes, even if that's another airline's flight with no time.
+  The alternative is to skip the row, which could hide a feed that has gone wrong.
+- **Should an airline that can offer nothing stay loaded?** It does, as when it only has bag tags and
+  their printer is down. The alternative is to lend its room to the next on the board.
 
 ## Rules that must always hold
 1. The program that I'm using is never taken away to load another, or for a routine restart.
@@ -41,12 +56,15 @@
 - Only the panel can show that a passenger is still there. Nothing that a program does counts.
 - When the host is held up, as by a slow panel, only half a second of that counts against a warning
   or a program's deadline. So an answer that comes in meanwhile still counts. The time until a
-  passenger is warned runs on regardless.
+  passenger is warned runs on regardless. A panel that holds it up again and again can stretch a
+  warning to about ten times its length.
 - `accepted` means that a print job was passed to the panel, and not that paper came out.
 - A line that isn't understood is ignored. The host logs that, but never a line, a scan or a print
   job. What a program writes to standard error goes to the log as it is.
 - While the log isn't being read, the host keeps up to 10,000 lines for it, drops the rest, and
-  carries on. A program that writes to it may block, and is then treated as frozen.
+  carries on. A program that writes to it may block, and is then treated as frozen. If the system
+  won't let the host open standard error a second time, the host blocks on it too.
+- A print job that comes in with the panel's `down` or `cancel` is taken to have come after it.
 - A program that leaves 16 MiB of orders unread gets no more, and so is soon treated as frozen.
 - A panel that holds up the host's output for 5 s is lost.
 - Nothing is saved. Sessions are numbered from 1 in each run.

@@ -48,8 +48,8 @@ is loaded when it's chosen.
 
 ## The panel
 It writes these lines to the host's standard input: `choose CODE`, `touch`, `cancel`, `scan DATA`,
-`up DEVICE` and `down DEVICE`. A device is down until it's reported up. The host answers on standard
-output, with a JSON object on each line:
+`up DEVICE` and `down DEVICE`. A device is down until it's reported up. The panel has to keep reading
+while it writes or prints. The host answers on standard output, with a JSON object on each line:
 
 | `event` | Other fields |
 |-|-|
@@ -74,7 +74,7 @@ The host runs `LAUNCHER CODE`, and talks to it on its standard input and output.
 | `scan N DATA` | |
 | `accepted N PRINTER` or `refused N PRINTER`, in answer | `print N PRINTER DATA` |
 | | `done N`, when the passenger has finished |
-| `wipe N` | `wiped N`, once the passenger's data is gone |
+| `wipe N` | `wiped N`, only in answer, and once the passenger's data is gone |
 
 A line from the panel or a program is UTF-8 of up to 1 MiB, with no character below a space and no
 other line break (U+0085, U+2028 or U+2029). So encode DATA that's binary or has several lines, in
@@ -111,8 +111,8 @@ base64 for example.
   ends is sent a `wipe`, and every stop is asked of the process, whatever the reason.
 - While it serves, src/host.stet gives no other order or notice, and asks for no other start or
   stop. Each menu that it queues is the current one.
-- src/processes.stet starts, stops and writes to a program only when it's asked to, and reports an
-  exit only after std has.
+- src/processes.stet has std start, stop or write to a program only when it's asked to, and reports
+  an exit only after std has.
 - A program's lines only speak for that program, and the panel's never do. No line that's read holds
   a line break or a character below a space.
 
@@ -124,9 +124,11 @@ so they don't rule out a panic, which would end the host and its programs.
 - Ranking the board, which program is evicted first, loading a smaller airline when a larger one
   doesn't fit, keeping the last passenger's program, and how long a failed program rests.
 - The wording of each line, reading the board and the clock, and that the loop passes on every event
-  and keeps up with its deadlines, even behind a slow panel.
-- That lines arrive, that a stopped process and its helpers really die, and that the log holds no
-  passenger's data.
+  and keeps up with its deadlines, even behind a slow panel or a stalled log.
+- That the host's hold-ups are left out of the time that deadlines go by, and that the panel is heard
+  before a print job that came with it.
+- That lines arrive, that a stopped process and its helpers really die, even if they're orphaned, and
+  that the log holds no passenger's data.
 
 src/runs.tests checks the six rules in NOTES.md on generated runs of the whole host, on a simulated
 machine whose programs crash, freeze, hoard data and ignore SIGTERM. src/rules.tests does the like
@@ -135,4 +137,5 @@ test/ use real processes.
 
 ## What's checked at run time, or trusted
 The config is checked when the host starts. That a program has no process is checked at each start.
-A program's memory and its `wiped`, and what the panel says about the devices, are taken on trust.
+A program's memory, its `pong` and its `wiped`, and what the panel says about the devices, are taken
+on trust. The programs run as the host's user, and nothing shields them from each other.
