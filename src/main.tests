@@ -109,6 +109,17 @@ test "an abandoned session is warned and then ended" with scenarios {
   })
 }
 
+test "a stranger can't take over a session during its warning" with scenarios {
+  on_machine(() => {
+    var panel = Panel()
+    _ = panel.send("up tag_printer\nchoose BA")
+    expect panel.watch(45s) == ["warning,session:1,seconds_left:15"]
+    expect panel.send("touch\nscan STRANGER\nchoose LH") == ["refused,airline:LH,reason:busy"]
+    expect panel.watch(12.5s) == []
+    expect panel.watch(1.5s) == ["ended,session:1,reason:abandoned"]
+  })
+}
+
 test "a program that won't wipe is dead before the next session" with scenarios {
   on_machine(() => {
     var panel = Panel()
