@@ -166,9 +166,10 @@ pub fn Kiosk.handle(edit self, event: Event, now: Uptime) -> Reply? {
     result is not some(:wait(_) | :refuse(_, _)) and @choice == old @choice
   }
 
-  // Only the passenger's program gets scans and can print, and only on a printer that works.
+  // Only the passenger's program gets scans and can print, and only on a printer that works. It
+  // gets none during a warning, when they may be a stranger's.
   claim if result is some(:pass_scan(live, document)) {
-    @session == live and live.phase is not :wiping(_) and event == :scanned(document)
+    @session == live and live.phase is :active and event == :scanned(document)
   }
 
   claim if result is some(:print(live, printer, document)) {
@@ -343,6 +344,11 @@ pub fn Kiosk.advance(edit self, now: Uptime) -> Step? {
     some(:end(live, _)) => old @session == live
       and @session == Session { ..live, phase: :wiping(now) }
     else => @session == old @session
+  }
+
+  // No step reopens a session that has been warned, whoever has been at the kiosk since.
+  claim if old @session is some(held) and held.phase is not :active {
+    @session is some(kept) and kept.phase is not :active
   }
 
   // A session's number is above all the earlier ones, so a late `wiped` can't be taken for its own.

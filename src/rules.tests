@@ -83,9 +83,8 @@ fn World.cooperate(edit self) {
 }
 
 fn World.happen(edit self, event: Event) {
-  if event is :touched | :scanned(_) { @warned_at = none }
   match @kiosk.handle(event, @now) {
-    some(:pass_scan(live, _)) => expect @serving == live.slot
+    some(:pass_scan(live, _)) => expect @serving == live.slot and @warned_at is none
     some(:print(_, printer, _)) => {
       expect event is :reported(sender, _) and @serving == sender and @working.has(printer)
     }
@@ -98,6 +97,7 @@ fn World.happen(edit self, event: Event) {
 
 fn World.settle(edit self) {
   while @kiosk.advance(@now) is some(step) { @check_step(step) }
+  if @warned_at is some(at) and @now - at >= 15s { expect @serving is none }
 
   airlines = sample_config().airlines
   loaded = [0, 1, 2, 3].filter(airline => @processes[airline] is not :absent)
