@@ -13,9 +13,6 @@
   when it has shown one, so a panel that's behind in its reading leaves the passenger less time, or
   none, unless it's so far behind that it holds up the host. The alternative is a new line from the
   panel, which starts the time.
-- **Who may answer a warning?** Anyone. A touch, a scan or even a refused choice resumes the session,
-  so someone who walks up in time carries on with the last passenger's. The alternative is for the
-  panel to ask whether it's the same person, and send `cancel` if not.
 - **May the next session start while a process that the host has no right to kill is alive?** Yes,
   within 10 s, and that includes a program that the launcher runs under sudo. The alternative is to
   take the kiosk out of service until it has gone.
@@ -34,6 +31,8 @@
 4. Only the airline that I chose gets my scans or can print, and only during my session.
 5. If I walk away, my session is ended, but never without a warning and time to answer it.
 6. The loaded programs never need more memory than the kiosk has.
+7. Once I'm warned, nothing but `continue` keeps my session open, and my airline gets no scan until
+   then.
 
 ## Other rules
 - Between airlines with as many open flights, the one that leaves first wins. One that doesn't fit
@@ -42,7 +41,8 @@
   and close. With none at all, programs are only loaded when they're chosen.
 - The last passenger's program stays loaded until the next gap, unless a passenger needs its room.
 - In a gap, programs that the board doesn't call for are unloaded, and old ones are restarted, one at
-  a time. A touch on the menu ends a gap.
+  a time. A touch on the menu ends a gap. A scan or a choice during a warning puts off the next
+  gap, but a touch then doesn't.
 - A program that fails makes its airline unavailable for 1 s, then 5 s, 30 s and 5 minutes for each
   failure in a row. From the third, another airline may have its room meanwhile. Running for
   5 minutes clears the count.

@@ -15,7 +15,8 @@ Type these lines, one at a time. Qantas is loaded in place of another airline, a
     choose QF
     scan DOE/JO
 
-Then type `choose BA` and wait. You're warned after 20 seconds, and the session ends 10 later.
+Then type `choose BA` and wait. You're warned after 20 seconds, and the session ends 10 later unless you
+type `continue`.
 
 The host stops its programs and exits with 0 when its input ends (Ctrl-D), or with 1 if it loses the
 panel. A signal stops them too. Bad options or a bad config exit with 2. The log is on standard error.
@@ -47,9 +48,10 @@ The airlines with the most flights open for check-in are kept loaded, as far as 
 is loaded when it's chosen.
 
 ## The panel
-It writes these lines to the host's standard input: `choose CODE`, `touch`, `cancel`, `scan DATA`,
-`up DEVICE` and `down DEVICE`. A device is down until it's reported up. The panel has to keep reading
-while it writes or prints. The host answers on standard output, with a JSON object on each line:
+It writes these lines to the host's standard input: `choose CODE`, `touch`, `continue`, `cancel`,
+`scan DATA`, `up DEVICE` and `down DEVICE`. A device is down until it's reported up.
+The panel has to keep reading while it writes or prints.
+The host answers on standard output, with a JSON object on each line:
 
 | `event` | Other fields |
 |-|-|
@@ -61,6 +63,11 @@ while it writes or prints. The host answers on standard output, with a JSON obje
 | `resumed` | `session` |
 | `print` | `session`, `printer`, `document` |
 | `ended` | `session`, and a `reason` of `finished`, `canceled`, `abandoned` or `program_failed` |
+
+Only `continue` resumes a warned session, and the panel sends it when the passenger confirms that the
+session is theirs. **The host can't tell who confirmed,** so a stranger who does so gets the session.
+During a warning, `touch` does nothing, a scan is dropped and a choice is refused as `busy`. At any
+other time, `continue` is just a `touch`.
 
 ## An airline's program
 The host runs `LAUNCHER CODE`, and talks to it on its standard input and output.
@@ -89,7 +96,8 @@ base64 for example.
 - The menu never has bag tags, or any other service, unless its device was last reported up. It has
   all of an airline's other services, unless that program is resting after a failure.
 - Only the program of a live session gets scans or can print, and only on a printer that's up. It
-  does get each scan, and hears of each change in the devices.
+  hears of each change in the devices, and gets each scan except during a warning, when it gets none.
+- A warned session resumes just when the panel says `continue`. Nothing else puts off its end.
 - A session ends just when its passenger cancels, its own program finishes, dies or freezes, or a
   warning has gone unanswered for its full time. The reason that's given is the true one. Unless
   its program is frozen, a quiet session is warned.
@@ -130,7 +138,7 @@ so they don't rule out a panic, which would end the host and its programs.
 - That lines arrive, that a stopped process and its helpers really die, even if they're orphaned, and
   that the log holds no passenger's data.
 
-src/runs.tests checks the six rules in NOTES.md on generated runs of the whole host, on a simulated
+src/runs.tests checks the rules in NOTES.md on generated runs of the whole host, on a simulated
 machine whose programs crash, freeze, hoard data and ignore SIGTERM. src/rules.tests does the like
 for the decisions alone. src/main.tests and src/host.tests have fixed scenes, and the scripts in
 test/ use real processes.

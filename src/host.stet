@@ -119,9 +119,9 @@ fn Host.read_panel(edit self, take chunk: List<u8>) {
     if line is some(text) and panel.parse_event(text, @setup) is some(event) {
       @handle(event)
 
-      // A scan that's right behind a choice has to find its session begun. After any other line the
-      // steps wait, since a passenger's answer to the warning may be further on in this chunk.
-      if event is :chosen(_) { @take_due_steps() }
+      // A scan that's right behind an accepted choice has to find its session begun. After any
+      // other line the steps wait, since a `continue` may be further on in this chunk.
+      if event is :chosen(_) and @kiosk.choice is not none { @take_due_steps() }
     } else {
       // The line isn't logged itself, since it may hold a passenger's data.
       logbook.add("panel: ignoring a line that isn't understood")
@@ -148,6 +148,7 @@ fn Host.send_reply(edit self, reply: Reply) {
   claim match reply {
     :wait(slot) => only_notifies(:waiting(panel.Waiting { airline: @code(slot) }))
     :refuse(slot, reason) => only_notifies(:refused(panel.Refused { airline: @code(slot), reason }))
+    :resume(live) => only_notifies(:resumed(panel.Resumed { session: live.id }))
     :update_services(live) => only_orders(live.slot, :services(live.id, @kiosk.offered(live.slot)))
     :pass_scan(live, document) => only_orders(live.slot, :scan(live.id, document))
     :print(live, printer, document) => orders(live.slot, :accepted(live.id, printer))
@@ -159,6 +160,7 @@ fn Host.send_reply(edit self, reply: Reply) {
   match reply {
     :wait(slot) => @notify(:waiting(panel.Waiting { airline: @code(slot) }))
     :refuse(slot, reason) => @refuse(slot, reason)
+    :resume(live) => @notify(:resumed(panel.Resumed { session: live.id }))
     :update_services(live) =>
       @processes.send(live.slot, :services(live.id, @kiosk.offered(live.slot)))
     :pass_scan(live, document) => @processes.send(live.slot, :scan(live.id, document))
@@ -203,7 +205,6 @@ fn Host.take_step(edit self, step: Step) {
       session: live.id,
       seconds_left: @setup.seconds.warning,
     }))
-    :resume(live) => only_notifies(:resumed(panel.Resumed { session: live.id }))
     :end(live, reason) => has_ended(live, reason)
   }
 
@@ -226,7 +227,6 @@ fn Host.take_step(edit self, step: Step) {
     }
     :warn(live) =>
       @notify(:warning(panel.Warning { session: live.id, seconds_left: @setup.seconds.warning }))
-    :resume(live) => @notify(:resumed(panel.Resumed { session: live.id }))
     :end(live, reason) => @end_session(live, reason)
   }
 }

@@ -23,9 +23,9 @@ pub const timing = Timing {
 with Cast = Actors {}
 
 // The scene starts with BA and LH loaded.
-pub fn with_cast(scene: fn(HostProcess)) {
+pub fn with_cast(seconds: Timing = timing, scene: fn(HostProcess)) {
   scenarios.run(command.main, autostart: false, other_programs: _ => perform(), () => {
-    write_file("kiosk.json", json.encode(Config { ..sample_config(), seconds: timing }))
+    write_file("kiosk.json", json.encode(Config { ..sample_config(), seconds }))
     post_board([("BA", 1h), ("LH", 2h)])
     host = start_command(arguments)
     wait(1s)
@@ -42,6 +42,44 @@ test "an abandoned session is wiped, and its program carries on" with scenarios 
     expect running(ba)?.has_data == false
     wait(10s)
     expect Cast.everyone().size == 2 and living().size == 2
+  })
+}
+
+// Returns the host's notices so far, apart from menus, each as its event and any reason.
+fn events(host: HostProcess) -> List<Text> {
+  output = host.stdout()
+  output.lines()
+    .map(line => {
+      notice = json.parse(line)
+      notice.at("event").text()
+        + (notice.at("reason").opt_text().map(reason => " {reason}") else "")
+    })
+    .filter(event => event != "menu")
+}
+
+test "a touch, a scan and a choice leave a warned session to end on time" with scenarios {
+  with_cast(Timing { idle: 2s, warning: 3s }, host => {
+    host.type_text("choose BA\n")
+    wait(3s)
+    host.type_text("touch\nscan STRANGER\nchoose LH\n")
+    wait(1.9s)
+    expect events(host) == ["waiting", "began", "warning", "refused busy"]
+    wait(0.6s)
+    expect events(host)[4..] == ["ended abandoned"]
+    expect running(ba) is some(actor) and actor.heard == []
+  })
+}
+
+test "a scan that's right behind `continue` reaches the session" with scenarios {
+  with_cast(Timing { idle: 2s, warning: 3s }, host => {
+    host.type_text("choose BA\n")
+    wait(3s)
+    host.type_text("continue\nscan DOE\n")
+    wait(1.9s)
+    expect events(host) == ["waiting", "began", "warning", "resumed"]
+    expect running(ba) is some(actor) and actor.heard == ["scan 1 DOE"]
+    wait(0.4s)
+    expect events(host)[4..] == ["warning"]
   })
 }
 
@@ -64,14 +102,14 @@ test "a routine restart replaces each process, and waits for the passenger" with
 
 test "an answer to the warning counts, even if the host was held up before reading it"
     with scenarios {
-  ahead = each("", "up scanner\n", "nonsense\n")
+  ahead = each("", "up scanner\n", "nonsense\n", "choose LH\n")
   held_up = each(3s, 5s, 20s)
   with_cast(host => {
     host.type_text("choose BA\n")
     wait(10s)
     expect host.stdout().contains("warning")
     host.signal(:stop)
-    host.type_text("{ahead}touch\n")
+    host.type_text("{ahead}continue\n")
     wait(held_up)
     host.signal(:cont)
     wait(1s)
@@ -79,12 +117,12 @@ test "an answer to the warning counts, even if the host was held up before readi
   })
 }
 
-test "so does an answer that's too long to be read at once" with scenarios {
+test "so does an answer behind a scan that's too long to be read at once" with scenarios {
   with_cast(host => {
     host.type_text("choose BA\n")
     wait(10s)
     host.signal(:stop)
-    host.type_text("scan {"x".repeat(200_000)}\n")
+    host.type_text("scan {"x".repeat(200_000)}\ncontinue\n")
     wait(5s)
     host.signal(:cont)
     wait(1s)
@@ -109,7 +147,7 @@ test "a hold-up costs nobody their session, and it's still cleared afterward" (h
     wait(timing.ping)
     host.signal(:stop)
     scan = "x".repeat(1 + 1000 * Int(hold_up.scan_kb))
-    host.type_text("scan {scan}\n")
+    host.type_text("continue\nscan {scan}\n")
     wait(1s * hold_up.lasts_seconds)
     host.signal(:cont)
     wait(tick)

@@ -18,6 +18,7 @@ pub type Event =
   | chosen(Slot)
   | canceled
   | touched
+  | continued  // The passenger says that the session is theirs.
   | scanned(Text)
   | reported(Slot, Report)
   | exited(Slot)
@@ -35,6 +36,7 @@ pub type Report =
 pub type Reply =
   | wait(Slot)
   | refuse(Slot, Refusal)
+  | resume(Session)
   | update_services(Session)
   | pass_scan(Session, Text)
   | print(Session, Printer, Text)
@@ -50,7 +52,6 @@ pub type Step =
   | refuse(Slot, Refusal)
   | begin(Session)
   | warn(Session)
-  | resume(Session)
   | end(Session, EndReason)
 
 pub type Kiosk {
@@ -111,6 +112,10 @@ pub fn Kiosk.live_session(self) -> Session? {
   if @session is some(held) and held.is_live() { held } else { none }
 }
 
+fn Kiosk.warned_session(self) -> Session? {
+  if @session is some(held) and held.phase is :warned(_) { held } else { none }
+}
+
 pub fn Kiosk.is_in_gap(self, now: Uptime) -> Bool {
   @session is none and @choice is none and now - @passenger_seen_at >= @timing.gap
 }
@@ -122,6 +127,8 @@ pub fn Kiosk.handle(edit self, event: Event, now: Uptime) -> Reply? {
     if event == :exited(held.slot)
         or (held.phase is :wiping(_) and event == :reported(held.slot, :wiped(held.id))) {
       @session is none
+    } else if held.phase is :warned(_) and event is :continued {
+      @session == Session { ..held, phase: :active }
     } else {
       @session == held
         or (result is some(:end(_, _)) and @session == Session { ..held, phase: :wiping(now) })
@@ -129,6 +136,11 @@ pub fn Kiosk.handle(edit self, event: Event, now: Uptime) -> Reply? {
   } else {
     @session is none
   }
+
+  // A warned session resumes just when its passenger confirms that it's theirs.
+  claim (result is some(:resume(_)))
+    == (event is :continued and old @session is some(held) and held.phase is :warned(_))
+  claim if result is some(:resume(live)) { old @session == live }
 
   // An event ends a live session just when its passenger cancels, or its own program finishes or
   // dies. The reason says which it was, and the session is live no more.
@@ -179,10 +191,11 @@ pub fn Kiosk.handle(edit self, event: Event, now: Uptime) -> Reply? {
       and event == :reported(live.slot, :print(live.id, printer, document))
   }
 
-  // That program does get every scan and its turn at a printer, and hears when a device changes.
+  // That program does get every other scan and its turn at a printer, and hears when a device
+  // changes.
   claim if old @session is some(held) and held.phase is not :wiping(_) {
     match event {
-      :scanned(document) => result == :pass_scan(held, document)
+      :scanned(document) => held.phase is not :active or result == :pass_scan(held, document)
       :reported(slot, :print(id, printer, document)) => result
         == if slot == held.slot and id == held.id and @working.has(printer) {
           :print(held, printer, document)
@@ -207,7 +220,9 @@ pub fn Kiosk.handle(edit self, event: Event, now: Uptime) -> Reply? {
 
   // Only a passenger puts off the warning. A hold-up doesn't, since a program can cause one.
   claim @passenger_seen_at
-    == if event is :chosen(_) | :canceled | :touched | :scanned(_) {
+    == if event is :touched and (old @session)?.phase is some(:warned(_)) {
+      old @passenger_seen_at
+    } else if event is :chosen(_) | :canceled | :touched | :continued | :scanned(_) {
       now
     } else if event is :held_up(time) and @session is some(held) and held.phase is :active {
       old @passenger_seen_at - time
@@ -227,7 +242,7 @@ pub fn Kiosk.handle(edit self, event: Event, now: Uptime) -> Reply? {
     follows_event((old @programs)[slot], @programs[slot], slot, event, now)
   }
 
-  if event is :chosen(_) | :canceled | :touched | :scanned(_) { @passenger_seen_at = now }
+  if event is :chosen(_) | :canceled | :continued | :scanned(_) { @passenger_seen_at = now }
   match event {
     :ranked(ranking) => @ranking = ranking
     :device_up(device) => if @working.add(device) { return :update_services(try @live_session()) }
@@ -236,8 +251,14 @@ pub fn Kiosk.handle(edit self, event: Event, now: Uptime) -> Reply? {
     }
     :chosen(slot) => return @choose(slot, now)
     :canceled => return @cancel(now)
-    :touched => {}
-    :scanned(document) => return :pass_scan(try @live_session(), document)
+    :touched => if @warned_session() is none { @passenger_seen_at = now }
+    :continued => if @warned_session() is some(live) {
+      @session = Session { ..live, phase: :active }
+      return :resume(live)
+    }
+    :scanned(document) => if @warned_session() is none {
+      return :pass_scan(try @live_session(), document)
+    }
     :reported(slot, :ready) => @programs[slot].note_ready(now)
     :reported(slot, :pong) => @programs[slot].note_pong(now)
     :reported(slot, :print(id, printer, document)) => return @print(slot, id, printer, document)
@@ -338,9 +359,6 @@ pub fn Kiosk.advance(edit self, now: Uptime) -> Step? {
     some(:warn(live)) => old @session == live
       and live.phase is :active
       and @session == Session { ..live, phase: :warned(now) }
-    some(:resume(live)) => old @session == live
-      and live.phase is :warned(_)
-      and @session == Session { ..live, phase: :active }
     some(:end(live, _)) => old @session == live
       and @session == Session { ..live, phase: :wiping(now) }
     else => @session == old @session
@@ -358,15 +376,14 @@ pub fn Kiosk.advance(edit self, now: Uptime) -> Step? {
     @sessions_begun == old @sessions_begun
   }
 
-  // Unless its program is frozen, a quiet session is warned. It resumes just when the warning is
-  // answered, and it's ended just when the warning has gone unanswered for its full time.
+  // Unless its program is frozen, a quiet session is warned. It's ended just when the warning has
+  // gone unanswered for its full time.
   claim if old @session is some(held)
       and not has_missed_ping((old @programs)[held.slot], @timing, now) {
     seen_at = old @passenger_seen_at
     (result is some(:warn(_))) == (held.phase is :active and now - seen_at >= @timing.idle)
-      and (result is some(:resume(_))) == (held.phase is :warned(at) and seen_at >= at)
       and (result is some(:end(_, _)))
-        == (held.phase is :warned(at) and seen_at < at and now - at >= @timing.warning)
+        == (held.phase is :warned(at) and now - at >= @timing.warning)
   }
 
   // A passenger waits until their session begins, unless the airline can't serve them or their
@@ -424,7 +441,6 @@ pub fn Kiosk.advance(edit self, now: Uptime) -> Step? {
       @passenger_seen_at = now  // The wait for a program doesn't count against the passenger.
     }
     :warn(live) => @session = Session { ..live, phase: :warned(now) }
-    :resume(live) => @session = Session { ..live, phase: :active }
     :end(live, _) => @session = live.ended(now)
   }
 

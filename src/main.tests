@@ -3,6 +3,7 @@
 import json
 import tasks
 import server/scenarios { HostProcess, run_command, start_command, wait, write_file }
+import ./config { Airline }
 import ./samples { sample_config }
 import ./scenes { arguments, post_board, say }
 
@@ -103,7 +104,7 @@ test "an abandoned session is warned and then ended" with scenarios {
     var panel = Panel()
     _ = panel.send("choose BA")
     expect panel.watch(45s) == ["warning,session:1,seconds_left:15"]
-    expect panel.send("touch") == ["resumed,session:1"]
+    expect panel.send("continue") == ["resumed,session:1"]
     expect panel.watch(58s) == ["warning,session:1,seconds_left:15"]
     expect panel.watch(2s) == ["ended,session:1,reason:abandoned"]
   })
@@ -215,4 +216,53 @@ test "a session carries on while the board, a device and a second choice all com
     wait(61s)
     expect panel.ready_airlines() == "QF"
   })
+}
+
+// Returns all that the host prints for this input, on a kiosk whose only program is never ready.
+fn output_for(input: Str) -> Text {
+  var output = ""
+  scenarios.run(main, autostart: false, other_programs: _ => silent_program(), () => {
+    write_file("board.json", "[]")
+    write_file("kiosk.json", json.encode(Config {
+      memory_mb: 100,
+      airlines: [
+        Airline {
+          code: "BA",
+          name: "British Airways",
+          memory_mb: 100,
+          services: [:check_in, :bag_tags],
+        },
+      ],
+    }))
+
+    ended = run_command(arguments, input)
+    expect ended.exit_code == 0
+    output = ended.stdout
+  })
+
+  output
+}
+
+fn silent_program() -> u8 {
+  _ = tasks.sleep(24h)
+  0
+}
+
+fn menu_with(services: [Text]) -> Text {
+  `{"event":"menu","airlines":[{"code":"BA","name":"British Airways","status":"on_request",`
+    + `"services":`
+    + json.encode(copy services)
+    + "}]}\n"
+}
+
+const waiting = `{"event":"waiting","airline":"BA"}` + "\n"
+const busy = `{"event":"refused","airline":"BA","reason":"busy"}` + "\n"
+const canceled = `{"event":"refused","airline":"BA","reason":"canceled"}` + "\n"
+
+test "outside a warning, `continue` is just a touch" with scenarios {
+  (input, notices) = each(
+    ("continue\n", ""),
+    ("choose BA\ncontinue\nchoose BA\ncancel\ncontinue\n", waiting + busy + canceled),
+  )
+  expect output_for(input) == menu_with(["check_in"]) + notices
 }

@@ -40,6 +40,7 @@ pub fn parse_event(line: Str, setup: Config) -> Event? {
   match line.words().list() {
     ["choose", code] => :chosen(try setup.slot_of(code))
     ["touch"] => :touched
+    ["continue"] => :continued
     ["cancel"] => :canceled
     ["up", device] => :device_up(try Device.from_name(device))
     ["down", device] => :device_down(try Device.from_name(device))

@@ -12,6 +12,7 @@ type Move =
   | device(Device, is_up: Bool)
   | choose(Airline)
   | touch
+  | confirm
   | cancel
   | scan
   | print(Airline, Printer)
@@ -43,6 +44,10 @@ fn World.play(edit self, move: Move) {
     }
     :choose(airline) => @happen(:chosen(airline))
     :touch => @happen(:touched)
+    :confirm => {
+      @warned_at = none
+      @happen(:continued)
+    }
     :cancel => @happen(:canceled)
     :scan => @happen(:scanned("passport"))
     :print(airline, printer) => @happen(:reported(airline, :print(@session_id, printer, "tag")))
@@ -129,7 +134,7 @@ fn World.check_step(edit self, step: Step) {
       if reason is :abandoned { expect @warned_at is some(at) and @now - at >= 15s }
       @serving = none
     }
-    :ping(_) | :end_rest(_) | :refuse(_, _) | :resume(_) => {}
+    :ping(_) | :end_rest(_) | :refuse(_, _) => {}
   }
 }
 

@@ -21,6 +21,7 @@ type Seconds = Int where 1 <= it <= 15
 type Move =
   | choose(Airline)
   | touch
+  | confirm
   | cancel
   | scan
   | device(Device, is_up: Bool)
@@ -99,6 +100,7 @@ fn Onlooker.play(edit self, move: Move) {
   made_at = Clock.monotonic()
   served = @serving
   responsive = if served is some(slot) and not is_frozen(slot) { served } else { none }
+  was_warned = @is_warned
   was_free = served is none and @waiting is none
   was_offered = move is :choose(slot) and @menu[slot].status != "unavailable"
 
@@ -106,7 +108,10 @@ fn Onlooker.play(edit self, move: Move) {
   @read_notices(tick, move)
 
   // A deadline may have come just before the move did, so the move only counts from now on.
-  if move is :choose(_) | :touch | :cancel | :scan { @seen_at = max(@seen_at, made_at) }
+  if move is :choose(_) | :touch | :confirm | :cancel | :scan and not @is_warned {
+    @seen_at = max(@seen_at, made_at)
+  }
+
   @check_state()
 
   // Notices are checked as they come. These are the things that mustn't be left out. If a
@@ -117,12 +122,18 @@ fn Onlooker.play(edit self, move: Move) {
         or @serving == slot
         or running(slot) is none and @menu[slot].status == "unavailable"
     }
+    :confirm => expect not @is_warned
     :cancel => expect @serving is none and @waiting is none
     :scan => {
       readers =
         Cast.everyone().filter(actor => actor.heard.any(line => line.ends_with(" {@document()}")))
       reader = readers.first()?.slot
-      expect readers.size <= 1 and (reader == served or reader == @serving)
+      expect readers.size <= 1
+        and if was_warned or @is_warned {
+          reader is none
+        } else {
+          reader == served or reader == @serving
+        }
     }
     :print(sender, printer) => {
       copies = @printed.count(document => document == @document())
@@ -139,6 +150,7 @@ fn Onlooker.act(edit self, move: Move) {
   match move {
     :choose(slot) => @host.type_text("choose {code(slot)}\n")
     :touch => @host.type_text("touch\n")
+    :confirm => @host.type_text("continue\n")
     :cancel => @host.type_text("cancel\n")
     :scan => @host.type_text("scan {@document()}\n")
     :device(device, is_up) => {
@@ -226,7 +238,7 @@ fn Onlooker.check_notice(edit self, notice: Notice, cause: Move?) {
       @is_warned = true
     }
     "resumed" => {
-      expect @is_warned and cause is some(:choose(_) | :touch | :scan)
+      expect @is_warned and cause is some(:confirm)
       @is_warned = false
     }
     "print" => {

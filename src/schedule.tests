@@ -27,11 +27,21 @@ test "a passenger who walks away is warned, and then the session ends" {
   expect bench.wait(1s) is [:end(_, :abandoned)]
 }
 
-test "a touch or a scan answers the warning" {
+test "`continue` answers the warning, and the idle time starts again" {
   var bench = Bench([ba])
   live = bench.begin(ba)
   expect bench.wait(each(45s, 59s)) == [:warn(live)]
-  expect bench.after(each(kiosk.Event.touched, kiosk.Event.scanned("passport"))) is [:resume(_)]
+  expect bench.reply_to(:continued) is some(:resume(_))
+  expect bench.wait(44s) == []
+  expect bench.wait(1s) == [:warn(live)]
+}
+
+test "before the warning, a touch, a scan or `continue` puts it off" {
+  var bench = Bench([ba])
+  live = bench.begin(ba)
+  expect bench.wait(44s) == []
+  sign = each(kiosk.Event.touched, kiosk.Event.scanned("passport"), kiosk.Event.continued)
+  expect bench.reply_to(sign) is not some(:resume(_))
   expect bench.wait(44s) == []
   expect bench.wait(1s) == [:warn(live)]
 }
@@ -40,8 +50,8 @@ test "a hold-up doesn't undo an answer to the warning" {
   var bench = Bench([ba])
   live = bench.begin(ba)
   expect bench.wait(50s) == [:warn(live)]
-  _ = bench.reply_to(:touched)
-  expect bench.after(:held_up(1h)) is [:resume(_)]
+  expect bench.reply_to(:continued) is some(:resume(_))
+  expect bench.after(:held_up(1h)) == [:warn(live)] and bench.wait(14s) == []
 }
 
 test "a warning that comes late still lasts its full time" {

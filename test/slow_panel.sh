@@ -54,7 +54,7 @@ export PAUSE=1
 start_slow_session '{"idle": 0.2, "warning": 3, "board_poll": 0.5}'
 await logged "session 1 began"
 sleep 1.5
-send 'up scanner' touch
+send 'up scanner' continue
 await published '{"event":"resumed","session":1}'
 stop_host
 wait
@@ -63,7 +63,7 @@ echo "A passenger who is only shown the warning afterward has the rest of its ti
 start_slow_session '{"idle": 0.7, "warning": 3}'
 await published '"warning"'
 sleep 0.5
-send touch
+send continue
 await published '{"event":"resumed","session":1}'
 stop_host
 wait
