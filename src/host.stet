@@ -75,6 +75,9 @@ fn Host.serve_with_board(edit self, board_file: Path) {
 }
 
 fn Host.serve(edit self, next_board: concurrent fn() -> tasks.Next<List<Flight>>) {
+  // A write waits for the panel, and meanwhile nobody would be heard and no deadline kept.
+  claim never uses Stdout
+
   while not tasks.is_canceled() {
     @take_due_steps()
     @publish()

@@ -24,7 +24,12 @@ with Cast = Actors {}
 
 // The scene starts with BA and LH loaded.
 pub fn with_cast(seconds: Timing = timing, scene: fn(HostProcess)) {
-  scenarios.run(command.main, autostart: false, other_programs: _ => perform(), () => {
+  with_cast_of(command.main, seconds, scene)
+}
+
+// `host_main` runs the real main, perhaps on a machine that differs in some way.
+pub fn with_cast_of(host_main: concurrent fn() -> u8, seconds: Timing, scene: fn(HostProcess)) {
+  scenarios.run(host_main, autostart: false, other_programs: _ => perform(), () => {
     write_file("kiosk.json", json.encode(Config { ..sample_config(), seconds }))
     post_board([("BA", 1h), ("LH", 2h)])
     host = start_command(arguments)
