@@ -9,10 +9,9 @@
   since a busy airline may never have one.
 - **May a frozen program be stopped while a passenger is using it?** Yes, since that isn't done to
   load another. Its session is ended first.
-- **When does the time to answer a warning start?** When the host issues it. The panel doesn't say
-  when it has shown one, so a panel that's behind in its reading leaves the passenger less time, or
-  none, unless it's so far behind that it holds up the host. The alternative is a new line from the
-  panel, which starts the time.
+- **Should a line that's waiting for a slow panel be taken back when it's out of date?** No, since
+  the lines have to arrive in order. So a panel that's behind reads an old menu, perhaps with bag
+  tags, before the one without. The alternative is to drop a waiting menu when there's a newer one.
 - **May the next session start while a process that the host has no right to kill is alive?** Yes,
   within 10 s, and that includes a program that the launcher runs under sudo. The alternative is to
   take the kiosk out of service until it has gone.
@@ -33,6 +32,7 @@
 6. The loaded programs never need more memory than the kiosk has.
 7. Once I'm warned, nothing but `continue` keeps my session open, and my airline gets no scan until
    then.
+8. However slow the panel is, a warning has its full time after it's written.
 
 ## Other rules
 - Between airlines with as many open flights, the one that leaves first wins. One that doesn't fit
@@ -54,10 +54,10 @@
 - A choice is refused as busy during a session or another choice. During a wipe, it waits.
 - A scan outside a session is dropped, even while a passenger is waiting for one.
 - Only the panel can show that a passenger is still there. Nothing that a program does counts.
-- When the host is held up, as by a slow panel, only half a second of that counts against a warning
-  or a program's deadline. So an answer that comes in meanwhile still counts. The time until a
-  passenger is warned runs on regardless. A panel that holds it up again and again can stretch a
-  warning to about ten times its length.
+- When the host is held up, as by SIGSTOP, only half a second of that counts against a warning, a
+  program's deadline or a slow panel. So an answer that comes in meanwhile still counts. The time
+  until a passenger is warned runs on regardless.
+- A session counts as warned from when the warning is queued, even if it isn't written yet.
 - `accepted` means that a print job was passed to the panel, and not that paper came out.
 - A line that isn't understood is ignored. The host logs that, but never a line, a scan or a print
   job. What a program writes to standard error goes to the log as it is.
@@ -66,5 +66,6 @@
   won't let the host open standard error a second time, the host blocks on it too.
 - A print job that comes in with the panel's `down` or `cancel` is taken to have come after it.
 - A program that leaves 16 MiB of orders unread gets no more, and so is soon treated as frozen.
-- A panel that holds up the host's output for 5 s is lost.
+- When its input ends, the host stops the programs without waiting for the panel to read. After a
+  signal, the panel has 2 s to take what's waiting.
 - Nothing is saved. Sessions are numbered from 1 in each run.

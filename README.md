@@ -29,7 +29,7 @@ and services. `check_in` needs no device, `passport_check` needs the `scanner`, 
 | Name | Default | The time |
 |-|-:|-|
 | `idle` | 45 | from a passenger's last touch or scan to the warning |
-| `warning` | 15 | from the warning to the end of the session |
+| `warning` | 15 | from writing the warning to the end of the session |
 | `wipe` | 5 | for a program to confirm a wipe, before it's stopped |
 | `start` | 30 | for a program to become ready |
 | `wait` | 60 | for a choice to become a session, before it's refused |
@@ -49,9 +49,8 @@ is loaded when it's chosen.
 
 ## The panel
 It writes these lines to the host's standard input: `choose CODE`, `touch`, `continue`, `cancel`,
-`scan DATA`, `up DEVICE` and `down DEVICE`. A device is down until it's reported up.
-The panel has to keep reading while it writes or prints.
-The host answers on standard output, with a JSON object on each line:
+`scan DATA`, `up DEVICE` and `down DEVICE`. A device is down until it's reported up. The host
+answers on standard output, with a JSON object on each line:
 
 | `event` | Other fields |
 |-|-|
@@ -68,6 +67,11 @@ Only `continue` resumes a warned session, and the panel sends it when the passen
 session is theirs. **The host can't tell who confirmed,** so a stranger who does so gets the session.
 During a warning, `touch` does nothing, a scan is dropped and a choice is refused as `busy`. At any
 other time, `continue` is just a `touch`.
+
+While the panel is slow to read, the host carries on and its lines wait. They arrive whole and in
+order, even if the host's input has ended meanwhile. A warning's time starts when it's written to the
+panel's pipe. The panel is lost once it has taken nothing for 60 seconds while output waits. A pipe
+makes room a page at a time, usually 4 KiB, so the host can't see a panel take less than that.
 
 ## An airline's program
 The host runs `LAUNCHER CODE`, and talks to it on its standard input and output.

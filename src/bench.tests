@@ -41,13 +41,15 @@ pub fn Bench.wait(edit self, time: Duration) -> List<Step> {
   steps
 }
 
-// Pings are left out of the steps, and programs that aren't frozen answer them.
+// Pings are left out of the steps, and programs that aren't frozen answer them. The panel takes a
+// warning at once.
 fn Bench.settle(edit self) -> List<Step> {
   var steps = List<Step>()
   while @kiosk.advance(@now) is some(step) {
     if step is :ping(slot) {
       if not @frozen.has(slot) { _ = @reply_to(:reported(slot, :pong)) }
     } else {
+      if step is :warn(_) { _ = @reply_to(:warning_written) }
       steps.push(step)
     }
   }

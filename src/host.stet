@@ -1,7 +1,6 @@
 // The event loop. It waits for the panel, the programs, the board and the clock at once, passes
 // what happens to the Kiosk, and carries out what that decides.
 import cli
-import io
 import queue
 import tasks
 import ./board { Flight }
@@ -11,15 +10,13 @@ import ./kiosk { Event, Kiosk, Reply, Step }
 import ./lines { Lines }
 import ./logbook
 import ./menu
+import ./outbox { Outbox }
 import ./panel { Notice }
 import ./processes { Processes, log }
 import ./program { Uptime }
 import ./protocol { Order }
 import ./session { EndReason, Refusal, Session }
 import ./stopwatch { Stopwatch, tick }
-
-// How long a panel may leave its pipe full. Until it reads, no session can be warned or wiped.
-const panel_patience = 5s
 
 pub table PanelLost | message: LogLine {
   unreadable        | "can't read from the panel"
@@ -34,7 +31,6 @@ type Host {
   panel_lines: Lines,
   flights: List<Flight> = [],
   ranked_at: Uptime = 0s,
-  unsent_notices: Text = "",
   published_menu: List<menu.Entry>? = none,
 }
 
@@ -52,12 +48,21 @@ pub fn run(setup: Config, board_file: Path, launcher: cli.Setting) {
     panel_lines: Lines(),
   }
 
-  host.serve_with_board(board_file) catch lost {
-    host.processes.stop_all()
-    fail lost
-  }
+  with Outbox = outbox.Notices() {
+    // The programs are stopped first, however long the panel then takes over the last notices.
+    was_readable = outbox.write_during(() => {
+      host.serve_with_board(board_file) catch _ {
+        host.processes.stop_all()
+        return false
+      }
 
-  host.processes.stop_all()
+      host.processes.stop_all()
+      true
+    })
+
+    if not was_readable { fail PanelLost.unreadable }
+    if Outbox.bytes_waiting() > 0 and not tasks.is_canceled() { fail PanelLost.unwritable }
+  }
 }
 
 fn Host.serve_with_board(edit self, board_file: Path) {
@@ -81,15 +86,19 @@ fn Host.serve(edit self, next_board: concurrent fn() -> tasks.Next<List<Flight>>
   while not tasks.is_canceled() {
     @take_due_steps()
     @publish()
+    is_warning_queued = @kiosk.session?.phase is some(:warned(none))
     (_, input, news, _) = tasks.race(
       () => @processes.wait(),
       () => Stdin.read(1 << 16),
       () => next_board(),
-      () => tasks.sleep(tick),
+      () => if is_warning_queued { outbox.wait_for_warning(tick) } else { _ = tasks.sleep(tick) },
     )
 
     left_out = @stopwatch.count_round(Clock.monotonic())
     if left_out > 0s { @handle(:held_up(left_out)) }
+
+    // Nothing may wait between reading the clock and this, or the warning would be dated too early.
+    if is_warning_queued and not Outbox.has_warning() { @handle(:warning_written) }
 
     // A print job can't be taken back. So it, and whatever follows it, comes after the panel's
     // lines, which may say that its printer has failed or its passenger has gone.
@@ -244,13 +253,13 @@ fn Host.end_session(edit self, ended: Session, reason: EndReason) {
   @notify(:ended(panel.Ended { session: ended.id, reason }))
 }
 
-fn Host.notify(edit self, notice: Notice) {
-  claim @unsent_notices == old @unsent_notices + notice.line()
+fn Host.notify(self, notice: Notice) {
+  claim Outbox.add(notice) called and Outbox.add.calls.size == 1
 
-  @unsent_notices.add(notice.line())
+  Outbox.add(notice)
 }
 
-// Sends the panel this round's notices, and then the menu if it has changed.
+// Sends the panel the menu if it has changed, behind this round's other notices.
 fn Host.publish(edit self) {
   // The only menu that's sent is the Kiosk's as it is now, and it's sent whenever it has changed.
   claim before Host.notify(_, notice) {
@@ -265,16 +274,6 @@ fn Host.publish(edit self) {
     @notify(:menu(panel.Menu { airlines }))
     @published_menu = airlines
   }
-
-  if @unsent_notices.is_empty() { return }
-
-  // A program's time to answer is already running, so its orders can't wait behind a slow panel.
-  @processes.flush()
-  tasks.limit_waits(panel_patience, () => io.write_stdout(@unsent_notices)) catch _ {
-    if not tasks.is_canceled() { fail PanelLost.unwritable }
-  }
-
-  @unsent_notices.clear()
 }
 
 spec fn orders(slot: Slot, order: Order) -> Bool { Processes.send(slot: slot, order: order) called }

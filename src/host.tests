@@ -51,7 +51,7 @@ test "an abandoned session is wiped, and its program carries on" with scenarios 
 }
 
 // Returns the host's notices so far, apart from menus, each as its event and any reason.
-fn events(host: HostProcess) -> List<Text> {
+pub fn events(host: HostProcess) -> List<Text> {
   output = host.stdout()
   output.lines()
     .map(line => {

@@ -22,6 +22,7 @@ pub type Event =
   | scanned(Text)
   | reported(Slot, Report)
   | exited(Slot)
+  | warning_written    // The panel has taken the latest warning.
   | held_up(Duration)  // time that has passed, and that the Uptime leaves out
 
 // What a program can tell the host.
@@ -129,6 +130,8 @@ pub fn Kiosk.handle(edit self, event: Event, now: Uptime) -> Reply? {
       @session is none
     } else if held.phase is :warned(_) and event is :continued {
       @session == Session { ..held, phase: :active }
+    } else if held.phase is :warned(none) and event is :warning_written {
+      @session == Session { ..held, phase: :warned(now) }
     } else {
       @session == held
         or (result is some(:end(_, _)) and @session == Session { ..held, phase: :wiping(now) })
@@ -272,6 +275,9 @@ pub fn Kiosk.handle(edit self, event: Event, now: Uptime) -> Reply? {
       }
     }
     :exited(slot) => return @note_exit(slot, now)
+    :warning_written => if @session is some(held) and held.phase is :warned(none) {
+      @session = Session { ..held, phase: :warned(now) }
+    }
     :held_up(time) => if @session?.phase is some(:active) { @passenger_seen_at -= time }
   }
 
@@ -358,7 +364,7 @@ pub fn Kiosk.advance(edit self, now: Uptime) -> Step? {
       and fresh.phase is :active
     some(:warn(live)) => old @session == live
       and live.phase is :active
-      and @session == Session { ..live, phase: :warned(now) }
+      and @session == Session { ..live, phase: :warned(none) }
     some(:end(live, _)) => old @session == live
       and @session == Session { ..live, phase: :wiping(now) }
     else => @session == old @session
@@ -377,13 +383,13 @@ pub fn Kiosk.advance(edit self, now: Uptime) -> Step? {
   }
 
   // Unless its program is frozen, a quiet session is warned. It's ended just when the warning has
-  // gone unanswered for its full time.
+  // gone unanswered for its full time since it was written.
   claim if old @session is some(held)
       and not has_missed_ping((old @programs)[held.slot], @timing, now) {
     seen_at = old @passenger_seen_at
     (result is some(:warn(_))) == (held.phase is :active and now - seen_at >= @timing.idle)
       and (result is some(:end(_, _)))
-        == (held.phase is :warned(at) and now - at >= @timing.warning)
+        == (held.phase is :warned(some(at)) and now - at >= @timing.warning)
   }
 
   // A passenger waits until their session begins, unless the airline can't serve them or their
@@ -440,7 +446,7 @@ pub fn Kiosk.advance(edit self, now: Uptime) -> Step? {
       @last_served = fresh.slot
       @passenger_seen_at = now  // The wait for a program doesn't count against the passenger.
     }
-    :warn(live) => @session = Session { ..live, phase: :warned(now) }
+    :warn(live) => @session = Session { ..live, phase: :warned(none) }
     :end(live, _) => @session = live.ended(now)
   }
 

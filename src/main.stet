@@ -12,6 +12,7 @@ import ./config { Config }
 import ./host
 import ./kiosk { Kiosk }
 import ./logbook { Backlog }
+import ./outbox { Outbox }
 import ./processes { Processes }
 
 // Keeps the right airlines' check-in programs running on a shared kiosk.
@@ -39,7 +40,9 @@ claim never uses host.Host.notify except [
   host.Host.publish,
 ]
 
-claim never uses Stdout except [host.Host.publish, cli.read, cli.report]
+claim never uses Outbox.add except [host.Host.notify]
+claim never uses Outbox.note_written except [outbox.write_waiting]
+claim never uses Stdout except [outbox.write_waiting, cli.read, cli.report]
 claim never uses Processes.send except [host.Host.take_step, host.Host.send_reply]
 claim never uses Processes.start except [host.Host.take_step]
 claim never uses Processes.stop except [host.Host.take_step]

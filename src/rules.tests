@@ -19,6 +19,7 @@ type Move =
   | finish(Airline)
   | claim_wipe(Airline, is_stale: Bool)
   | crash(Airline)
+  | take_warning
   | cooperate
   | wait(seconds: u8)
 
@@ -32,7 +33,8 @@ type World {
   session_id: Int = 0,
   serving: Int? = none,     // the airline that a passenger is using
   holds_data: Int? = none,  // the airline that has a passenger's data
-  warned_at: Duration? = none,
+  is_warned: Bool = false,
+  warned_at: Duration? = none,  // when the panel took the warning
 }
 
 fn World.play(edit self, move: Move) {
@@ -45,7 +47,7 @@ fn World.play(edit self, move: Move) {
     :choose(airline) => @happen(:chosen(airline))
     :touch => @happen(:touched)
     :confirm => {
-      @warned_at = none
+      @forget_warning()
       @happen(:continued)
     }
     :cancel => @happen(:canceled)
@@ -55,12 +57,23 @@ fn World.play(edit self, move: Move) {
     :claim_wipe(airline, true) => @happen(:reported(airline, :wiped(@session_id - 1)))
     :claim_wipe(airline, false) => @wipe(airline)
     :crash(airline) => if @processes[airline] is not :absent { @exit(airline) }
+    :take_warning => @take_warning()
     :cooperate => @cooperate()
     :wait(seconds) => {
       @now += Duration.from_seconds(seconds)
       @settle()
     }
   }
+}
+
+fn World.take_warning(edit self) {
+  if @is_warned and @warned_at is none { @warned_at = @now }
+  @happen(:warning_written)
+}
+
+fn World.forget_warning(edit self) {
+  @is_warned = false
+  @warned_at = none
 }
 
 fn World.wipe(edit self, airline: Size) {
@@ -74,8 +87,10 @@ fn World.exit(edit self, airline: Size) {
   @happen(:exited(airline))
 }
 
-// Every program does what it was asked. It may take a round each to wipe, to exit and to load.
+// The panel catches up, and every program does what it was asked. It may take a round each to wipe,
+// to exit and to load.
 fn World.cooperate(edit self) {
+  @take_warning()
   for _ in 0..3 {
     for airline in 0..4 {
       if @processes[airline] is :dying { @exit(airline) }
@@ -89,7 +104,7 @@ fn World.cooperate(edit self) {
 
 fn World.happen(edit self, event: Event) {
   match @kiosk.handle(event, @now) {
-    some(:pass_scan(live, _)) => expect @serving == live.slot and @warned_at is none
+    some(:pass_scan(live, _)) => expect @serving == live.slot and not @is_warned
     some(:print(_, printer, _)) => {
       expect event is :reported(sender, _) and @serving == sender and @working.has(printer)
     }
@@ -127,9 +142,9 @@ fn World.check_step(edit self, step: Step) {
       @session_id = fresh.id
       @serving = fresh.slot
       @holds_data = fresh.slot
-      @warned_at = none
+      @forget_warning()
     }
-    :warn(_) => @warned_at = @now
+    :warn(_) => @is_warned = true
     :end(_, reason) => {
       if reason is :abandoned { expect @warned_at is some(at) and @now - at >= 15s }
       @serving = none

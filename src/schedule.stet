@@ -22,7 +22,8 @@ fn session_step(kiosk: Kiosk, now: Uptime) -> Step? {
   if held.is_live() and program.is_frozen(kiosk.timing, now) { return :end(held, :program_failed) }
   match held.phase {
     :active => if now - kiosk.passenger_seen_at >= kiosk.timing.idle { return :warn(held) }
-    :warned(at) => if now - at >= kiosk.timing.warning { return :end(held, :abandoned) }
+    :warned(none) => {}
+    :warned(some(at)) => if now - at >= kiosk.timing.warning { return :end(held, :abandoned) }
     :wiping(since) => if now - since >= kiosk.timing.wipe and program.stage is :running {
       return :stop(held.slot, :never_wiped)
     }

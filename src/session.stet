@@ -13,7 +13,8 @@ pub type SessionId = Int
 // has ended, and then it's being wiped.
 pub data Session { id: SessionId, slot: Slot, phase: Phase = :active }
 
-pub type Phase = active | warned(at: Uptime) | wiping(since: Uptime)
+// A warning takes effect at once, but its time only runs from when it's written to the panel.
+pub type Phase = active | warned(written_at: Uptime?) | wiping(since: Uptime)
 
 pub type EndReason = finished | canceled | abandoned | program_failed
 

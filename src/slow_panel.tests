@@ -4,7 +4,7 @@ import system
 import tasks
 import server/scenarios { HostProcess, wait }
 import ./cast { Actors, Cast, cue, living, running }
-import ./host { with_cast_of }
+import ./host { events, with_cast_of }
 import ./config { Timing }
 import ./main as command
 import ./samples { ba }
@@ -114,5 +114,94 @@ test "however the panel reads, the host carries on, and its lines arrive in orde
     wait(5s)
     expect printed(host) == tags and not host.stdout().contains("ended")
     expect host.exit_code() == if ends_input_first { 0 } else { none }
+  })
+}
+
+const hasty = Timing { idle: 2s, warning: 3s }
+
+test "a warning has its full time once the panel has taken it" (round: Round) with scenarios {
+  with_stalled_panel(hasty, host => {
+    cue(ba, "print 1 tag_printer {"x".repeat(1000 * Int(round.tag_kb))}")
+    wait(2s + 5s * round.then)
+
+    // The panel takes a page at a time as far as the warning, and leaves what's behind it.
+    cue(ba, "print 1 tag_printer {"y".repeat(5 * page)}")
+    while not host.stdout().contains(`"seconds_left":3}` + "\n") {
+      Pipe.make_room(page)
+      wait(50ms)
+    }
+
+    wait(2.9s)
+    expect running(ba)?.has_data == true
+    wait(0.5s)
+    expect running(ba)?.has_data == false
+  })
+}
+
+test "an earlier warning doesn't start the time of one that's still waiting" with scenarios {
+  with_stalled_panel(hasty, host => {
+    wait(2s)
+    host.type_text("scan STRANGER\ncontinue\n")
+    cue(ba, "print 1 tag_printer {"x".repeat(5 * page)}")
+    wait(3s)
+    Pipe.make_room(page)
+    wait(30s)
+    read_on()
+    wait(2.9s)
+    expect events(host)[2..] == ["warning", "resumed", "print", "warning"]
+    wait(0.5s)
+    expect events(host).last() == "ended abandoned" and heard() == ["accepted 1 tag_printer"]
+  })
+}
+
+test "a program's deadlines are kept while output waits" with scenarios {
+  with_stalled_panel(Timing {}, host => {
+    Cast.afflict(ba, :hoards)
+    host.type_text("cancel\n")
+    wait(4.9s)
+    expect running(ba)?.has_data == true
+    wait(0.6s)
+    expect running(ba) is none
+  })
+}
+
+test "a panel is lost only once it has taken nothing for a minute" with scenarios {
+  with_stalled_panel(Timing { idle: 1h }, host => {
+    wait(70s)  // No output is waiting yet.
+    cue(ba, "print 1 tag_printer {"x".repeat(5 * page)}")
+    for _ in 0..3 {
+      wait(59s)
+      Pipe.make_room(page)
+    }
+
+    expect host.wait_for_exit(59.9s) is none
+    expect host.wait_for_exit(2s) == 1 and living().is_empty()
+    expect host.stderr().contains("can't write to the panel")
+  })
+}
+
+test "the time that the host is held up doesn't count against the panel" with scenarios {
+  with_stalled_panel(Timing {}, host => {
+    host.type_text("cancel\n")
+    wait(1s)
+    host.signal(:stop)
+    wait(2m)
+    host.signal(:cont)
+    wait(1s)
+    read_on()
+    expect host.wait_for_exit(5s) is none and events(host).last() == "ended canceled"
+  })
+}
+
+test "after a signal, the panel has two seconds to take what's waiting" with scenarios {
+  does_read = each(false, true)
+  with_stalled_panel(Timing {}, host => {
+    cue(ba, "print 1 tag_printer LHR")
+    wait(1s)
+    host.signal(:term)
+    wait(1.5s)
+    if does_read { read_on() }
+    expect host.wait_for_exit(1s) == 143 and living().is_empty()
+    expect printed(host).has("LHR") == does_read
   })
 }

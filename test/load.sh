@@ -37,15 +37,3 @@ await logged "A3: stopping, since it's frozen"
 stop_host
 if published stolen; then fail "another airline printed"; fi
 [ "$(wc -l < log)" -lt 200 ] || fail "the log was flooded"
-
-echo "A panel that stops reading ends the host."
-mkfifo unread
-exec 4<> unread
-"$PROGRAM" --config kiosk.json --board board.json --launcher ./launch < panel > unread 2> log &
-host=$!
-exec 3> panel
-send 'up tag_printer' 'choose A4'
-await logged "can't write to the panel"
-code=0
-wait "$host" || code=$?
-[ "$code" = 1 ] || fail "the host exited with $code"

@@ -19,7 +19,7 @@ done
 LAUNCH
 chmod +x launch
 
-# This tag fills the pipe to the panel, which the runtime enlarges to 1 MiB.
+# This tag fills the pipe to the panel, even if the runtime enlarges it to 1 MiB.
 tag="print 1 tag_printer $(head -c 1048500 /dev/zero | tr '\0' x)"
 
 # Starts a session with these `seconds`. The panel reads nothing for the first four seconds.
@@ -37,7 +37,7 @@ start_slow_session() {
   send 'up tag_printer' 'choose BA'
 }
 
-echo "A program isn't blamed for the time that the panel holds up the host."
+echo "A program isn't blamed for the time that the panel takes."
 printf '%s\n' "$tag" 'done 1' > last_words
 export PAUSE=0
 start_slow_session '{"wipe": 3}'
@@ -59,10 +59,10 @@ await published '{"event":"resumed","session":1}'
 stop_host
 wait
 
-echo "A passenger who is only shown the warning afterward has the rest of its time."
-start_slow_session '{"idle": 0.7, "warning": 3}'
+echo "A warning that waits behind a tag has its full time afterward."
+start_slow_session '{"idle": 2.5, "warning": 3}'
 await published '"warning"'
-sleep 0.5
+sleep 1.8
 send continue
 await published '{"event":"resumed","session":1}'
 stop_host

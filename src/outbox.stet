@@ -1,0 +1,122 @@
+// The notices that are waiting for the panel. A task of their own writes them, so the host carries
+// on while the panel is slow to read.
+import tasks
+import ./panel { Notice }
+import ./stopwatch { tick }
+
+// A panel is lost once it has taken nothing for this long, while output waits.
+const patience = 60s
+
+// How long the output gets after a signal.
+const last_call = 2s
+
+// A pipe makes room a page at a time, so a larger write could hide that the panel is reading.
+const piece_bytes = 4096
+
+const changed = tasks.Notify.new()
+
+pub shared port Outbox = Notices { add, bytes_waiting, has_warning, next_piece, note_written }
+
+pub type Notices {
+  buffer: List<u8> = [],
+  written: Size = 0,       // how much of the buffer the panel has taken
+  warning_ends: Size = 0,  // where the latest warning does
+} where written <= buffer.size
+
+pub fn Notices.new() -> Notices { Notices {} }
+
+spec fn Notices.waiting(self) -> [u8] { @buffer[@written..] }
+
+// How many of the waiting bytes the panel has to take before it has the whole of the last warning.
+spec fn Notices.bytes_until_warned(self) -> Int { max(@warning_ends - @written, 0) }
+
+fn Notices.bytes_waiting(self) -> Size { @buffer.size - @written }
+
+fn Notices.has_warning(self) -> Bool {
+  claim result == (@bytes_until_warned() > 0)
+
+  @written < @warning_ends
+}
+
+fn Notices.add(edit self, notice: Notice) {
+  // A notice goes behind all that's waiting, and a warning isn't written until all of that is.
+  claim @waiting() == (old self).waiting() + notice.line().bytes
+  claim @bytes_until_warned()
+    == if notice is :warning(_) { @waiting().size } else { (old self).bytes_until_warned() }
+
+  @buffer.extend(notice.line())
+  if notice is :warning(_) { @warning_ends = @buffer.size }
+  changed.wake_all()
+}
+
+fn Notices.next_piece(self) -> List<u8> {
+  claim @waiting().starts_with(result)
+
+  @buffer[@written..].first_items(piece_bytes)
+}
+
+fn Notices.note_written(edit self, count: Size) {
+  require count <= @bytes_waiting()
+
+  // Only what the panel has taken is forgotten.
+  claim @waiting() == (old self).waiting()[count..]
+  claim @bytes_until_warned() == max((old self).bytes_until_warned() - count, 0)
+
+  @written += count
+
+  // Moving the rest up after every piece would take quadratic time.
+  if @written >= @bytes_waiting() {
+    self = Notices {
+      buffer: copy @buffer[@written..],
+      warning_ends: max(@warning_ends - @written, 0),
+    }
+  }
+
+  changed.wake_all()
+}
+
+// Waits up to `limit` for the last warning to be written.
+pub fn wait_for_warning(limit: Duration) {
+  _ = changed.wait_until(limit, () => not Outbox.has_warning())
+}
+
+// Writes the notices while `work` runs, and then the rest of them. If the panel is lost, `work` is
+// canceled, and what the panel didn't take is left in the Outbox.
+pub fn write_during<R: Owned>(work: fn() -> R) -> R {
+  tasks.cancel_when(
+    () => {
+      outcome = work()
+      _ = changed.wait_until(() => Outbox.bytes_waiting() == 0)
+      outcome
+    },
+    () => {
+      while changed.wait_until(() => Outbox.bytes_waiting() > 0) and write_waiting() {}
+      if tasks.is_canceled() { _ = tasks.uncanceled(last_call, () => write_waiting()) }
+    },
+  )
+}
+
+// Writes until nothing is waiting. Returns false if the panel is lost or the task is canceled
+// first.
+fn write_waiting() -> Bool {
+  // This counts tries and not the clock, so the panel isn't blamed when the host is held up.
+  var stalled = 0s
+  while Outbox.bytes_waiting() > 0 {
+    piece = Outbox.next_piece()
+
+    // A terminal may take part of a piece. The runtime counts the rest as lost if it's given up on.
+    match tasks.limit_waits(tick, () => Stdout.write_unbuffered(piece, patience.ms())) {
+      :done => {
+        Outbox.note_written(piece.size)
+        stalled = 0s
+      }
+      :timed_out | :canceled => {
+        if stalled >= patience or tasks.is_canceled() { return false }
+        stalled += tick
+      }
+      :torn(_) | :failed(_) | :malformed => return false
+    }
+  }
+
+  true
+}
