@@ -15,9 +15,6 @@
 - **May the next session start while a process that the host has no right to kill is alive?** Yes,
   within 10 s, and that includes a program that the launcher runs under sudo. The alternative is to
   take the kiosk out of service until it has gone.
-- **Should a print job be able to close the kiosk?** Today it can, when the panel takes too long to
-  read it, or is itself stuck writing a long scan. The alternative is to refuse jobs while the panel
-  is behind.
 - **Is a board with one bad row damaged?** Yes, even if that's another airline's flight with no time.
   The alternative is to skip the row, which could hide a feed that has gone wrong.
 - **Should an airline that can offer nothing stay loaded?** It does, as when it only has bag tags and
@@ -58,7 +55,9 @@
   program's deadline or a slow panel. So an answer that comes in meanwhile still counts. The time
   until a passenger is warned runs on regardless.
 - A session counts as warned from when the warning is queued, even if it isn't written yet.
-- `accepted` means that a print job was passed to the panel, and not that paper came out.
+- `accepted` means that a print job was queued for the panel, and not that paper came out. It's
+  still sent if its session ends or its printer fails meanwhile.
+- Only print jobs are refused when output is waiting. The other notices are kept, however many.
 - A line that isn't understood is ignored. The host logs that, but never a line, a scan or a print
   job. What a program writes to standard error goes to the log as it is.
 - While the log isn't being read, the host keeps up to 10,000 lines for it, drops the rest, and

@@ -72,6 +72,7 @@ While the panel is slow to read, the host carries on and its lines wait. They ar
 order, even if the host's input has ended meanwhile. A warning's time starts when it's written to the
 panel's pipe. The panel is lost once it has taken nothing for 60 seconds while output waits. A pipe
 makes room a page at a time, usually 4 KiB, so the host can't see a panel take less than that.
+A print job is `refused` if 4 MiB or more of output is already waiting in the host.
 
 ## An airline's program
 The host runs `LAUNCHER CODE`, and talks to it on its standard input and output.
@@ -101,6 +102,7 @@ base64 for example.
   all of an airline's other services, unless that program is resting after a failure.
 - Only the program of a live session gets scans or can print, and only on a printer that's up. It
   hears of each change in the devices, and gets each scan except during a warning, when it gets none.
+- Its print jobs are accepted just when their printer is up and under 4 MiB of output is waiting.
 - A warned session resumes just when the panel says `continue`. Nothing else puts off its end.
 - A session ends just when its passenger cancels, its own program finishes, dies or freezes, or a
   warning has gone unanswered for its full time. The reason that's given is the true one. Unless

@@ -22,7 +22,7 @@ pub fn Bench.begin(edit self, slot: Slot) -> Session {
   fresh
 }
 
-pub fn Bench.reply_to(edit self, event: Event) -> Reply? { @kiosk.handle(event, @now) }
+pub fn Bench.reply_to(edit self, event: Event) -> Reply? { @kiosk.handle(event, @now, 0) }
 
 // Returns the steps that follow from an event.
 pub fn Bench.after(edit self, event: Event) -> List<Step> {

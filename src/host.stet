@@ -150,8 +150,9 @@ fn Host.handle(edit self, event: Event) {
   claim Kiosk.handle(event: event) called and Kiosk.handle.calls.size == 1
   claim after Kiosk.handle returned some(reply) { Host.send_reply(reply: reply) called }
   claim before Host.send_reply(_, reply) { last Kiosk.handle returned some(reply) }
+  claim before Kiosk.handle(output_waiting: bytes) { last Outbox.bytes_waiting returned bytes }
 
-  if @kiosk.handle(event, @now()) is some(reply) { @send_reply(reply) }
+  if @kiosk.handle(event, @now(), Outbox.bytes_waiting()) is some(reply) { @send_reply(reply) }
 }
 
 fn Host.send_reply(edit self, reply: Reply) {

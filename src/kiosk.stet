@@ -11,6 +11,9 @@ import ./schedule
 import ./services { Device, Printer, Service }
 import ./session { Choice, EndReason, Refusal, Session, SessionId }
 
+// A print job is refused while this many bytes, or more, are waiting for the panel.
+const output_limit = 4 << 20
+
 pub type Event =
   | ranked(List<Slot>)  // the airlines that the board calls for, busiest first
   | device_up(Device)
@@ -121,7 +124,8 @@ pub fn Kiosk.is_in_gap(self, now: Uptime) -> Bool {
   @session is none and @choice is none and now - @passenger_seen_at >= @timing.gap
 }
 
-pub fn Kiosk.handle(edit self, event: Event, now: Uptime) -> Reply? {
+// `output_waiting` is the number of bytes that the panel has yet to take.
+pub fn Kiosk.handle(edit self, event: Event, now: Uptime, output_waiting: Size) -> Reply? {
   // A session is forgotten when its process is dead, or its program confirms the wipe that it was
   // asked for, and at no other time.
   claim if old @session is some(held) {
@@ -194,17 +198,20 @@ pub fn Kiosk.handle(edit self, event: Event, now: Uptime) -> Reply? {
       and event == :reported(live.slot, :print(live.id, printer, document))
   }
 
-  // That program does get every other scan and its turn at a printer, and hears when a device
-  // changes.
+  // That program does get every other scan and its turn at a printer, unless 4 MiB of output is
+  // waiting, and hears when a device changes.
   claim if old @session is some(held) and held.phase is not :wiping(_) {
     match event {
       :scanned(document) => held.phase is not :active or result == :pass_scan(held, document)
       :reported(slot, :print(id, printer, document)) => result
-        == if slot == held.slot and id == held.id and @working.has(printer) {
-          :print(held, printer, document)
-        } else {
-          :refuse_print(slot, id, printer)
-        }
+        == if slot == held.slot
+            and id == held.id
+            and @working.has(printer)
+            and output_waiting < 4 * 1024 * 1024 {
+              :print(held, printer, document)
+            } else {
+              :refuse_print(slot, id, printer)
+            }
       :device_up(device) => (old @working).has(device) or result == :update_services(held)
       :device_down(device) => not (old @working).has(device) or result == :update_services(held)
       else => true
@@ -264,7 +271,10 @@ pub fn Kiosk.handle(edit self, event: Event, now: Uptime) -> Reply? {
     }
     :reported(slot, :ready) => @programs[slot].note_ready(now)
     :reported(slot, :pong) => @programs[slot].note_pong(now)
-    :reported(slot, :print(id, printer, document)) => return @print(slot, id, printer, document)
+    :reported(slot, :print(id, printer, document)) => {
+      if output_waiting >= output_limit { return :refuse_print(slot, id, printer) }
+      return @print(slot, id, printer, document)
+    }
     :reported(slot, :done(id)) => if @live_session() is some(live) and live.is_named(slot, id) {
       @session = live.ended(now)
       return :end(live, :finished)

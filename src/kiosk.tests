@@ -116,6 +116,15 @@ test "the devices are lent to the chosen program, and only while its session is 
   expect bench.reply_to(:reported(ba, tag)) == :refuse_print(ba, 1, :tag_printer)
 }
 
+test "a print job is refused once 4 MiB of output is waiting" {
+  var bench = Bench([ba])
+  _ = bench.after(:device_up(:tag_printer))
+  live = bench.begin(ba)
+  job = Event.reported(ba, :print(1, :tag_printer, "LHR"))
+  expect bench.kiosk.handle(job, bench.now, 4_194_304) == :refuse_print(ba, 1, :tag_printer)
+  expect bench.kiosk.handle(job, bench.now, 4_194_303) == :print(live, :tag_printer, "LHR")
+}
+
 test "a printer that fails during a session is taken back" {
   var bench = Bench([ba])
   _ = bench.after(:device_up(:tag_printer))

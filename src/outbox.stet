@@ -30,7 +30,11 @@ spec fn Notices.waiting(self) -> [u8] { @buffer[@written..] }
 // How many of the waiting bytes the panel has to take before it has the whole of the last warning.
 spec fn Notices.bytes_until_warned(self) -> Int { max(@warning_ends - @written, 0) }
 
-fn Notices.bytes_waiting(self) -> Size { @buffer.size - @written }
+fn Notices.bytes_waiting(self) -> Size {
+  claim result == @waiting().size
+
+  @buffer.size - @written
+}
 
 fn Notices.has_warning(self) -> Bool {
   claim result == (@bytes_until_warned() > 0)

@@ -103,7 +103,7 @@ fn World.cooperate(edit self) {
 }
 
 fn World.happen(edit self, event: Event) {
-  match @kiosk.handle(event, @now) {
+  match @kiosk.handle(event, @now, 0) {
     some(:pass_scan(live, _)) => expect @serving == live.slot and not @is_warned
     some(:print(_, printer, _)) => {
       expect event is :reported(sender, _) and @serving == sender and @working.has(printer)
