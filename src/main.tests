@@ -190,6 +190,27 @@ test "a damaged board leaves the last good one in use" with scenarios {
   })
 }
 
+test "bad rows are skipped, unless the board has no others" with scenarios {
+  on_machine(() => {
+    flight = `{"airline":"QF","canceled":null,"departs":"` + "{Clock.now() + 2h}" + `"}`
+    bad_rows = `{"airline":"ZZ","departs":"TBA"},{"airline":"BA"},7`
+    write_file("board.json", "[{flight},{bad_rows}]")
+    panel = Panel()
+    wait(20s)
+    expect panel.ready_airlines() == "QF" and panel.has_logged("board: skipped 3 rows")
+    expect panel.host.stderr().count("board: ") == 1
+
+    write_file("board.json", "[7]")
+    wait(70s)
+    expect panel.ready_airlines() == "QF" and panel.has_logged("keeping the flights")
+
+    write_file("board.json", "[]")
+    wait(20s)
+    expect panel.ready_airlines() == "" and panel.has_logged("board: skipped 0 rows")
+    expect panel.host.stderr().count("skipped") == 2
+  })
+}
+
 test "a board whose disk has hung doesn't hold up a passenger" with scenarios {
   on_machine(() => {
     post_board([("BA", 1h)])
