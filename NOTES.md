@@ -15,8 +15,6 @@
 - **May the next session start while a process that the host has no right to kill is alive?** Yes,
   within 10 s, and that includes a program that the launcher runs under sudo. The alternative is to
   take the kiosk out of service until it has gone.
-- **Is a board with one bad row damaged?** Yes, even if that's another airline's flight with no time.
-  The alternative is to skip the row, which could hide a feed that has gone wrong.
 - **Should an airline that can offer nothing stay loaded?** It does, as when it only has bag tags and
   their printer is down. The alternative is to lend its room to the next on the board.
 
@@ -36,6 +34,8 @@
   is passed over for a smaller one. Flights of airlines that aren't in the config are ignored.
 - While the board is missing, damaged or hung, the last good one is used, and its flights still open
   and close. With none at all, programs are only loaded when they're chosen.
+- A byte of the board that isn't UTF-8 is read as U+FFFD. A damaged board leaves the count of skipped
+  rows as it was.
 - The last passenger's program stays loaded until the next gap, unless a passenger needs its room.
 - In a gap, programs that the board doesn't call for are unloaded, and old ones are restarted, one at
   a time. A touch on the menu ends a gap. A scan or a choice during a warning puts off the next

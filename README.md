@@ -44,6 +44,10 @@ This is a JSON file that something else keeps up to date. A delay is a later `de
 
     [{"airline": "BA", "departs": "2027-01-07T14:05:00Z", "canceled": false}]
 
+`canceled` may be null or missing, which counts as false. A row that isn't a valid flight is skipped,
+and the log gives the number of those each time that it changes. A board is damaged only if it isn't
+a JSON list, or has rows and none is valid.
+
 The airlines with the most flights open for check-in are kept loaded, as far as they fit. Any other
 is loaded when it's chosen.
 

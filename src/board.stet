@@ -1,14 +1,26 @@
 // The departure board, and the airlines whose passengers it says to expect.
+import error
 import json { Json }
 import ./config { Config, Slot, Timing }
 
 // A delay shows as a later `departs`. A feed's other fields, such as the gate, are skipped.
-pub data Flight { airline: Text, departs: Moment, canceled: Bool = false }
+pub data Flight { airline: Text, departs: Moment, canceled: Bool? = none }
 
 pub Flight is Json
 
+pub data Board { flights: List<Flight>, skipped_rows: Size }
+
+// Fails if the contents aren't a JSON list, or have rows and none is a valid flight.
+pub fn parse(contents: [u8]) -> Board {
+  // Only the rows' syntax is checked here, so that nothing in one can spoil the others.
+  rows = json.decode<List<json.RawJson>>(contents.utf8_lossy())
+  flights = rows.filter_map(row => row.decode<Flight>() catch _ { return none })
+  error.check(rows.is_empty() or not flights.is_empty(), "no row is a valid flight")
+  Board { skipped_rows: rows.size - flights.size, flights }
+}
+
 fn Flight.is_open(self, timing: Timing, now: Moment) -> Bool {
-  not @canceled and timing.check_in_closes < @departs - now <= timing.check_in_opens
+  @canceled != true and timing.check_in_closes < @departs - now <= timing.check_in_opens
 }
 
 data Demand { slot: Slot, open_flights: Size, first_departure: Moment }

@@ -1,20 +1,28 @@
 // Follows the board's file, in a task of its own, so that a hung disk can't hold up a session.
 import cores
 import io
-import json
+import system
 import tasks
-import ./board { Flight }
+import ./board { Board, Flight }
 import ./logbook
 
 // Reports the flights at every poll until it's canceled. While the file is missing or damaged it
 // reports nothing, so the last good board stays in use.
 pub fn watch(file: Path, poll: Duration, report: fn(take List<Flight>)) {
-  var was_readable = true
+  var was_readable = true, skipped_rows = 0
   loop {
     {
-      report(read_flights(file))
+      latest = read_board(file)
       if not was_readable { logbook.add("board: it can be read again") }
       was_readable = true
+      if latest.skipped_rows != skipped_rows {
+        logbook.add(
+          "board: skipped {system.unquoted_line(latest.skipped_rows.with_noun("row", "rows"))}"
+        )
+        skipped_rows = latest.skipped_rows
+      }
+
+      report(latest.flights)
     } catch problem {
       if tasks.is_canceled() { return }
       if was_readable {
@@ -29,6 +37,4 @@ pub fn watch(file: Path, poll: Duration, report: fn(take List<Flight>)) {
 }
 
 // This has no time limit, since each read that's given up on would keep a thread.
-fn read_flights(file: Path) -> List<Flight> {
-  json.decode<List<Flight>>(cores.without_blocking(() => io.read(file)))
-}
+fn read_board(file: Path) -> Board { board.parse(cores.without_blocking(() => io.read(file))) }
