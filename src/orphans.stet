@@ -18,6 +18,11 @@ pub fn Orphans.new() -> Orphans {
 // Kills the orphans, without waiting. Returns true once none is left, apart from any that the host
 // has no right to kill.
 pub fn Orphans.sweep(edit self) -> Bool {
+  // Only the system's own list can show that an orphan is gone.
+  claim if result and @can_adopt {
+    last Exec.adopted returned :ok(living) and every pid in living { (old @inherited).has(pid) }
+  }
+
   if not @can_adopt { return true }
   :ok(living) = Exec.adopted() else return false
   var is_clear = true

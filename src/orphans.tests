@@ -74,6 +74,10 @@ fn in_session(scene: fn(HostProcess)) {
   })
 }
 
+fn crash(slot: Slot) {
+  (running(slot) else panic("it's loaded")).process.signal(:kill)
+}
+
 test "choices wait behind a process that the host may not kill, until it ends" with scenarios {
   in_session(host => {
     Cast.afflict(ba, :hoards)
@@ -89,5 +93,43 @@ test "choices wait behind a process that the host may not kill, until it ends" w
     wait(1s)
     expect host.stdout().contains(`"began","session":2,"airline":"LH"`)
     expect host.stderr().count("waiting for") == 1 and host.stderr().contains("7001")
+  })
+}
+
+type Ending = hoards | freezes | crashes
+
+type Seconds = Int where 1 <= it <= 40
+
+// How long each stray lives, before it leaves the next.
+type Lives = List<Seconds> where 1 <= it.size <= 3
+
+test "however a program ends, no session follows its own until all that it left is gone" (
+  ending: Ending,
+  lives: Lives,
+) with scenarios {
+  in_session(host => {
+    Strays.add(7000)
+    match ending {
+      :hoards => Cast.afflict(ba, :hoards)
+      :freezes => Cast.afflict(ba, :freezes)
+      :crashes => crash(ba)
+    }
+
+    host.type_text("cancel\n")
+    wait(10s)
+    for generation, seconds in lives {
+      Strays.add(7001 + generation)
+      Strays.end(7000 + generation)
+      host.type_text("choose LH\n")
+      wait(1s * seconds)
+    }
+
+    expect events(host).count(event => event == "began") == 1
+    Strays.end(7000 + lives.size)
+    wait(0.5s)
+    host.type_text("choose LH\n")
+    wait(0.5s)
+    expect events(host).count(event => event == "began") == 2
+    expect host.stderr().count("waiting for") == 1
   })
 }
