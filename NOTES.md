@@ -12,15 +12,12 @@
 - **Should a line that's waiting for a slow panel be taken back when it's out of date?** No, since
   the lines have to arrive in order. So a panel that's behind reads an old menu, perhaps with bag
   tags, before the one without. The alternative is to drop a waiting menu when there's a newer one.
-- **May the next session start while a process that the host has no right to kill is alive?** Yes,
-  within 10 s, and that includes a program that the launcher runs under sudo. The alternative is to
-  take the kiosk out of service until it has gone.
 - **Should an airline that can offer nothing stay loaded?** It does, as when it only has bag tags and
   their printer is down. The alternative is to lend its room to the next on the board.
 
 ## Rules that must always hold
 1. The program that I'm using is never taken away to load another, or for a routine restart.
-2. Nobody's session starts until mine is confirmed wiped, or the process that held it is dead.
+2. Nobody's session starts until mine is confirmed wiped, or its processes are really dead.
 3. I'm never offered bag tags while their printer is unavailable, nor any service without its device.
 4. Only the airline that I chose gets my scans or can print, and only during my session.
 5. If I walk away, my session is ended, but never without a warning and time to answer it.
@@ -45,7 +42,7 @@
   5 minutes clears the count.
 - To stop a program, the host sends SIGTERM, and SIGKILL 2 s later. One that has let its input pipe
   fill up gets SIGKILL at once. It counts as dead once the processes that it started are gone too,
-  apart from any that the host has no right to kill.
+  even those that the host has no right to kill.
 - On Linux, the host adopts the orphans of every process below it, and kills them when a program
   exits. Children that it was started with are spared, but not their orphans.
 - A choice is refused as busy during a session or another choice. During a wipe, it waits.

@@ -96,6 +96,15 @@ A line from the panel or a program is UTF-8 of up to 1 MiB, with no character be
 other line break (U+0085, U+2028 or U+2029). So encode DATA that's binary or has several lines, in
 base64 for example.
 
+A program is dead only when the processes that it started are gone too, even one that the host has no
+right to kill, as under sudo. Until then its memory stays counted, and behind its unwiped session,
+choices wait and time out as usual. The log says once what the host is waiting for, and service
+returns by itself. If the host can't tell whose a process is, it waits. There are limits:
+- It only sees processes below it, and only on Linux with /proc. It doesn't see one that a daemon
+  starts for a program. On another system, one that can't be killed is given up on within 10 seconds.
+- It can still shut down, within 15 seconds. It leaves such a process running, and the next host to
+  start knows nothing of it.
+
 ## What's proved
 **The decisions,** in src/kiosk.stet and src/menu.stet, whatever events come in whatever order:
 - A program isn't stopped during its session. Until that's wiped, it's only stopped for being frozen

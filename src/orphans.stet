@@ -1,5 +1,6 @@
 // The runtime kills a program's helpers through a process that watches its tree. If that is killed
-// itself, they're left as orphans, so the host adopts them and finishes the job.
+// itself, or gives up on one that it can't kill, they're left as orphans. So the host adopts them,
+// and sees them out.
 import exec { Exec }
 
 pub type Orphans {
@@ -15,27 +16,26 @@ pub fn Orphans.new() -> Orphans {
   }
 }
 
-// Kills the orphans, without waiting. Returns true once none is left, apart from any that the host
-// has no right to kill.
-pub fn Orphans.sweep(edit self) -> Bool {
+// Kills the orphans that it may, without waiting. Returns the ids of all that were still alive, or
+// none if it can't tell.
+pub fn Orphans.sweep(edit self) -> List<Int>? {
   // Only the system's own list can show that an orphan is gone.
-  claim if result and @can_adopt {
-    last Exec.adopted returned :ok(living) and every pid in living { (old @inherited).has(pid) }
+  claim if result is some(left) and @can_adopt {
+    last Exec.adopted returned :ok(living)
+      and every pid in living { left.has(pid) or (old @inherited).has(pid) }
   }
 
-  if not @can_adopt { return true }
-  :ok(living) = Exec.adopted() else return false
-  var is_clear = true
-  for pid in living {
-    if not @inherited.has(pid) and Exec.signal_adopted(pid, :kill) is :done { is_clear = false }
-  }
+  if not @can_adopt { return List<Int>() }
+  :ok(living) = Exec.adopted() else return none
+  left = living.filter(pid => not @inherited.has(pid))
+  for pid in left { _ = Exec.signal_adopted(pid, :kill) }
 
-  :ok(dead) = Exec.unreaped() else return false
+  :ok(dead) = Exec.unreaped() else return none
   for pid in dead {
     if Exec.take_adopted(pid) is :ok(child) { _ = exec.wait_for_end(child) }
     _ = @inherited.swap_remove(pid)
   }
 
   // One that has only just died may have left orphans of its own, which weren't listed above.
-  is_clear and dead.is_empty()
+  if dead.is_empty() { left } else { none }
 }

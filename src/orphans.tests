@@ -8,11 +8,15 @@ import ./host { events, with_cast_of }
 import ./main as command
 import ./samples { ba }
 
-shared port Strays = Pids { living, add, end }
+shared port Strays = Pids { living, add, end, set_hidden }
 
-data Pids { pids: List<Int> = [] }
+data Pids { pids: List<Int> = [], are_hidden: Bool = false }
 
-fn Pids.living(self) -> List<Int> { @pids }
+fn Pids.living(self) -> List<Int>? {
+  if @are_hidden { none } else { @pids }
+}
+
+fn Pids.set_hidden(edit self, are_hidden: Bool) { @are_hidden = are_hidden }
 
 fn Pids.add(edit self, pid: Int) { @pids.push(pid) }
 
@@ -54,7 +58,7 @@ Powerless is Exec {
     :failed(:unsupported)
   }
 
-  fn adopted(self) -> Exec.adopted { :ok(Strays.living()) }
+  fn adopted(self) -> Exec.adopted { :ok(Strays.living() else return :failed(:busy)) }
 
   fn signal_adopted(self, _pid: Int, _kind: unix.SignalKind) -> Exec.signal_adopted {
     :failed(:denied)
@@ -131,5 +135,29 @@ test "however a program ends, no session follows its own until all that it left 
     wait(0.5s)
     expect events(host).count(event => event == "began") == 2
     expect host.stderr().count("waiting for") == 1
+  })
+}
+
+test "the host can still shut down while it waits" with scenarios {
+  by_signal = each(false, true)
+  in_session(host => {
+    Strays.add(7001)
+    crash(ba)
+    wait(5s)
+    if by_signal { host.signal(:term) } else { host.close_input() }
+    expect host.wait_for_exit(3s) == if by_signal { 143 } else { 0 }
+  })
+}
+
+test "the host waits while the system won't list its orphans" with scenarios {
+  in_session(host => {
+    Strays.set_hidden(true)
+    crash(ba)
+    host.type_text("cancel\nchoose LH\n")
+    wait(30s)
+    expect events(host).last() == "waiting" and host.stderr().count("waiting for") == 1
+    Strays.set_hidden(false)
+    wait(0.5s)
+    expect events(host).last() == "began"
   })
 }

@@ -14,16 +14,21 @@ import ./protocol { Order }
 // How long a program has between SIGTERM and SIGKILL.
 const grace = 2s
 
+// An orphan that's still alive this long after its program's exit is worth a line in the log.
+const time_to_die = 1s
+
 pub type Processes {
   launcher: cli.Setting,
   running: children.Children<Slot>,
   orphans: Orphans,
   outputs: Map<Slot, Output> = Map(),
-  unswept_exits: List<Slot> = [],  // held back until no orphan is left
-  early_events: List<Event> = [],  // what a flush came across
+  unswept_exits: Map<Slot, Exit> = Map(),  // held back until no orphan is left
+  early_events: List<Event> = [],          // what a flush came across
 }
 
 type Output { code: Text, lines: Lines, has_sent_bad_line: Bool = false }
+
+type Exit { code: Text, at: MonotonicTime, is_wait_logged: Bool = false }
 
 pub fn Processes.new(take launcher: cli.Setting) -> Processes {
   Processes {
@@ -73,7 +78,7 @@ pub fn Processes.stop_all(edit self) {
   @flush()
   @running.stop_all()
   tasks.uncanceled(grace, () => {
-    while not @orphans.sweep() and tasks.sleep(10ms) is :woke {}
+    while @orphans.sweep() is not some([]) and tasks.sleep(10ms) is :woke {}
   })
 }
 
@@ -131,18 +136,40 @@ pub fn Processes.take_events(edit self) -> List<Event> {
       :output(slot, chunk) => events.append(@outputs[slot].reports(slot, chunk))
       :exited(slot, ending) => {
         log(@outputs[slot].code, describe(ending.status))
+        @unswept_exits[slot] = Exit { code: @outputs[slot].code, at: Clock.monotonic() }
         _ = @outputs.swap_remove(slot)
-        @unswept_exits.push(slot)
       }
       :error(_, _) | :writable(_) => {}
     }
   }
 
-  if not @unswept_exits.is_empty() and @orphans.sweep() {
-    for slot in replace(edit @unswept_exits, []) { events.push(:exited(slot)) }
-  }
+  for slot in @take_dead() { events.push(:exited(slot)) }
 
   events
+}
+
+// Returns the programs that have exited, once no orphan is left.
+fn Processes.take_dead(edit self) -> List<Slot> {
+  claim every slot: Slot {
+    (old @unswept_exits).has(slot) == (result.has(slot) or @unswept_exits.has(slot))
+  }
+
+  claim result.is_empty() or (last Orphans.sweep returned some(left) and left.is_empty())
+
+  if @unswept_exits.is_empty() { return [] }
+  left = @orphans.sweep()
+  if left is some([]) { return replace(edit @unswept_exits, Map()).keys() }
+  for _, edit exit in @unswept_exits { exit.log_wait(left) }
+  []
+}
+
+fn Exit.log_wait(edit self, pids: List<Int>?) {
+  if @is_wait_logged or Clock.monotonic() - @at < time_to_die { return }
+  @is_wait_logged = true
+  log(@code, match pids {
+    some(left) => "waiting for processes that it may have left, and that can't be killed: {left}"
+    none => "waiting for the system to say whether it left any processes"
+  })
 }
 
 // A bad line isn't logged itself, since it may hold a passenger's data.
