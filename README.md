@@ -99,7 +99,8 @@ base64 for example.
 A program is dead only when the processes that it started are gone too, even one that the host has no
 right to kill, as under sudo. Until then its memory stays counted, and behind its unwiped session,
 choices wait and time out as usual. The log says once what the host is waiting for, and service
-returns by itself. If the host can't tell whose a process is, it waits. There are limits:
+returns by itself. If the host can't tell whose a process is, it waits. It takes a process for
+that of every program that had exited when it first saw it. There are limits:
 - It only sees processes below it, and only on Linux with /proc. It doesn't see one that a daemon
   starts for a program. On another system, one that can't be killed is given up on within 10 seconds.
 - It can still shut down, within 15 seconds. It leaves such a process running, and the next host to

@@ -6,7 +6,7 @@ import ./cast { Actors, Cast, running }
 import ./config { Slot, Timing }
 import ./host { events, with_cast_of }
 import ./main as command
-import ./samples { ba }
+import ./samples { ba, lh }
 
 shared port Strays = Pids { living, add, end, set_hidden }
 
@@ -159,5 +159,36 @@ test "the host waits while the system won't list its orphans" with scenarios {
     Strays.set_hidden(false)
     wait(0.5s)
     expect events(host).last() == "began"
+  })
+}
+
+test "a stray that may be from either of two programs is waited for by both" with scenarios {
+  in_session(host => {
+    host.signal(:stop)
+    Strays.add(7001)
+    for slot in each([ba, lh], [lh, ba]) { crash(slot) }
+    wait(1s)
+    host.signal(:cont)
+    wait(30s)
+    expect running(ba) is none and running(lh) is none
+    Strays.end(7001)
+    wait(2s)
+    expect running(ba) is not none and running(lh) is not none
+  })
+}
+
+test "one that's known to be another's doesn't hold up a program, or its session" with scenarios {
+  has_its_own = each(false, true)
+  in_session(host => {
+    Strays.add(7001)
+    crash(lh)
+    wait(5s)
+    if has_its_own { Strays.add(7002) }
+    crash(ba)
+    wait(30s)
+    expect running(lh) is none and (running(ba) is none) == has_its_own
+    host.type_text("choose BA\n")
+    wait(1s)
+    expect events(host).last() == if has_its_own { "waiting" } else { "began" }
   })
 }

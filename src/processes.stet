@@ -22,7 +22,8 @@ pub type Processes {
   running: children.Children<Slot>,
   orphans: Orphans,
   outputs: Map<Slot, Output> = Map(),
-  unswept_exits: Map<Slot, Exit> = Map(),  // held back until no orphan is left
+  unswept_exits: Map<Slot, Exit> = Map(),  // held back until their orphans are gone
+  suspects: Map<Int, List<Slot>> = Map(),  // the programs that may have left each orphan
   early_events: List<Event> = [],          // what a flush came across
 }
 
@@ -148,19 +149,40 @@ pub fn Processes.take_events(edit self) -> List<Event> {
   events
 }
 
-// Returns the programs that have exited, once no orphan is left.
+// Returns the programs that have exited, and that no living orphan can have come from.
 fn Processes.take_dead(edit self) -> List<Slot> {
   claim every slot: Slot {
     (old @unswept_exits).has(slot) == (result.has(slot) or @unswept_exits.has(slot))
   }
 
-  claim result.is_empty() or (last Orphans.sweep returned some(left) and left.is_empty())
+  claim result.is_empty()
+    or (last Orphans.sweep returned some(left) and every pid in left {
+      @suspects.get(pid) is some(slots) and every slot in result { not slots.has(slot) }
+    })
 
   if @unswept_exits.is_empty() { return [] }
-  left = @orphans.sweep()
-  if left is some([]) { return replace(edit @unswept_exits, Map()).keys() }
-  for _, edit exit in @unswept_exits { exit.log_wait(left) }
-  []
+  left = @orphans.sweep() else {
+    for _, edit exit in @unswept_exits { exit.log_wait(none) }
+    return []
+  }
+
+  // A program's watcher holds its orphans until it ends. So a new one may be from any program that
+  // has ended by now, even if that hasn't been reported yet, and from no other.
+  var ended = @unswept_exits.keys()
+  for slot, _ in @outputs {
+    if not (@running.child(slot) is some(child) and not Exec.has_ended(child)) { ended.push(slot) }
+  }
+
+  @suspects = Map.of(left, pid => (pid, @suspects.get(pid) else ended))
+
+  var dead = List<Slot>()
+  for slot, edit exit in @unswept_exits {
+    own = left.filter(pid => @suspects[pid].has(slot))
+    if own.is_empty() { dead.push(slot) } else { exit.log_wait(own) }
+  }
+
+  @unswept_exits.retain((slot, _) => not dead.has(slot))
+  dead
 }
 
 fn Exit.log_wait(edit self, pids: List<Int>?) {
