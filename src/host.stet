@@ -109,7 +109,7 @@ fn Host.serve(edit self, next_board: concurrent fn() -> tasks.Next<List<Flight>>
     for event in events { @handle(event) }
     if news is :ok(flights) { @flights = flights }
     if news is :ok(_) or @now() - @ranked_at >= @setup.seconds.board_poll { @rank_airlines() }
-    if input is :ok(chunk) { @read_panel(chunk) }
+    if input is :ok(chunk) { @read_panel(@panel_lines.feed(chunk)) }
     for event in later_events { @handle(event) }
 
     match input {
@@ -126,8 +126,12 @@ fn Host.rank_airlines(edit self) {
   @ranked_at = @now()
 }
 
-fn Host.read_panel(edit self, take chunk: List<u8>) {
-  for line in @panel_lines.feed(chunk) {
+fn Host.read_panel(edit self, lines: [Text?]) {
+  // Every line of text is parsed, and each that's understood is acted on.
+  claim panel.parse_event.calls.size == lines.count(line => line is not none)
+  claim after panel.parse_event returned some(event) { Host.handle(event: event) called }
+
+  for line in lines {
     if line is some(text) and panel.parse_event(text, @setup) is some(event) {
       @handle(event)
 

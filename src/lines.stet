@@ -19,16 +19,23 @@ pub fn Lines.feed(edit self, take chunk: List<u8>) -> List<Text?> {
     }
   }
 
-  var complete = List<Text?>()
-  loop {
-    has_line = @reader.next_from_buffer(edit chunk, false) catch streams.LineTooLong(_) {
-      complete.push(none)
-      continue
-    }
+  // It goes on until there are no more lines, and returns each once, in order.
+  claim last Lines.next returned none
+  claim result.size == Lines.next.calls.size - 1
+  claim every at, line in result { Lines.next.calls[at].result == some(some(line)) }
 
-    if not has_line { return complete }
-    complete.push(as_text(@reader.line()))
+  var complete = List<Text?>()
+  while take @next(edit chunk) is some(line) { complete.push(line) }
+  complete
+}
+
+// Takes the next line out of the chunk, as `feed` gives it, if there's a whole one.
+fn Lines.next(edit self, edit chunk: List<u8>) -> Text?? {
+  has_line = @reader.next_from_buffer(edit chunk, false) catch streams.LineTooLong(_) {
+    return some(none)
   }
+
+  if has_line { some(as_text(@reader.line())) } else { none }
 }
 
 // Besides LF, some readers break a line at a lone CR, a form feed or one of these.

@@ -287,3 +287,24 @@ test "outside a warning, `continue` is just a touch" with scenarios {
   )
   expect output_for(input) == menu_with(["check_in"]) + notices
 }
+
+test "a line behind an empty one is acted on" with scenarios {
+  expect output_for("touch\n\nup tag_printer\n")
+    == menu_with(["check_in"]) + menu_with(["check_in", "bag_tags"])
+}
+
+test "so is one behind a thousand others" with scenarios {
+  expect output_for("choose BA\n{"touch\n".repeat(1000)}cancel\n")
+    == menu_with(["check_in"]) + waiting + canceled
+}
+
+test "bag tags leave the menu, whatever comes before `down tag_printer`" with scenarios {
+  (line, count) = each(("", 1), ("touch", 1000), ("", 130_000), ("nonsense", 1), ("a\rb", 1))
+  on_machine(() => {
+    var panel = Panel()
+    between = "{line}\n".repeat(count)
+    expect panel.send("up tag_printer\n{between}down tag_printer\nchoose AF\nchoose AF")
+      == List.filled(2, "refused,airline:AF,reason:unavailable")
+    expect not panel.menu().contains("bag_tags")
+  })
+}
