@@ -103,6 +103,15 @@ pub fn write_during<R: Owned>(work: fn() -> R) -> R {
 // Writes until nothing is waiting. Returns false if the panel is lost or the task is canceled
 // first.
 fn write_waiting() -> Bool {
+  // It only writes what's next, and that only counts as written once the panel has taken it.
+  claim before Stdout.write_unbuffered(bytes, _) {
+    last Outbox.next_piece returned piece and piece == bytes
+  }
+
+  claim before Outbox.note_written(count) {
+    last Stdout.write_unbuffered(bytes, _) returned :done and count == bytes.size
+  }
+
   // This counts tries and not the clock, so the panel isn't blamed when the host is held up.
   var stalled = 0s
   while Outbox.bytes_waiting() > 0 {
