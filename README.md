@@ -99,8 +99,8 @@ base64 for example.
 A program is dead only when the processes that it started are gone too, even one that the host has no
 right to kill, as under sudo. Until then its memory stays counted, and behind its unwiped session,
 choices wait and time out as usual. The log says once what the host is waiting for, and service
-returns by itself. If the host can't tell whose a process is, it waits. It takes a process for
-that of every program that had exited when it first saw it. There are limits:
+returns by itself. If the host can't tell whose a process is, it waits. So an orphan holds up every
+program that had exited by the time the host first saw it. There are limits:
 - It only sees processes below it, and only on Linux with /proc. It doesn't see one that a daemon
   starts for a program. On another system, one that can't be killed is given up on within 10 seconds.
 - It can still shut down, within 15 seconds. It leaves such a process running, and the next host to
@@ -119,8 +119,8 @@ that of every program that had exited when it first saw it. There are limits:
 - Its print jobs are accepted just when their printer is up and under 4 MiB of output is waiting.
 - A warned session resumes just when the panel says `continue`. Nothing else puts off its end.
 - A session ends just when its passenger cancels, its own program finishes, dies or freezes, or a
-  warning has gone unanswered for its full time. The reason that's given is the true one. Unless
-  its program is frozen, a quiet session is warned.
+  warning has gone unanswered for its full time since it was reported written. The reason that's
+  given is the true one. Unless its program is frozen, a quiet session is warned.
 - A program is stopped as frozen, late to start or unwiped only once it has missed that deadline,
   and none that has missed one is left alone. It's evicted only when a program that's called for
   lacks room. It's unloaded only if it's off the board or doesn't fit with those ranked above it,
@@ -134,13 +134,18 @@ that of every program that had exited when it first saw it. There are limits:
   that's being stopped, and a restart also waits for one that's starting, and for those airlines to
   be started again. A program doesn't rest after a routine restart, an eviction or an unloading.
 
-**Carrying them out,** in src/host.stet and src/processes.stet:
+**Carrying them out,** in src/host.stet, src/processes.stet and the modules that they use:
 - Each decision is passed on to the right program and to the panel's queue. So every session that
   ends is sent a `wipe`, and every stop is asked of the process, whatever the reason.
 - While it serves, src/host.stet gives no other order or notice, and asks for no other start or
   stop. Each menu that it queues is the current one.
 - src/processes.stet has std start, stop or write to a program only when it's asked to, and reports
-  an exit only after std has.
+  an exit only after std has. On Linux it also waits until the system lists no orphan that it has
+  put down to that program.
+- The panel's queue keeps its bytes in order, and drops them only after a write has succeeded. It
+  says that a warning is waiting until the whole of the latest one is written.
+- No line that has been found in a read is dropped, and each of the panel's that's understood is
+  acted on.
 - A program's lines only speak for that program, and the panel's never do. No line that's read holds
   a line break or a character below a space.
 
@@ -155,13 +160,17 @@ so they don't rule out a panic, which would end the host and its programs.
   and keeps up with its deadlines, even behind a slow panel or a stalled log.
 - That the host's hold-ups are left out of the time that deadlines go by, and that the panel is heard
   before a print job that came with it.
+- Finding the lines, however they're split between reads, and acting on each just once and in order.
+- That the loop reports a warning as written when the queue says so, and when a slow panel is lost.
 - That lines arrive, that a stopped process and its helpers really die, even if they're orphaned, and
   that the log holds no passenger's data.
+- Which programs an orphan is put down to. One that can't be killed is only simulated.
 
 src/runs.tests checks the rules in NOTES.md on generated runs of the whole host, on a simulated
 machine whose programs crash, freeze, hoard data and ignore SIGTERM. src/rules.tests does the like
-for the decisions alone. src/main.tests and src/host.tests have fixed scenes, and the scripts in
-test/ use real processes.
+for the decisions alone. src/main.tests and src/host.tests have fixed scenes, src/slow_panel.tests
+has a slow panel, and src/orphans.tests has processes that can't be killed. The scripts in test/ use
+real processes, and so does the one in slow/, which is run by hand.
 
 ## What's checked at run time, or trusted
 The config is checked when the host starts. That a program has no process is checked at each start.
