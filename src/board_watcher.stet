@@ -1,7 +1,6 @@
 // Follows the board's file, in a task of its own, so that a hung disk can't hold up a session.
 import cores
 import io
-import system
 import tasks
 import ./board { Board, Flight }
 import ./logbook
@@ -16,10 +15,9 @@ pub fn watch(file: Path, poll: Duration, report: fn(take List<Flight>)) {
       if not was_readable { logbook.add("board: it can be read again") }
       was_readable = true
       if latest.skipped_rows != skipped_rows {
-        logbook.add(
-          "board: skipped {system.unquoted_line(latest.skipped_rows.with_noun("row", "rows"))}"
-        )
         skipped_rows = latest.skipped_rows
+        noun: LogLine = if skipped_rows == 1 { "row" } else { "rows" }
+        logbook.add("board: skipped {skipped_rows} {noun}")
       }
 
       report(latest.flights)
