@@ -31,8 +31,8 @@
   is passed over for a smaller one. Flights of airlines that aren't in the config are ignored.
 - While the board is missing, damaged or hung, the last good one is used, and its flights still open
   and close. With none at all, programs are only loaded when they're chosen.
-- A byte of the board that isn't UTF-8 is read as U+FFFD. A damaged board leaves the count of skipped
-  rows as it was.
+- A byte of the board that isn't UTF-8 is read as U+FFFD. A damaged board leaves the count of
+  skipped rows as it was.
 - The last passenger's program stays loaded until the next gap, unless a passenger needs its room.
 - In a gap, programs that the board doesn't call for are unloaded, and old ones are restarted, one at
   a time. A touch on the menu ends a gap. A scan or a choice during a warning puts off the next
@@ -45,6 +45,8 @@
   even those that the host has no right to kill.
 - On Linux, the host adopts the orphans of every process below it, and kills them when a program
   exits. Children that it was started with are spared, but not their orphans.
+- A program that crashes and leaves a process that can't be killed is treated as frozen, once it has
+  missed a ping. Routine restarts and unloading then wait until that process is gone.
 - A choice is refused as busy during a session or another choice. During a wipe, it waits.
 - A scan outside a session is dropped, even while a passenger is waiting for one.
 - Only the panel can show that a passenger is still there. Nothing that a program does counts.

@@ -92,9 +92,9 @@ The host runs `LAUNCHER CODE`, and talks to it on its standard input and output.
 | | `done N`, when the passenger has finished |
 | `wipe N` | `wiped N`, only in answer, and once the passenger's data is gone |
 
-A line from the panel or a program is UTF-8 of up to 1 MiB, with no character below a space and no
-other line break (U+0085, U+2028 or U+2029). So encode DATA that's binary or has several lines, in
-base64 for example.
+A line from the panel or a program is UTF-8 of up to 1 MiB with its ending. It has no character below
+a space and no other line break (U+0085, U+2028 or U+2029). So encode DATA that's binary or has
+several lines, in base64 for example.
 
 A program is dead only when the processes that it started are gone too, even one that the host has no
 right to kill, as under sudo. Until then its memory stays counted, and behind its unwiped session,
