@@ -117,7 +117,7 @@ program that had exited by the time the host first saw it. There are limits:
 - Only the program of a live session gets scans or can print, and only on a printer that's up. It
   hears of each change in the devices, and gets each scan except during a warning, when it gets none.
 - Its print jobs are accepted just when their printer is up and under 4 MiB of output is waiting.
-- A warned session resumes just when the panel says `continue`. Nothing else puts off its end.
+- A warned session resumes just when the panel says `continue`. No touch, scan or choice moves its end.
 - A session ends just when its passenger cancels, its own program finishes, dies or freezes, or a
   warning has gone unanswered for its full time since it was reported written. The reason that's
   given is the true one. Unless its program is frozen, a quiet session is warned.
@@ -140,12 +140,12 @@ program that had exited by the time the host first saw it. There are limits:
 - While it serves, src/host.stet gives no other order or notice, and asks for no other start or
   stop. Each menu that it queues is the current one.
 - src/processes.stet has std start, stop or write to a program only when it's asked to, and reports
-  an exit only after std has. On Linux it also waits until the system lists no orphan that it has
-  put down to that program.
+  an exit only after std has. If it can adopt orphans, it also waits until the system lists none
+  that it has put down to that program.
 - The panel's queue keeps its bytes in order, and drops them only after a write has succeeded. It
   says that a warning is waiting until the whole of the latest one is written.
-- No line that has been found in a read is dropped, and each of the panel's that's understood is
-  acted on.
+- src/lines.stet returns every line that it finds, in order. Once the loop has passed on the panel's
+  lines, each that's understood is acted on.
 - A program's lines only speak for that program, and the panel's never do. No line that's read holds
   a line break or a character below a space.
 

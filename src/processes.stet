@@ -131,6 +131,13 @@ pub fn Processes.take_events(edit self) -> List<Event> {
     }
   }
 
+  // No exit is reported without a look at the orphans.
+  claim every slot: Slot {
+    not result.has(:exited(slot))
+      or (old @early_events).has(:exited(slot))
+      or (last Processes.take_dead returned dead and dead.has(slot))
+  }
+
   var events = replace(edit @early_events, [])
   while @running.next() is some(news) {
     match take news {
