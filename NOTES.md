@@ -9,15 +9,18 @@
   since a busy airline may never have one.
 - **May a frozen program be stopped while a passenger is using it?** Yes, since that isn't done to
   load another. Its session is ended first.
-- **Should a line that's waiting for a slow panel be taken back when it's out of date?** No, since
-  the lines have to arrive in order. So a panel that's behind reads an old menu, perhaps with bag
-  tags, before the one without. The alternative is to drop a waiting menu when there's a newer one.
 - **Should an airline that can offer nothing stay loaded?** It does, as when it only has bag tags and
   their printer is down. The alternative is to lend its room to the next on the board.
+- **Is a report in time if it's read just as the time to collect or to retract runs out?** Yes, as
+  `continue` is for a warning, since the host can't tell when it was sent. So one that's a fraction
+  of a second late may start the time to collect again. No retract is ever taken back.
+- **Is a `taken` still a `touch` after the session?** Yes, so it puts off the next gap.
 
 ## Rules that must always hold
 1. The program that I'm using is never taken away to load another, or for a routine restart.
-2. Nobody's session starts until mine is confirmed wiped, or its processes are really dead.
+2. Nobody's session starts until mine is confirmed wiped, or its processes are really dead, and each
+   of my jobs on a watched printer is reported taken, failed or retracted. Neither stands in for the
+   other.
 3. I'm never offered bag tags while their printer is unavailable, nor any service without its device.
 4. Only the airline that I chose gets my scans or can print, and only during my session.
 5. If I walk away, my session is ended, but never without a warning and time to answer it.
@@ -25,6 +28,9 @@
 7. Once I'm warned, nothing but `continue` keeps my session open, and my airline gets no scan until
    then.
 8. However slow the panel is, a warning has its full time after it's written.
+9. If I finish, I have my full time to collect my paper, however slow the panel is, unless the host
+   shuts down.
+10. Only my airline hears about my paper, and only during my session.
 
 ## Other rules
 - Between airlines with as many open flights, the one that leaves first wins. One that doesn't fit
@@ -47,16 +53,20 @@
   exits. Children that it was started with are spared, but not their orphans.
 - A program that crashes and leaves a process that can't be killed is treated as frozen, once it has
   missed a ping. Routine restarts and unloading then wait until that process is gone.
-- A choice is refused as busy during a session or another choice. During a wipe, it waits.
+- A choice is refused as busy during a session or another choice. During a wipe, or while a job is
+  open, it waits, and its program is loaded meanwhile.
 - A scan outside a session is dropped, even while a passenger is waiting for one.
 - Only the panel can show that a passenger is still there. Nothing that a program does counts.
-- When the host is held up, as by SIGSTOP, only half a second of that counts against a warning, a
-  program's deadline or a slow panel. So an answer that comes in meanwhile still counts. The time
-  until a passenger is warned runs on regardless.
+- When the host is held up, as by SIGSTOP, only half a second of that counts against a warning, the
+  times to collect and to retract, a program's deadline or a slow panel. So an answer that comes in
+  meanwhile still counts. The time until a passenger is warned runs on regardless.
 - A session counts as warned from when the warning is queued, even if it isn't written yet.
 - `accepted` means that a print job was queued for the panel, and not that paper came out. It's
   still sent if its session ends or its printer fails meanwhile.
 - Only print jobs are refused when output is waiting. The other notices are kept, however many.
+- No waiting line is taken back. So a panel that's behind reads an old menu, perhaps with bag tags,
+  before the one without, and may read a retract for a job that it has already reported closed.
+- A `printed` or a `taken` that comes before `ended` is written doesn't start the time to collect.
 - A line that isn't understood is ignored. The host logs that, but never a line, a scan or a print
   job. What a program writes to standard error goes to the log as it is.
 - While the log isn't being read, the host keeps up to 10,000 lines for it, drops the rest, and
@@ -65,5 +75,6 @@
 - A print job that comes in with the panel's `down` or `cancel` is taken to have come after it.
 - A program that leaves 16 MiB of orders unread gets no more, and so is soon treated as frozen.
 - When its input ends, the host stops the programs without waiting for the panel to read. After a
-  signal, the panel has 2 s to take what's waiting.
+  signal, the panel has 2 s to take what's waiting, which includes the last retracts. A panel that's
+  lost doesn't get them.
 - Nothing is saved. Sessions are numbered from 1 in each run.
