@@ -1,7 +1,7 @@
 // What the operator says about the kiosk and its airlines.
 import json { Json }
 import time
-import ./services { Service }
+import ./services { Printer, Service }
 
 pub type Megabytes = u32 where it > 0
 pub type Period = time.Seconds where it > 0s, "must be more than 0 seconds"
@@ -23,6 +23,8 @@ pub data Timing {
   idle: Period = 45s,            // from a passenger's last touch to the warning
   warning: Period = 15s,         // from the warning to the end of the session
   wipe: Period = 5s,             // for a program to confirm a wipe
+  collect: Period = 20s,         // for a passenger who has finished to take their paper
+  retract: Period = 10s,         // for a printer to pull paper back, before it's stuck
   start: Period = 30s,           // for a program to become ready
   wait: Period = 1m,             // for a passenger's choice to become a session
   ping: Period = 5s,             // from a program's answer to the next ping
@@ -34,11 +36,17 @@ pub data Timing {
   board_poll: Period = 5s,
 } where check_in_closes < check_in_opens, "check-in has to open before it closes"
 
-pub data Config { memory_mb: Megabytes, airlines: List<Airline>, seconds: Timing = Timing {} }
+pub data Config {
+  memory_mb: Megabytes,
+  airlines: List<Airline>,
+  watched_printers: List<Printer> = [],  // those that can sense paper and pull it back
+  seconds: Timing = Timing {},
+}
   where airlines.all(airline => airline.memory_mb <= memory_mb),
     "an airline needs more memory than the kiosk has",
     Set.of(airlines.map(airline => airline.code)).size == airlines.size,
-    "two airlines have the same code"
+    "two airlines have the same code",
+    Set.of(watched_printers).size == watched_printers.size, "a watched printer is listed twice"
 
 pub Config is Json
 

@@ -17,7 +17,7 @@ test "a time that's left out has its default" {
 test "the defaults are those in README.md" {
   listed = `"idle": 45, "warning": 15, "wipe": 5, "start": 30, "wait": 60, "ping": 5, "pong": 10,`
     + `"gap": 60, "routine_restart": 14400, "check_in_opens": 10800, "check_in_closes": 1800,`
-    + `"board_poll": 5`
+    + `"board_poll": 5, "collect": 20, "retract": 10`
   expect json.decode_strict<Config>(sample.replace(`"idle": 1.5`, listed)).seconds == Timing {}
 }
 
@@ -29,4 +29,16 @@ test "a config that can't work is refused" {
   expect complaint("1.5", each("0", "-1")).contains("more than 0 seconds")
   expect complaint("idle", "check_in_opens").contains("open before it closes")
   expect complaint(`"bag_tags"`, `"bag_tags", "bag_tags"`).contains("listed twice")
+}
+
+test "no printer is watched unless it's listed, and only printers are, once each" {
+  expect json.decode_strict<Config>(sample).watched_printers == []
+  (printers, answer) = each(
+    (`[]`, "accepted"),
+    (`["tag_printer", "pass_printer"]`, "accepted"),
+    (`["scanner"]`, "must be a printer"),
+    (`["toaster"]`, "watched_printers"),
+    (`["tag_printer", "pass_printer", "tag_printer"]`, "listed twice"),
+  )
+  expect complaint(`"seconds"`, `"watched_printers": ` + printers + `, "seconds"`).contains(answer)
 }

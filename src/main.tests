@@ -164,6 +164,20 @@ test "a bad config stops the host from starting" with scenarios {
   })
 }
 
+test "so does a bad list of watched printers, or no time for paper" with scenarios {
+  (setting, named) = each(
+    (`"watched_printers": ["scanner"]`, "kiosk.json"),
+    (`"watched_printers": ["tag_printer", "tag_printer"]`, "kiosk.json"),
+    (`"watched_printers": [], "seconds": {"collect": 0}`, "collect"),
+    (`"seconds": {"retract": 0}`, "retract"),
+  )
+  on_machine(() => {
+    write_file("kiosk.json", `{"memory_mb": 1, "airlines": [], ` + setting + "}")
+    refused = run_command(arguments)
+    expect refused.exit_code == 2 and refused.stdout == "" and refused.stderr.contains(named)
+  })
+}
+
 test "the loaded programs follow the board and the clock" with scenarios {
   on_machine(() => {
     post_board([("BA", 1h), ("LH", 2h)])

@@ -2,7 +2,7 @@
 import json { Json }
 
 pub type Device = scanner | pass_printer | tag_printer
-pub type Printer = Device where it is :pass_printer | :tag_printer
+pub type Printer = Device where it is :pass_printer | :tag_printer, "must be a printer"
 
 pub table Service | needs: Device? {
   check_in        | none
