@@ -1,14 +1,15 @@
 // Drives a Kiosk by hand, with a clock that a test moves.
-import ./config { Slot }
+import ./config { Config, Slot }
 import ./kiosk { Event, Kiosk, Reply, Step }
 import ./samples { sample_config }
+import ./services { Printer }
 import ./session { Session }
 
 pub data Bench { kiosk: Kiosk, now: Duration = 0s, frozen: Set<Slot> = Set() }
 
 // Returns a kiosk whose board has these airlines, with those that fit already running.
-pub fn Bench.new(ranking: [Slot]) -> Bench {
-  var bench = Bench { kiosk: Kiosk(sample_config()) }
+pub fn Bench.new(ranking: [Slot], watched_printers: [Printer] = []) -> Bench {
+  var bench = Bench { kiosk: Kiosk(Config { ..sample_config(), watched_printers }) }
   for step in bench.after(:ranked(ranking)) {
     if step is :start(slot) { _ = bench.after(:reported(slot, :ready)) }
   }

@@ -24,7 +24,7 @@ pub data Actor {
   last_session: Int? = none,
   has_data: Bool = false,
   services: List<Text> = [],
-  heard: List<Text> = [],  // its scans, and the answers to its print jobs
+  heard: List<Text> = [],  // its scans, and what becomes of its print jobs
   cues: List<Text> = [],   // what it will say at SIGUSR1
 }
 
@@ -53,7 +53,7 @@ fn Actor.hear(edit self, line: Str) -> Text? {
       @has_data = false
       return "wiped {id}"
     }
-    ["scan" | "accepted", id, _] => {
+    ["scan" | "accepted" | "paper", id, ..] => {
       expect @session == id.to_int()
       @heard.push(line)
     }

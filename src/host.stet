@@ -135,9 +135,10 @@ fn Host.read_panel(edit self, lines: [Text?]) {
     if line is some(text) and panel.parse_event(text, @setup) is some(event) {
       @handle(event)
 
-      // A scan that's right behind an accepted choice has to find its session begun. After any
-      // other line the steps wait, since a `continue` may be further on in this chunk.
-      if event is :chosen(_) and @kiosk.choice is not none { @take_due_steps() }
+      // A scan that's right behind the line that lets a session begin has to find it begun. After
+      // any other the steps wait, since a `continue` or a report may be further on in this chunk.
+      may_begin = @kiosk.choice is not none and @kiosk.paper.open.is_empty()
+      if may_begin and event is :chosen(_) | :sensed(_, _) { @take_due_steps() }
     } else {
       // The line isn't logged itself, since it may hold a passenger's data.
       logbook.add("panel: ignoring a line that isn't understood")
@@ -168,8 +169,9 @@ fn Host.send_reply(edit self, reply: Reply) {
     :resume(live) => only_notifies(:resumed(panel.Resumed { session: live.id }))
     :update_services(live) => only_orders(live.slot, :services(live.id, @kiosk.offered(live.slot)))
     :pass_scan(live, document) => only_orders(live.slot, :scan(live.id, document))
-    :print(live, printer, document) => orders(live.slot, :accepted(live.id, printer))
-      and notifies(:print(panel.Print { session: live.id, printer, document }))
+    :pass_report(live, job, word) => only_orders(live.slot, :paper(live.id, job, word))
+    :print(live, printer, document, job) => orders(live.slot, :accepted(live.id, printer, job))
+      and notifies(:print(panel.Print { session: live.id, printer, document, job }))
     :refuse_print(slot, id, printer) => only_orders(slot, :refused(id, printer))
     :end(live, reason) => has_ended(live, reason)
   }
@@ -181,9 +183,10 @@ fn Host.send_reply(edit self, reply: Reply) {
     :update_services(live) =>
       @processes.send(live.slot, :services(live.id, @kiosk.offered(live.slot)))
     :pass_scan(live, document) => @processes.send(live.slot, :scan(live.id, document))
-    :print(live, printer, document) => {
-      @notify(:print(panel.Print { session: live.id, printer, document }))
-      @processes.send(live.slot, :accepted(live.id, printer))
+    :pass_report(live, job, word) => @processes.send(live.slot, :paper(live.id, job, word))
+    :print(live, printer, document, job) => {
+      @notify(:print(panel.Print { session: live.id, printer, document, job }))
+      @processes.send(live.slot, :accepted(live.id, printer, job))
     }
     :refuse_print(slot, id, printer) => @processes.send(slot, :refused(id, printer))
     :end(live, reason) => @end_session(live, reason)

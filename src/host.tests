@@ -9,6 +9,7 @@ import ./config { Config, Timing }
 import ./main as command
 import ./samples { ba, lh, sample_config }
 import ./scenes { arguments, post_board }
+import ./services { Printer }
 
 pub const timing = Timing {
   idle: 8s,
@@ -23,14 +24,23 @@ pub const timing = Timing {
 with Cast = Actors {}
 
 // The scene starts with BA and LH loaded.
-pub fn with_cast(seconds: Timing = timing, scene: fn(HostProcess)) {
-  with_cast_of(command.main, seconds, scene)
+pub fn with_cast(
+  seconds: Timing = timing,
+  watched_printers: [Printer] = [],
+  scene: fn(HostProcess),
+) {
+  with_cast_of(command.main, seconds, watched_printers, scene)
 }
 
 // `host_main` runs the real main, perhaps on a machine that differs in some way.
-pub fn with_cast_of(host_main: concurrent fn() -> u8, seconds: Timing, scene: fn(HostProcess)) {
+pub fn with_cast_of(
+  host_main: concurrent fn() -> u8,
+  seconds: Timing,
+  watched_printers: [Printer] = [],
+  scene: fn(HostProcess),
+) {
   scenarios.run(host_main, autostart: false, other_programs: _ => perform(), () => {
-    write_file("kiosk.json", json.encode(Config { ..sample_config(), seconds }))
+    write_file("kiosk.json", json.encode(Config { ..sample_config(), watched_printers, seconds }))
     post_board([("BA", 1h), ("LH", 2h)])
     host = start_command(arguments)
     wait(1s)

@@ -3,9 +3,10 @@
 import ./config { Config, Megabytes, Slot, Timing }
 import ./kiosk_terms {
   can_offer, can_serve, follows_event, follows_step, has_missed_ping, is_board_loaded,
-  is_called_for, is_gap, is_settled, is_time_for_routine_work, is_true_reason, owes_load,
+  is_called_for, is_gap, is_settled, is_time_for_routine_work, is_touch, is_true_reason, owes_load,
   owes_routine_work,
 }
+import ./paper { JobId, Paper, Word }
 import ./program { Program, StopReason, Uptime }
 import ./schedule
 import ./services { Device, Printer, Service }
@@ -23,6 +24,7 @@ pub type Event =
   | touched
   | continued  // The passenger says that the session is theirs.
   | scanned(Text)
+  | sensed(JobId, Word)  // the panel's report on a job
   | reported(Slot, Report)
   | exited(Slot)
   | warning_written    // The panel has taken the latest warning.
@@ -43,7 +45,8 @@ pub type Reply =
   | resume(Session)
   | update_services(Session)
   | pass_scan(Session, Text)
-  | print(Session, Printer, Text)
+  | pass_report(Session, JobId, Word)
+  | print(Session, Printer, Text, JobId?)  // Only a job on a watched printer has a number.
   | refuse_print(Slot, SessionId, Printer)
   | end(Session, EndReason)
 
@@ -61,7 +64,9 @@ pub type Step =
 pub type Kiosk {
   pub readonly memory_mb: Megabytes,
   pub readonly timing: Timing,
+  pub readonly watched_printers: List<Printer>,
   pub readonly programs: List<Program>,
+  pub readonly paper: Paper = Paper(),
   pub readonly ranking: List<Slot> = [],
   pub readonly working: Set<Device> = Set(),  // A device is down until it's reported up.
   pub readonly choice: Choice? = none,
@@ -100,6 +105,7 @@ pub fn Kiosk.new(setup: Config) -> Kiosk {
   Kiosk {
     memory_mb: setup.memory_mb,
     timing: setup.seconds,
+    watched_printers: setup.watched_printers,
     programs: setup.airlines.map(airline => Program(airline)),
   }
 }
@@ -191,7 +197,7 @@ pub fn Kiosk.handle(edit self, event: Event, now: Uptime, output_waiting: Size) 
     @session == live and live.phase is :active and event == :scanned(document)
   }
 
-  claim if result is some(:print(live, printer, document)) {
+  claim if result is some(:print(live, printer, document, _)) {
     @session == live
       and live.phase is not :wiping(_)
       and @working.has(printer)
@@ -199,19 +205,23 @@ pub fn Kiosk.handle(edit self, event: Event, now: Uptime, output_waiting: Size) 
   }
 
   // That program does get every other scan and its turn at a printer, unless 4 MiB of output is
-  // waiting, and hears when a device changes.
+  // waiting or a watched job would be the 21st that's open, and hears when a device changes.
   claim if old @session is some(held) and held.phase is not :wiping(_) {
     match event {
       :scanned(document) => held.phase is not :active or result == :pass_scan(held, document)
-      :reported(slot, :print(id, printer, document)) => result
-        == if slot == held.slot
+      :reported(slot, :print(id, printer, document)) => {
+        is_watched = @watched_printers.has(printer)
+        if slot == held.slot
             and id == held.id
             and @working.has(printer)
-            and output_waiting < 4 * 1024 * 1024 {
-              :print(held, printer, document)
-            } else {
-              :refuse_print(slot, id, printer)
-            }
+            and output_waiting < 4 * 1024 * 1024
+            and not (is_watched and (old @paper).open.size >= 20) {
+          result
+            == :print(held, printer, document, if is_watched { @paper.jobs_accepted } else { none })
+        } else {
+          result == :refuse_print(slot, id, printer)
+        }
+      }
       :device_up(device) => (old @working).has(device) or result == :update_services(held)
       :device_down(device) => not (old @working).has(device) or result == :update_services(held)
       else => true
@@ -230,9 +240,9 @@ pub fn Kiosk.handle(edit self, event: Event, now: Uptime, output_waiting: Size) 
 
   // Only a passenger puts off the warning. A hold-up doesn't, since a program can cause one.
   claim @passenger_seen_at
-    == if event is :touched and (old @session)?.phase is some(:warned(_)) {
-      old @passenger_seen_at
-    } else if event is :chosen(_) | :canceled | :touched | :continued | :scanned(_) {
+    == if is_touch(old self, event) and (old @session)?.phase is not some(:warned(_)) {
+      now
+    } else if event is :chosen(_) | :canceled | :continued | :scanned(_) {
       now
     } else if event is :held_up(time) and @session is some(held) and held.phase is :active {
       old @passenger_seen_at - time
@@ -261,13 +271,17 @@ pub fn Kiosk.handle(edit self, event: Event, now: Uptime, output_waiting: Size) 
     }
     :chosen(slot) => return @choose(slot, now)
     :canceled => return @cancel(now)
-    :touched => if @warned_session() is none { @passenger_seen_at = now }
+    :touched => @touch(now)
     :continued => if @warned_session() is some(live) {
       @session = Session { ..live, phase: :active }
       return :resume(live)
     }
     :scanned(document) => if @warned_session() is none {
       return :pass_scan(try @live_session(), document)
+    }
+    :sensed(job, word) => if @paper.note_report(job, word) {
+      if word is :taken { @touch(now) }
+      return :pass_report(try @live_session(), job, word)
     }
     :reported(slot, :ready) => @programs[slot].note_ready(now)
     :reported(slot, :pong) => @programs[slot].note_pong(now)
@@ -294,7 +308,11 @@ pub fn Kiosk.handle(edit self, event: Event, now: Uptime, output_waiting: Size) 
   none
 }
 
-// A passenger may choose while the last session is being wiped, and then waits for that.
+fn Kiosk.touch(edit self, now: Uptime) {
+  if @warned_session() is none { @passenger_seen_at = now }
+}
+
+// A passenger may choose before the last session is wiped and its paper is gone, and then waits.
 fn Kiosk.choose(edit self, slot: Slot, now: Uptime) -> Reply {
   if @choice is not none or @live_session() is not none { return :refuse(slot, :busy) }
   if @offered(slot).is_empty() { return :refuse(slot, :unavailable) }
@@ -310,12 +328,13 @@ fn Kiosk.cancel(edit self, now: Uptime) -> Reply? {
 }
 
 // The printers are lent to one program, for as long as its session is live.
-fn Kiosk.print(self, slot: Slot, id: SessionId, printer: Printer, document: Str) -> Reply {
+fn Kiosk.print(edit self, slot: Slot, id: SessionId, printer: Printer, document: Str) -> Reply {
   if @live_session() is some(live) and live.is_named(slot, id) and @working.has(printer) {
-    :print(live, printer, document)
-  } else {
-    :refuse_print(slot, id, printer)
+    if not @watched_printers.has(printer) { return :print(live, printer, document, none) }
+    if @paper.accept(id, printer) is some(job) { return :print(live, printer, document, job) }
   }
+
+  :refuse_print(slot, id, printer)
 }
 
 // A session dies with the process that held it, so there's nothing left to wipe.

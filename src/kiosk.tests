@@ -104,7 +104,7 @@ test "the devices are lent to the chosen program, and only while its session is 
 
   live = bench.begin(ba)
   expect bench.reply_to(:scanned("passport")) == :pass_scan(live, "passport")
-  expect bench.reply_to(:reported(ba, tag)) == :print(live, :tag_printer, "LHR")
+  expect bench.reply_to(:reported(ba, tag)) == :print(live, :tag_printer, "LHR", none)
   expect bench.reply_to(:reported(lh, tag)) == :refuse_print(lh, 1, :tag_printer)
 
   _ = bench.after(:canceled)
@@ -122,7 +122,7 @@ test "a print job is refused once 4 MiB of output is waiting" {
   live = bench.begin(ba)
   job = Event.reported(ba, :print(1, :tag_printer, "LHR"))
   expect bench.kiosk.handle(job, bench.now, 4_194_304) == :refuse_print(ba, 1, :tag_printer)
-  expect bench.kiosk.handle(job, bench.now, 4_194_303) == :print(live, :tag_printer, "LHR")
+  expect bench.kiosk.handle(job, bench.now, 4_194_303) == :print(live, :tag_printer, "LHR", none)
 }
 
 test "a printer that fails during a session is taken back" {

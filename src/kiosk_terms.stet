@@ -113,7 +113,7 @@ spec fn has_device_for(kiosk: Kiosk, service: Service) -> Bool {
 }
 
 // Every program that's due a ping has had it, every one at fault is being stopped, and a passenger
-// is only left waiting for a wipe or a load, and not past the limit.
+// is only left waiting for a wipe, paper or a load, and not past the limit.
 pub spec fn is_settled(kiosk: Kiosk, now: Uptime) -> Bool {
   timing = kiosk.timing
   are_programs_settled = every slot, program in kiosk.programs {
@@ -130,7 +130,7 @@ pub spec fn is_settled(kiosk: Kiosk, now: Uptime) -> Bool {
     and if kiosk.choice is some(choice) {
       now - choice.made_at < timing.wait
         and kiosk.programs.get(choice.slot) is some(chosen)
-        and (kiosk.session is not none or chosen.stage is not :running)
+        and (kiosk.session is not none or kiosk.paper.open.size > 0 or chosen.stage is not :running)
     } else {
       true
     }
@@ -155,6 +155,11 @@ pub spec fn is_board_loaded(kiosk: Kiosk) -> Bool {
   every slot, program in kiosk.programs {
     program.stage is not :unloaded or not has_place_on_board(kiosk, slot)
   }
+}
+
+pub spec fn is_touch(kiosk: Kiosk, event: Event) -> Bool {
+  event is :touched
+    or (event is :sensed(id, :taken) and any job in kiosk.paper.open { job.id == id })
 }
 
 pub spec fn is_gap(kiosk: Kiosk, now: Uptime) -> Bool {

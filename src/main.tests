@@ -4,8 +4,9 @@ import json
 import tasks
 import server/scenarios { HostProcess, run_command, start_command, wait, write_file }
 import ./config { Airline }
-import ./samples { sample_config }
+import ./samples { both_printers, sample_config }
 import ./scenes { arguments, post_board, say }
+import ./services { Printer }
 
 // Prints a bag tag for each scan, apart from a few scans that tell it how to behave.
 fn airline_program() -> u8 {
@@ -254,7 +255,7 @@ test "a session carries on while the board, a device and a second choice all com
 }
 
 // Returns all that the host prints for this input, on a kiosk whose only program is never ready.
-fn output_for(input: Str) -> Text {
+fn output_for(input: Str, watched_printers: [Printer] = []) -> Text {
   var output = ""
   scenarios.run(main, autostart: false, other_programs: _ => silent_program(), () => {
     write_file("board.json", "[]")
@@ -268,6 +269,7 @@ fn output_for(input: Str) -> Text {
           services: [:check_in, :bag_tags],
         },
       ],
+      watched_printers,
     }))
 
     ended = run_command(arguments, input)
@@ -300,6 +302,12 @@ test "outside a warning, `continue` is just a touch" with scenarios {
     ("choose BA\ncontinue\nchoose BA\ncancel\ncontinue\n", waiting + busy + canceled),
   )
   expect output_for(input) == menu_with(["check_in"]) + notices
+}
+
+test "a report on a job that isn't open changes nothing" with scenarios {
+  input = "printed 1\ntaken 1\nchoose BA\nfailed 2\nretracted 0\ncancel\nup tag_printer\n"
+  expect output_for(input, both_printers)
+    == menu_with(["check_in"]) + waiting + canceled + menu_with(["check_in", "bag_tags"])
 }
 
 test "a line behind an empty one is acted on" with scenarios {

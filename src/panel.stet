@@ -4,6 +4,7 @@ import time
 import ./config { Config }
 import ./kiosk { Event }
 import ./menu
+import ./paper { JobId, Word }
 import ./services { Device }
 import ./session { EndReason, Refusal, SessionId }
 
@@ -24,7 +25,7 @@ pub data Refused { airline: Text, reason: Refusal }
 pub data Began { session: SessionId, airline: Text }
 pub data Warning { session: SessionId, seconds_left: time.Seconds }
 pub data Resumed { session: SessionId }
-pub data Print { session: SessionId, printer: Device, document: Text }
+pub data Print { session: SessionId, printer: Device, document: Text, job: JobId? }
 pub data Ended { session: SessionId, reason: EndReason }
 
 pub Notice is Json { tag = :member("event") }
@@ -45,6 +46,7 @@ pub fn parse_event(line: Str, setup: Config) -> Event? {
     ["cancel"] => :canceled
     ["up", device] => :device_up(try Device.from_name(device))
     ["down", device] => :device_down(try Device.from_name(device))
+    [word, job] => :sensed(try job.to_int(), try Word.from_name(word))
     else => none
   }
 }

@@ -1,5 +1,6 @@
 // The lines that pass between the host and an airline's program.
 import ./kiosk { Report }
+import ./paper { JobId, Word }
 import ./services { Device, Printer, Service }
 import ./session { SessionId }
 
@@ -9,8 +10,9 @@ pub type Order =
   | begin(SessionId, List<Service>)
   | services(SessionId, List<Service>)
   | scan(SessionId, Text)
-  | accepted(SessionId, Printer)
+  | accepted(SessionId, Printer, JobId?)
   | refused(SessionId, Printer)
+  | paper(SessionId, JobId, Word)
   | wipe(SessionId)
 
 pub fn Order.line(self) -> Text {
@@ -19,8 +21,10 @@ pub fn Order.line(self) -> Text {
     :begin(id, offered) => "begin {id}{as_words(offered)}\n"
     :services(id, offered) => "services {id}{as_words(offered)}\n"
     :scan(id, document) => "scan {id} {document}\n"
-    :accepted(id, printer) => "accepted {id} {printer.name}\n"
+    :accepted(id, printer, none) => "accepted {id} {printer.name}\n"
+    :accepted(id, printer, some(job)) => "accepted {id} {printer.name} {job}\n"
     :refused(id, printer) => "refused {id} {printer.name}\n"
+    :paper(id, job, word) => "paper {id} {job} {word.name}\n"
     :wipe(id) => "wipe {id}\n"
   }
 }

@@ -105,7 +105,7 @@ fn World.cooperate(edit self) {
 fn World.happen(edit self, event: Event) {
   match @kiosk.handle(event, @now, 0) {
     some(:pass_scan(live, _)) => expect @serving == live.slot and not @is_warned
-    some(:print(_, printer, _)) => {
+    some(:print(_, printer, _, _)) => {
       expect event is :reported(sender, _) and @serving == sender and @working.has(printer)
     }
     some(:end(_, _)) => @serving = none

@@ -1,11 +1,13 @@
 // A kiosk for the other tests. It has room for two of BA, LH and AF, or for QF alone.
 import ./config { Airline, Config }
-import ./services { Service }
+import ./services { Printer, Service }
 
 pub const ba = 0
 pub const lh = 1
 pub const af = 2
 pub const qf = 3
+
+pub const both_printers: List<Printer> = [:pass_printer, :tag_printer]
 
 pub fn sample_config() -> Config {
   Config {

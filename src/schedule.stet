@@ -46,7 +46,8 @@ fn health_step(kiosk: Kiosk, now: Uptime) -> Step? {
 fn choice_step(kiosk: Kiosk, now: Uptime) -> Step? {
   choice = try kiosk.choice
   if kiosk.offered(choice.slot).is_empty() { return :refuse(choice.slot, :unavailable) }
-  if kiosk.session is none and kiosk.programs[choice.slot].stage is :running {
+  is_cleared = kiosk.session is none and kiosk.paper.open.is_empty()
+  if is_cleared and kiosk.programs[choice.slot].stage is :running {
     return :begin(Session { id: kiosk.sessions_begun + 1, slot: choice.slot })
   }
 

@@ -2,7 +2,7 @@
 import ./config { Slot }
 import ./program { Uptime }
 
-// A passenger who is waiting for a program to load, or for the last session to be wiped.
+// A passenger who is waiting for a program to load, or for the last session's wipe and paper.
 pub data Choice { slot: Slot, made_at: Uptime }
 
 pub type Refusal = busy | unavailable | canceled | timed_out

@@ -1,0 +1,41 @@
+// The passes and tags on the watched printers, from when each is accepted until it has left the
+// slot.
+import ./services { Printer }
+import ./session { SessionId }
+
+const max_open_jobs = 20
+
+pub type JobId = Int
+
+// What the panel can say about a job. Any word but `printed` closes it.
+pub type Word = printed | taken | failed | retracted
+
+pub data Job { id: JobId, session: SessionId, printer: Printer, is_printed: Bool = false }
+
+pub type Paper {
+  pub readonly open: List<Job> = [],  // in order of number
+  pub readonly jobs_accepted: Size = 0,
+}
+
+pub fn Paper.new() -> Paper { Paper {} }
+
+// Returns none if too many jobs are open.
+pub fn Paper.accept(edit self, session_id: SessionId, printer: Printer) -> JobId? {
+  if @open.size >= max_open_jobs { return none }
+  @jobs_accepted += 1
+  @open.push(Job { id: @jobs_accepted, session: session_id, printer })
+  @jobs_accepted
+}
+
+// Returns whether the report counts.
+pub fn Paper.note_report(edit self, id: JobId, word: Word) -> Bool {
+  at = @open.find_where(job => job.id == id) else return false
+  if word is :printed {
+    if @open[at].is_printed { return false }
+    @open[at].is_printed = true
+  } else {
+    @open.retain(job => job.id != id)
+  }
+
+  true
+}

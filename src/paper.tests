@@ -1,0 +1,138 @@
+// These tests follow paper through the whole host, or through a Kiosk on the Bench.
+import json
+import server/scenarios { HostProcess, wait }
+import ./bench { Bench }
+import ./cast { Actors, Cast, cue, running }
+import ./config { Slot, Timing }
+import ./host { with_cast }
+import ./samples { ba, both_printers, lh, qf }
+
+with Cast = Actors {}
+
+type Panel { host: HostProcess, lines_read: Size = 0 }
+
+// Returns the notices that come in that time, each as its event and any reason or job.
+fn Panel.watch(edit self, time: Duration) -> List<Text> {
+  wait(time)
+  output = @host.stdout()
+  fresh = output.lines()[@lines_read..]
+  @lines_read += fresh.size
+  fresh.map(line => {
+    notice = json.parse(line)
+    notice.at("event").text()
+      + (notice.at("reason").opt_text().map(reason => " {reason}") else "")
+      + (notice.at("job").opt_int().map(job => " {job}") else "")
+  })
+}
+
+fn Panel.send(edit self, lines: Str, then: Duration = 0.1s) -> List<Text> {
+  @host.type_text("{lines}\n")
+  @watch(then)
+}
+
+fn Panel.hear_ba_say(edit self, lines: Str, then: Duration = 0.1s) -> List<Text> {
+  cue(ba, lines)
+  @watch(then)
+}
+
+// The scene starts a tenth of a second into BA's session, with both printers watched and up.
+fn in_session(seconds: Timing, scene: fn(edit Panel)) {
+  with_cast(seconds, both_printers, host => {
+    var panel = Panel { host }
+    _ = panel.send("up pass_printer\nup tag_printer\nchoose BA")
+    scene(edit panel)
+  })
+}
+
+fn heard(slot: Slot) -> List<Text> { (running(slot) else panic("it's running")).heard }
+
+const pass = "print 1 pass_printer DOE"
+const tag = "print 1 tag_printer DOE"
+
+test "an airline hears about its paper, and the next session waits for the last tag"
+    with scenarios {
+  in_session(Timing {}, panel => {
+    expect panel.hear_ba_say("{pass}\n{tag}") == ["print 1", "print 2"]
+    expect panel.send("printed 1\nprinted 1\nfailed 2\ntaken 2\ntaken 1") == []
+    expect panel.hear_ba_say("{tag}\ndone 1") == ["print 3", "ended finished"]
+    expect panel.send("choose LH", then: 5s) == ["waiting"]
+    expect panel.send("taken 3", then: 30s) == ["began"]
+    cue(lh, "print 2 pass_printer ROE")
+    expect panel.watch(1s) == ["print 4"] and heard(lh) == ["accepted 2 pass_printer 4"]
+    expect heard(ba) == [
+      "accepted 1 pass_printer 1",
+      "accepted 1 tag_printer 2",
+      "paper 1 1 printed",
+      "paper 1 2 failed",
+      "paper 1 1 taken",
+      "accepted 1 tag_printer 3",
+    ]
+  })
+}
+
+test "a scan that's right behind the last report reaches the next session" with scenarios {
+  in_session(Timing {}, panel => {
+    _ = panel.hear_ba_say("{tag}\ndone 1")
+    expect panel.send("choose LH\nscan EARLY\ntaken 1\nscan ROE") == ["waiting", "began"]
+    expect heard(lh) == ["scan 2 ROE"]
+  })
+}
+
+// Returns a kiosk on which BA has session 1, and has printed this many tags on a watched printer.
+fn bench_with_tags(count: Size) -> Bench {
+  var bench = Bench([ba, lh], watched_printers: [:tag_printer])
+  for printer in both_printers { _ = bench.after(:device_up(printer)) }
+  _ = bench.begin(ba)
+  for job in 1..=count { expect bench.print(:tag_printer) == "job {job}" }
+  bench
+}
+
+fn Bench.print(edit self, printer: Printer) -> Text {
+  match @reply_to(:reported(ba, :print(1, printer, "DOE"))) {
+    some(:print(_, _, _, some(job))) => "job {job}"
+    some(:print(_, _, _, none)) => "unwatched"
+    some(:refuse_print(_, _, _)) => "refused"
+    else => panic("a print job wasn't answered")
+  }
+}
+
+test "twenty jobs may be open, and no other job takes a number or a place" {
+  var bench = bench_with_tags(20)
+  expect bench.print(:tag_printer) == "refused" and bench.print(:pass_printer) == "unwatched"
+  _ = bench.after(:sensed(7, :printed))
+  expect bench.print(:tag_printer) == "refused"
+  _ = bench.after(:sensed(7, each(Word.taken, Word.failed, Word.retracted)))
+  expect bench.print(:pass_printer) == "unwatched" and bench.print(:tag_printer) == "job 21"
+  expect bench.print(:tag_printer) == "refused"
+}
+
+test "neither a wipe, a death nor `down` closes a job" {
+  var bench = bench_with_tags(1)
+  _ = bench.after(:reported(ba, :done(1)))
+  expect bench.after(:chosen(lh)) == [] and bench.after(:device_down(:tag_printer)) == []
+  expect bench.after(:reported(ba, :wiped(1))) == [] and bench.after(:exited(ba)) == []
+  expect bench.after(:sensed(1, :printed)) == [] and bench.after(:sensed(2, :taken)) == []
+  expect bench.after(:sensed(1, each(Word.taken, Word.failed, Word.retracted))) is [:begin(_)]
+}
+
+test "an empty slot doesn't stand in for a wipe" {
+  var bench = bench_with_tags(1)
+  _ = bench.after(:reported(ba, :done(1)))
+  expect bench.after(:chosen(lh)) == [] and bench.after(:sensed(1, :taken)) == []
+  expect bench.after(:reported(ba, :wiped(1))) is [:begin(_)]
+}
+
+test "the next passenger's program is loaded while there's paper in the slot" {
+  var bench = bench_with_tags(1)
+  _ = bench.after(:reported(ba, :done(1))) + bench.after(:reported(ba, :wiped(1)))
+  expect bench.after(:chosen(qf)) == [:stop(lh, :evicted), :stop(ba, :evicted)]
+  expect bench.after(:exited(lh)) + bench.after(:exited(ba)) == [:start(qf)]
+  expect bench.after(:reported(qf, :ready)) == []
+}
+
+test "only a `taken` that counts puts off the warning" {
+  var bench = bench_with_tags(1)
+  (job, word) = (each(1, 2), each(Word.all))
+  _ = bench.wait(44s) + bench.after(:sensed(job, word))
+  expect bench.wait(44s).is_empty() == (job == 1 and word is :taken)
+}
