@@ -12,6 +12,7 @@ import ./logbook
 import ./menu
 import ./outbox { Outbox }
 import ./panel { Notice }
+import ./paper { Job }
 import ./processes { Processes, log }
 import ./program { Uptime }
 import ./protocol { Order }
@@ -162,7 +163,8 @@ fn Host.handle(edit self, event: Event) {
 
 fn Host.send_reply(edit self, reply: Reply) {
   // The program and the panel are each told what the reply calls for, and nothing else.
-  claim Processes.send.calls.size <= 1 and Host.notify.calls.size <= 1
+  claim Processes.send.calls.size <= 1
+  claim Host.notify.calls.size <= if reply is :end(_, _, retracts) { 1 + retracts.size } else { 1 }
   claim match reply {
     :wait(slot) => only_notifies(:waiting(panel.Waiting { airline: @code(slot) }))
     :refuse(slot, reason) => only_notifies(:refused(panel.Refused { airline: @code(slot), reason }))
@@ -173,7 +175,7 @@ fn Host.send_reply(edit self, reply: Reply) {
     :print(live, printer, document, job) => orders(live.slot, :accepted(live.id, printer, job))
       and notifies(:print(panel.Print { session: live.id, printer, document, job }))
     :refuse_print(slot, id, printer) => only_orders(slot, :refused(id, printer))
-    :end(live, reason) => has_ended(live, reason)
+    :end(live, reason, retracts) => has_ended(live, reason, retracts)
   }
 
   match reply {
@@ -189,7 +191,7 @@ fn Host.send_reply(edit self, reply: Reply) {
       @processes.send(live.slot, :accepted(live.id, printer, job))
     }
     :refuse_print(slot, id, printer) => @processes.send(slot, :refused(id, printer))
-    :end(live, reason) => @end_session(live, reason)
+    :end(live, reason, retracts) => @end_session(live, reason, retracts)
   }
 }
 
@@ -212,7 +214,8 @@ fn Host.take_step(edit self, step: Step) {
   claim before Processes.stop(_, slot) { step is :stop(stopped, _) and stopped == slot }
 
   // The program and the panel are each told what the step calls for, and nothing else.
-  claim Processes.send.calls.size <= 1 and Host.notify.calls.size <= 1
+  claim Processes.send.calls.size <= 1
+  claim Host.notify.calls.size <= if step is :end(_, _, retracts) { 1 + retracts.size } else { 1 }
   claim match step {
     :start(_) => Processes.start called and is_silent()
     :stop(_, _) => Processes.stop called and is_silent()
@@ -225,7 +228,7 @@ fn Host.take_step(edit self, step: Step) {
       session: live.id,
       seconds_left: @setup.seconds.warning,
     }))
-    :end(live, reason) => has_ended(live, reason)
+    :end(live, reason, retracts) => has_ended(live, reason, retracts)
   }
 
   match step {
@@ -247,7 +250,7 @@ fn Host.take_step(edit self, step: Step) {
     }
     :warn(live) =>
       @notify(:warning(panel.Warning { session: live.id, seconds_left: @setup.seconds.warning }))
-    :end(live, reason) => @end_session(live, reason)
+    :end(live, reason, retracts) => @end_session(live, reason, retracts)
   }
 }
 
@@ -255,10 +258,15 @@ fn Host.refuse(edit self, slot: Slot, reason: Refusal) {
   @notify(:refused(panel.Refused { airline: @code(slot), reason }))
 }
 
-fn Host.end_session(edit self, ended: Session, reason: EndReason) {
+fn Host.end_session(edit self, ended: Session, reason: EndReason, retracts: [Job]) {
   log(@code(ended.slot), "session {ended.id} ended: {reason.name}")
   @processes.send(ended.slot, :wipe(ended.id))
   @notify(:ended(panel.Ended { session: ended.id, reason }))
+  @retract(retracts)
+}
+
+fn Host.retract(self, jobs: [Job]) {
+  for job in jobs { @notify(:retract(panel.Sheet(job))) }
 }
 
 fn Host.notify(self, notice: Notice) {
@@ -297,7 +305,8 @@ spec fn only_notifies(notice: Notice) -> Bool { notifies(notice) and Processes.s
 spec fn is_silent() -> Bool { Processes.send never called and Host.notify never called }
 
 // However a session ended, its program is told to wipe it.
-spec fn has_ended(ended: Session, reason: EndReason) -> Bool {
+spec fn has_ended(ended: Session, reason: EndReason, retracts: [Job]) -> Bool {
   orders(ended.slot, :wipe(ended.id))
     and notifies(:ended(panel.Ended { session: ended.id, reason }))
+    and Host.retract(jobs: retracts) called
 }

@@ -6,7 +6,7 @@ import ./kiosk_terms {
   is_called_for, is_gap, is_settled, is_time_for_routine_work, is_touch, is_true_reason, owes_load,
   owes_routine_work,
 }
-import ./paper { JobId, Paper, Word }
+import ./paper { Job, JobId, Paper, Word }
 import ./program { Program, StopReason, Uptime }
 import ./schedule
 import ./services { Device, Printer, Service }
@@ -48,7 +48,7 @@ pub type Reply =
   | pass_report(Session, JobId, Word)
   | print(Session, Printer, Text, JobId?)  // Only a job on a watched printer has a number.
   | refuse_print(Slot, SessionId, Printer)
-  | end(Session, EndReason)
+  | end(Session, EndReason, retracts: List<Job>)
 
 // What the host has to do because it's due. Only a step can stop a program or begin a session.
 pub type Step =
@@ -59,7 +59,7 @@ pub type Step =
   | refuse(Slot, Refusal)
   | begin(Session)
   | warn(Session)
-  | end(Session, EndReason)
+  | end(Session, EndReason, retracts: List<Job>)
 
 pub type Kiosk {
   pub readonly memory_mb: Megabytes,
@@ -144,7 +144,7 @@ pub fn Kiosk.handle(edit self, event: Event, now: Uptime, output_waiting: Size) 
       @session == Session { ..held, phase: :warned(now) }
     } else {
       @session == held
-        or (result is some(:end(_, _)) and @session == Session { ..held, phase: :wiping(now) })
+        or (result is some(:end(_, _, _)) and @session == Session { ..held, phase: :wiping(now) })
     }
   } else {
     @session is none
@@ -157,13 +157,13 @@ pub fn Kiosk.handle(edit self, event: Event, now: Uptime, output_waiting: Size) 
 
   // An event ends a live session just when its passenger cancels, or its own program finishes or
   // dies. The reason says which it was, and the session is live no more.
-  claim (result is some(:end(_, _)))
+  claim (result is some(:end(_, _, _)))
     == (old @session is some(held)
       and held.phase is not :wiping(_)
       and (event is :canceled
         or event == :reported(held.slot, :done(held.id))
         or event == :exited(held.slot)))
-  claim if result is some(:end(live, reason)) {
+  claim if result is some(:end(live, reason, _)) {
     old @session == live and @session != live and match reason {
       :canceled => event is :canceled
       :finished => event == :reported(live.slot, :done(live.id))
@@ -291,7 +291,7 @@ pub fn Kiosk.handle(edit self, event: Event, now: Uptime, output_waiting: Size) 
     }
     :reported(slot, :done(id)) => if @live_session() is some(live) and live.is_named(slot, id) {
       @session = live.ended(now)
-      return :end(live, :finished)
+      return :end(live, :finished, [])
     }
     :reported(slot, :wiped(id)) => {
       if @session is some(last) and not last.is_live() and last.is_named(slot, id) {
@@ -324,7 +324,7 @@ fn Kiosk.cancel(edit self, now: Uptime) -> Reply? {
   if @choice.take() is some(choice) { return :refuse(choice.slot, :canceled) }
   live = try @live_session()
   @session = live.ended(now)
-  :end(live, :canceled)
+  :end(live, :canceled, @paper.retract())
 }
 
 // The printers are lent to one program, for as long as its session is live.
@@ -343,7 +343,7 @@ fn Kiosk.note_exit(edit self, slot: Slot, now: Uptime) -> Reply? {
   held = try @session
   if held.slot != slot { return none }
   @session = none
-  if held.is_live() { :end(held, :program_failed) } else { none }
+  if held.is_live() { :end(held, :program_failed, @paper.retract()) } else { none }
 }
 
 // Call this until it returns none.
@@ -376,12 +376,12 @@ pub fn Kiosk.advance(edit self, now: Uptime) -> Step? {
 
   // A step ends a live session only as abandoned, or else just when its program is frozen.
   claim if old @session is some(held) {
-    (result == :end(held, :program_failed))
+    (result is some(:end(live, :program_failed, _)) and live == held)
       == (held.phase is not :wiping(_)
         and has_missed_ping((old @programs)[held.slot], @timing, now))
   }
 
-  claim if result is some(:end(live, reason)) {
+  claim if result is some(:end(live, reason, _)) {
     live.phase is not :wiping(_) and reason is :abandoned | :program_failed
   }
 
@@ -394,7 +394,7 @@ pub fn Kiosk.advance(edit self, now: Uptime) -> Step? {
     some(:warn(live)) => old @session == live
       and live.phase is :active
       and @session == Session { ..live, phase: :warned(none) }
-    some(:end(live, _)) => old @session == live
+    some(:end(live, _, _)) => old @session == live
       and @session == Session { ..live, phase: :wiping(now) }
     else => @session == old @session
   }
@@ -417,7 +417,7 @@ pub fn Kiosk.advance(edit self, now: Uptime) -> Step? {
       and not has_missed_ping((old @programs)[held.slot], @timing, now) {
     seen_at = old @passenger_seen_at
     (result is some(:warn(_))) == (held.phase is :active and now - seen_at >= @timing.idle)
-      and (result is some(:end(_, _)))
+      and (result is some(:end(_, _, _)))
         == (held.phase is :warned(some(at)) and now - at >= @timing.warning)
   }
 
@@ -476,7 +476,10 @@ pub fn Kiosk.advance(edit self, now: Uptime) -> Step? {
       @passenger_seen_at = now  // The wait for a program doesn't count against the passenger.
     }
     :warn(live) => @session = Session { ..live, phase: :warned(none) }
-    :end(live, _) => @session = live.ended(now)
+    :end(live, _, _) => {
+      @session = live.ended(now)
+      _ = @paper.retract()
+    }
   }
 
   step

@@ -6,7 +6,7 @@ test "the next session waits until the last is confirmed wiped" {
   first = bench.begin(ba)
   expect bench.after(:reported(ba, :wiped(1))) == []  // It hasn't been asked to wipe yet.
   expect bench.reply_to(:chosen(lh)) == :refuse(lh, :busy)
-  expect bench.reply_to(:reported(ba, :done(1))) == :end(first, :finished)
+  expect bench.reply_to(:reported(ba, :done(1))) == :end(first, :finished, [])
 
   next = each(ba, lh)
   expect bench.reply_to(:chosen(next)) == :wait(next)
@@ -29,7 +29,7 @@ test "an earlier session's wipe doesn't count for a later one with the same airl
 test "without a confirmation, the next session waits until the process is dead" {
   var bench = Bench([ba, lh])
   first = bench.begin(ba)
-  expect bench.reply_to(:canceled) == :end(first, :canceled)
+  expect bench.reply_to(:canceled) == :end(first, :canceled, [])
   expect bench.after(:chosen(lh)) == [] and bench.wait(4s) == []
   expect bench.wait(1s) == [:stop(ba, :never_wiped)]
   expect bench.wait(30s) == []
@@ -76,7 +76,7 @@ test "a session ends when its own program dies" {
   var bench = Bench([ba, lh])
   live = bench.begin(ba)
   expect bench.reply_to(:exited(lh)) is none
-  expect bench.reply_to(:exited(ba)) == :end(live, :program_failed)
+  expect bench.reply_to(:exited(ba)) == :end(live, :program_failed, [])
 }
 
 test "neither another airline nor a device can end a session" {
@@ -93,7 +93,7 @@ test "a session is ended before its frozen program is stopped" {
   var bench = Bench([ba])
   live = bench.begin(ba)
   bench.frozen.add(ba)
-  expect bench.wait(15s) == [:end(live, :program_failed), :stop(ba, :frozen)]
+  expect bench.wait(15s) == [:end(live, :program_failed, []), :stop(ba, :frozen)]
 }
 
 test "the devices are lent to the chosen program, and only while its session is live" {

@@ -4,7 +4,7 @@ import time
 import ./config { Config }
 import ./kiosk { Event }
 import ./menu
-import ./paper { JobId, Word }
+import ./paper { Job, JobId, Word }
 import ./services { Device }
 import ./session { EndReason, Refusal, SessionId }
 
@@ -18,6 +18,7 @@ pub type Notice =
   | resumed(Resumed)
   | print(Print)
   | ended(Ended)
+  | retract(Sheet)
 
 pub data Menu { airlines: List<menu.Entry> }
 pub data Waiting { airline: Text }
@@ -27,8 +28,11 @@ pub data Warning { session: SessionId, seconds_left: time.Seconds }
 pub data Resumed { session: SessionId }
 pub data Print { session: SessionId, printer: Device, document: Text, job: JobId? }
 pub data Ended { session: SessionId, reason: EndReason }
+pub data Sheet { job: JobId, printer: Device }
 
 pub Notice is Json { tag = :member("event") }
+
+pub fn Sheet.new(job: Job) -> Sheet { Sheet { job: job.id, printer: job.printer } }
 
 pub fn Notice.line(self) -> Text { json.encode(self) + "\n" }
 

@@ -10,7 +10,15 @@ pub type JobId = Int
 // What the panel can say about a job. Any word but `printed` closes it.
 pub type Word = printed | taken | failed | retracted
 
-pub data Job { id: JobId, session: SessionId, printer: Printer, is_printed: Bool = false }
+pub data Job {
+  id: JobId,
+  session: SessionId,
+  printer: Printer,
+  is_printed: Bool = false,
+  stage: Stage = :collectable,
+}
+
+pub type Stage = collectable | retracting
 
 pub type Paper {
   pub readonly open: List<Job> = [],  // in order of number
@@ -38,4 +46,17 @@ pub fn Paper.note_report(edit self, id: JobId, word: Word) -> Bool {
   }
 
   true
+}
+
+// Returns the open jobs that have had no retract.
+pub fn Paper.collectable(self) -> List<Job> { @open.filter(job => job.stage is :collectable) }
+
+// Returns the jobs that the panel has to be told to retract.
+pub fn Paper.retract(edit self) -> List<Job> {
+  jobs = @collectable()
+  for edit job in @open {
+    if job.stage is :collectable { job.stage = :retracting }
+  }
+
+  jobs
 }

@@ -78,6 +78,34 @@ test "a scan that's right behind the last report reaches the next session" with 
   })
 }
 
+test "a warned session hears of its paper, and ends with a retract for what's left" with scenarios {
+  in_session(Timing { idle: 2s, warning: 3s }, panel => {
+    _ = panel.hear_ba_say("{pass}\n{tag}", then: 0.9s)
+    expect panel.send("printed 1\nprinted 2", then: 0.9s) == []
+    expect panel.watch(0.4s) == ["warning"] and panel.watch(0.7s) == []
+    expect panel.send("taken 1", then: 1.9s) == [] and heard(ba).last() == "paper 1 1 taken"
+    expect panel.watch(0.6s) == ["ended abandoned", "retract 2"]
+  })
+}
+
+test "the retracts are right behind `ended`, whatever comes in with the cancel" with scenarios {
+  in_session(Timing {}, panel => {
+    _ = panel.hear_ba_say("{pass}\n{tag}\n{tag}")
+    expect panel.send("failed 2\ncancel\ntaken 1\nchoose LH")
+      == ["ended canceled", "retract 1", "retract 3", "waiting"]
+    expect panel.host.stdout().contains(`{"event":"retract","job":3,"printer":"tag_printer"}`)
+    expect panel.send("retracted 3") == ["began"]
+  })
+}
+
+test "a frozen program's paper is retracted" with scenarios {
+  in_session(Timing {}, panel => {
+    _ = panel.hear_ba_say(tag)
+    Cast.afflict(ba, :freezes)
+    expect panel.watch(15s)[..2] == ["ended program_failed", "retract 1"]
+  })
+}
+
 // Returns a kiosk on which BA has session 1, and has printed this many tags on a watched printer.
 fn bench_with_tags(count: Size) -> Bench {
   var bench = Bench([ba, lh], watched_printers: [:tag_printer])

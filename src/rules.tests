@@ -108,7 +108,7 @@ fn World.happen(edit self, event: Event) {
     some(:print(_, printer, _, _)) => {
       expect event is :reported(sender, _) and @serving == sender and @working.has(printer)
     }
-    some(:end(_, _)) => @serving = none
+    some(:end(_, _, _)) => @serving = none
     else => {}
   }
 
@@ -145,7 +145,7 @@ fn World.check_step(edit self, step: Step) {
       @forget_warning()
     }
     :warn(_) => @is_warned = true
-    :end(_, reason) => {
+    :end(_, reason, _) => {
       if reason is :abandoned { expect @warned_at is some(at) and @now - at >= 15s }
       @serving = none
     }

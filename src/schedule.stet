@@ -19,11 +19,16 @@ pub fn next_step(kiosk: Kiosk, now: Uptime) -> Step? {
 fn session_step(kiosk: Kiosk, now: Uptime) -> Step? {
   held = try kiosk.session
   program = kiosk.programs[held.slot]
-  if held.is_live() and program.is_frozen(kiosk.timing, now) { return :end(held, :program_failed) }
+  if held.is_live() and program.is_frozen(kiosk.timing, now) {
+    return :end(held, :program_failed, kiosk.paper.collectable())
+  }
+
   match held.phase {
     :active => if now - kiosk.passenger_seen_at >= kiosk.timing.idle { return :warn(held) }
     :warned(none) => {}
-    :warned(some(at)) => if now - at >= kiosk.timing.warning { return :end(held, :abandoned) }
+    :warned(some(at)) => if now - at >= kiosk.timing.warning {
+      return :end(held, :abandoned, kiosk.paper.collectable())
+    }
     :wiping(since) => if now - since >= kiosk.timing.wipe and program.stage is :running {
       return :stop(held.slot, :never_wiped)
     }

@@ -24,7 +24,7 @@ test "a passenger who walks away is warned, and then the session ends" {
   _ = bench.after(:reported(ba, :print(1, :pass_printer, "a busy program isn't a passenger")))
   expect bench.wait(1s) == [:warn(live)]
   expect bench.wait(14s) == []
-  expect bench.wait(1s) is [:end(_, :abandoned)]
+  expect bench.wait(1s) is [:end(_, :abandoned, [])]
 }
 
 test "`continue` answers the warning, and the idle time starts again" {
