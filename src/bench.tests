@@ -50,7 +50,7 @@ fn Bench.settle(edit self) -> List<Step> {
     if step is :ping(slot) {
       if not @frozen.has(slot) { _ = @reply_to(:reported(slot, :pong)) }
     } else {
-      if step is :warn(_) { _ = @reply_to(:warning_written) }
+      if step is :warn(_) { _ = @reply_to(:written(:warning)) }
       steps.push(step)
     }
   }

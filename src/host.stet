@@ -87,19 +87,25 @@ fn Host.serve(edit self, next_board: concurrent fn() -> tasks.Next<List<Flight>>
   while not tasks.is_canceled() {
     @take_due_steps()
     @publish()
-    is_warning_queued = @kiosk.session?.phase is some(:warned(none))
+    unwritten = @kiosk.unwritten()
     (_, input, news, _) = tasks.race(
       () => @processes.wait(),
       () => Stdin.read(1 << 16),
       () => next_board(),
-      () => if is_warning_queued { outbox.wait_for_warning(tick) } else { _ = tasks.sleep(tick) },
+      () => if unwritten.first() is some(timed) {
+        outbox.wait_for(timed, tick)
+      } else {
+        _ = tasks.sleep(tick)
+      },
     )
 
     left_out = @stopwatch.count_round(Clock.monotonic())
     if left_out > 0s { @handle(:held_up(left_out)) }
 
-    // Nothing may wait between reading the clock and this, or the warning would be dated too early.
-    if is_warning_queued and not Outbox.has_warning() { @handle(:warning_written) }
+    // Nothing may wait between reading the clock and this, or a notice would be dated too early.
+    for timed in unwritten {
+      if not Outbox.is_waiting(timed) { @handle(:written(timed)) }
+    }
 
     // A print job can't be taken back. So it, and whatever follows it, comes after the panel's
     // lines, which may say that its printer has failed or its passenger has gone.
@@ -215,7 +221,12 @@ fn Host.take_step(edit self, step: Step) {
 
   // The program and the panel are each told what the step calls for, and nothing else.
   claim Processes.send.calls.size <= 1
-  claim Host.notify.calls.size <= if step is :end(_, _, retracts) { 1 + retracts.size } else { 1 }
+  claim Host.notify.calls.size <= match step {
+    :end(_, _, retracts) => 1 + retracts.size
+    :retract(jobs) => jobs.size
+    else => 1
+  }
+
   claim match step {
     :start(_) => Processes.start called and is_silent()
     :stop(_, _) => Processes.stop called and is_silent()
@@ -229,6 +240,7 @@ fn Host.take_step(edit self, step: Step) {
       seconds_left: @setup.seconds.warning,
     }))
     :end(live, reason, retracts) => has_ended(live, reason, retracts)
+    :retract(jobs) => Host.retract(jobs: jobs) called and Processes.send never called
   }
 
   match step {
@@ -251,6 +263,7 @@ fn Host.take_step(edit self, step: Step) {
     :warn(live) =>
       @notify(:warning(panel.Warning { session: live.id, seconds_left: @setup.seconds.warning }))
     :end(live, reason, retracts) => @end_session(live, reason, retracts)
+    :retract(jobs) => @retract(jobs)
   }
 }
 

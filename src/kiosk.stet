@@ -27,8 +27,11 @@ pub type Event =
   | sensed(JobId, Word)  // the panel's report on a job
   | reported(Slot, Report)
   | exited(Slot)
-  | warning_written    // The panel has taken the latest warning.
+  | written(Timed)     // The panel has taken the latest such notice.
   | held_up(Duration)  // time that has passed, and that the Uptime leaves out
+
+// A notice that starts a time, which only runs from when it's written to the panel.
+pub type Timed = warning | ended
 
 // What a program can tell the host.
 pub type Report =
@@ -60,6 +63,7 @@ pub type Step =
   | begin(Session)
   | warn(Session)
   | end(Session, EndReason, retracts: List<Job>)
+  | retract(List<Job>)
 
 pub type Kiosk {
   pub readonly memory_mb: Megabytes,
@@ -130,6 +134,12 @@ pub fn Kiosk.is_in_gap(self, now: Uptime) -> Bool {
   @session is none and @choice is none and now - @passenger_seen_at >= @timing.gap
 }
 
+// Returns the notices that are yet to be reported written, in the order that they were sent.
+pub fn Kiosk.unwritten(self) -> List<Timed> {
+  if @session?.phase is some(:warned(none)) { return [:warning] }
+  if @paper.collection is :allowed(none) { [:ended] } else { [] }
+}
+
 // `output_waiting` is the number of bytes that the panel has yet to take.
 pub fn Kiosk.handle(edit self, event: Event, now: Uptime, output_waiting: Size) -> Reply? {
   // A session is forgotten when its process is dead, or its program confirms the wipe that it was
@@ -140,7 +150,7 @@ pub fn Kiosk.handle(edit self, event: Event, now: Uptime, output_waiting: Size) 
       @session is none
     } else if held.phase is :warned(_) and event is :continued {
       @session == Session { ..held, phase: :active }
-    } else if held.phase is :warned(none) and event is :warning_written {
+    } else if held.phase is :warned(none) and event is :written(:warning) {
       @session == Session { ..held, phase: :warned(now) }
     } else {
       @session == held
@@ -279,7 +289,7 @@ pub fn Kiosk.handle(edit self, event: Event, now: Uptime, output_waiting: Size) 
     :scanned(document) => if @warned_session() is none {
       return :pass_scan(try @live_session(), document)
     }
-    :sensed(job, word) => if @paper.note_report(job, word) {
+    :sensed(job, word) => if @paper.note_report(job, word, now) {
       if word is :taken { @touch(now) }
       return :pass_report(try @live_session(), job, word)
     }
@@ -291,6 +301,7 @@ pub fn Kiosk.handle(edit self, event: Event, now: Uptime, output_waiting: Size) 
     }
     :reported(slot, :done(id)) => if @live_session() is some(live) and live.is_named(slot, id) {
       @session = live.ended(now)
+      @paper.allow_collection()
       return :end(live, :finished, [])
     }
     :reported(slot, :wiped(id)) => {
@@ -299,9 +310,10 @@ pub fn Kiosk.handle(edit self, event: Event, now: Uptime, output_waiting: Size) 
       }
     }
     :exited(slot) => return @note_exit(slot, now)
-    :warning_written => if @session is some(held) and held.phase is :warned(none) {
+    :written(:warning) => if @session is some(held) and held.phase is :warned(none) {
       @session = Session { ..held, phase: :warned(now) }
     }
+    :written(:ended) => @paper.start_collection(now)
     :held_up(time) => if @session?.phase is some(:active) { @passenger_seen_at -= time }
   }
 
@@ -480,6 +492,7 @@ pub fn Kiosk.advance(edit self, now: Uptime) -> Step? {
       @session = live.ended(now)
       _ = @paper.retract()
     }
+    :retract(_) => _ = @paper.retract()
   }
 
   step

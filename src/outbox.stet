@@ -1,6 +1,7 @@
 // The notices that are waiting for the panel. A task of their own writes them, so the host carries
 // on while the panel is slow to read.
 import tasks
+import ./kiosk { Timed }
 import ./panel { Notice }
 import ./stopwatch { tick }
 
@@ -15,20 +16,22 @@ const piece_bytes = 4096
 
 const changed = tasks.Notify.new()
 
-pub shared port Outbox = Notices { add, bytes_waiting, has_warning, next_piece, note_written }
+pub shared port Outbox = Notices { add, bytes_waiting, is_waiting, next_piece, note_written }
 
 pub type Notices {
   buffer: List<u8> = [],
-  written: Size = 0,       // how much of the buffer the panel has taken
-  warning_ends: Size = 0,  // where the latest warning does
+  written: Size = 0,               // how much of the buffer the panel has taken
+  ends: Map<Timed, Size> = Map(),  // where the latest of each of these notices ends
 } where written <= buffer.size
 
 pub fn Notices.new() -> Notices { Notices {} }
 
 spec fn Notices.waiting(self) -> [u8] { @buffer[@written..] }
 
-// How many of the waiting bytes the panel has to take before it has the whole of the last warning.
-spec fn Notices.bytes_until_warned(self) -> Int { max(@warning_ends - @written, 0) }
+// How many of the waiting bytes the panel has to take before it has the whole of this notice.
+spec fn Notices.bytes_until(self, timed: Timed) -> Int {
+  max((@ends.get(timed) else 0) - @written, 0)
+}
 
 fn Notices.bytes_waiting(self) -> Size {
   claim result == @waiting().size
@@ -36,20 +39,26 @@ fn Notices.bytes_waiting(self) -> Size {
   @buffer.size - @written
 }
 
-fn Notices.has_warning(self) -> Bool {
-  claim result == (@bytes_until_warned() > 0)
+fn Notices.is_waiting(self, timed: Timed) -> Bool {
+  claim result == (@bytes_until(timed) > 0)
 
-  @written < @warning_ends
+  @ends.get(timed) is some(end) and @written < end
 }
 
 fn Notices.add(edit self, notice: Notice) {
-  // A notice goes behind all that's waiting, and a warning isn't written until all of that is.
+  // A notice goes behind all that's waiting, and isn't written until all of that is.
   claim @waiting() == (old self).waiting() + notice.line().bytes
-  claim @bytes_until_warned()
-    == if notice is :warning(_) { @waiting().size } else { (old self).bytes_until_warned() }
+  claim every timed: Timed {
+    is_added = match timed {
+      :warning => notice is :warning(_)
+      :ended => notice is :ended(_)
+    }
+
+    @bytes_until(timed) == if is_added { @waiting().size } else { (old self).bytes_until(timed) }
+  }
 
   @buffer.extend(notice.line())
-  if notice is :warning(_) { @warning_ends = @buffer.size }
+  if notice.timed() is some(timed) { @ends[timed] = @buffer.size }
   changed.wake_all()
 }
 
@@ -64,24 +73,28 @@ fn Notices.note_written(edit self, count: Size) {
 
   // Only what the panel has taken is forgotten.
   claim @waiting() == (old self).waiting()[count..]
-  claim @bytes_until_warned() == max((old self).bytes_until_warned() - count, 0)
+  claim every timed: Timed {
+    @bytes_until(timed) == max((old self).bytes_until(timed) - count, 0)
+  }
 
   @written += count
 
   // Moving the rest up after every piece would take quadratic time.
   if @written >= @bytes_waiting() {
-    self = Notices {
-      buffer: copy @buffer[@written..],
-      warning_ends: max(@warning_ends - @written, 0),
+    var ends = Map<Timed, Size>()
+    for timed, end in @ends {
+      if end > @written { ends[timed] = end - @written }
     }
+
+    self = Notices { buffer: copy @buffer[@written..], ends }
   }
 
   changed.wake_all()
 }
 
-// Waits up to `limit` for the last warning to be written.
-pub fn wait_for_warning(limit: Duration) {
-  _ = changed.wait_until(limit, () => not Outbox.has_warning())
+// Waits up to `limit` for this notice to be written.
+pub fn wait_for(timed: Timed, limit: Duration) {
+  _ = changed.wait_until(limit, () => not Outbox.is_waiting(timed))
 }
 
 // Writes the notices while `work` runs, and then the rest of them. If the panel is lost, `work` is

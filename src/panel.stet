@@ -2,7 +2,7 @@
 import json { Json }
 import time
 import ./config { Config }
-import ./kiosk { Event }
+import ./kiosk { Event, Timed }
 import ./menu
 import ./paper { Job, JobId, Word }
 import ./services { Device }
@@ -36,10 +36,17 @@ pub fn Sheet.new(job: Job) -> Sheet { Sheet { job: job.id, printer: job.printer 
 
 pub fn Notice.line(self) -> Text { json.encode(self) + "\n" }
 
+pub fn Notice.timed(self) -> Timed? {
+  match self {
+    :warning(_) => :warning
+    :ended(_) => :ended
+    else => none
+  }
+}
+
 pub fn parse_event(line: Str, setup: Config) -> Event? {
   // The panel can't speak for a program, or choose an airline that the kiosk doesn't have.
-  claim result
-    is not some(:reported(_, _) | :exited(_) | :ranked(_) | :held_up(_) | :warning_written)
+  claim result is not some(:reported(_, _) | :exited(_) | :ranked(_) | :held_up(_) | :written(_))
   claim if result is some(:chosen(slot)) { slot < setup.airlines.size }
 
   if line.strip_prefix("scan ") is some(document) { return :scanned(document) }

@@ -1,5 +1,7 @@
 // The passes and tags on the watched printers, from when each is accepted until it has left the
 // slot.
+import ./config { Timing }
+import ./program { Uptime }
 import ./services { Printer }
 import ./session { SessionId }
 
@@ -20,9 +22,13 @@ pub data Job {
 
 pub type Stage = collectable | retracting
 
+// A passenger who has finished may collect their paper. The time only runs once `ended` is written.
+pub type Collection = closed | allowed(since: Uptime?)
+
 pub type Paper {
   pub readonly open: List<Job> = [],  // in order of number
   pub readonly jobs_accepted: Size = 0,
+  pub readonly collection: Collection = :closed,
 }
 
 pub fn Paper.new() -> Paper { Paper {} }
@@ -36,7 +42,7 @@ pub fn Paper.accept(edit self, session_id: SessionId, printer: Printer) -> JobId
 }
 
 // Returns whether the report counts.
-pub fn Paper.note_report(edit self, id: JobId, word: Word) -> Bool {
+pub fn Paper.note_report(edit self, id: JobId, word: Word, now: Uptime) -> Bool {
   at = @open.find_where(job => job.id == id) else return false
   if word is :printed {
     if @open[at].is_printed { return false }
@@ -45,7 +51,25 @@ pub fn Paper.note_report(edit self, id: JobId, word: Word) -> Bool {
     @open.retain(job => job.id != id)
   }
 
+  if @open.is_empty() {
+    @collection = :closed
+  } else if @collection is :allowed(some(_)) and word is :printed | :taken {
+    @collection = :allowed(now)
+  }
+
   true
+}
+
+pub fn Paper.allow_collection(edit self) {
+  if not @open.is_empty() { @collection = :allowed(none) }
+}
+
+pub fn Paper.start_collection(edit self, now: Uptime) {
+  if @collection is :allowed(none) { @collection = :allowed(now) }
+}
+
+pub fn Paper.is_left_behind(self, timing: Timing, now: Uptime) -> Bool {
+  @collection is :allowed(some(since)) and now - since >= timing.collect
 }
 
 // Returns the open jobs that have had no retract.
@@ -54,6 +78,7 @@ pub fn Paper.collectable(self) -> List<Job> { @open.filter(job => job.stage is :
 // Returns the jobs that the panel has to be told to retract.
 pub fn Paper.retract(edit self) -> List<Job> {
   jobs = @collectable()
+  @collection = :closed
   for edit job in @open {
     if job.stage is :collectable { job.stage = :retracting }
   }

@@ -46,6 +46,10 @@ fn in_session(seconds: Timing, scene: fn(edit Panel)) {
 
 fn heard(slot: Slot) -> List<Text> { (running(slot) else panic("it's running")).heard }
 
+fn crash(slot: Slot) {
+  (running(slot) else panic("it's running")).process.signal(:kill)
+}
+
 const pass = "print 1 pass_printer DOE"
 const tag = "print 1 tag_printer DOE"
 
@@ -103,6 +107,56 @@ test "a frozen program's paper is retracted" with scenarios {
     _ = panel.hear_ba_say(tag)
     Cast.afflict(ba, :freezes)
     expect panel.watch(15s)[..2] == ["ended program_failed", "retract 1"]
+  })
+}
+
+test "a passenger who finishes has time to collect, from the last sheet that moved" with scenarios {
+  in_session(Timing { collect: 3s }, panel => {
+    _ = panel.hear_ba_say("{tag}\n{tag}\ndone 1", then: 1s)
+    expect panel.send("printed 1\ntaken 1", then: 1s) + panel.send("printed 2", then: 2s) == []
+    expect panel.send("touch\nchoose LH", then: 0.9s) == ["waiting"]
+    expect panel.watch(0.4s) == ["retract 2"] and panel.watch(5s) == []
+    expect panel.send("retracted 2") == ["began"]
+  })
+}
+
+test "only a `printed` or a `taken` that counts starts that time again" with scenarios {
+  line = each(
+    "printed 1",
+    "printed 2",
+    "taken 2",
+    "taken 3",
+    "failed 2",
+    "retracted 2",
+    "touch",
+    "continue",
+    "scan X",
+    "choose LH",
+    "cancel",
+  )
+  in_session(Timing { collect: 3s }, panel => {
+    _ = panel.hear_ba_say("{tag}\n{tag}") + panel.send("printed 1")
+    _ = panel.hear_ba_say("done 1", then: 2s)
+    time_left = if line is "printed 2" | "taken 2" { 3s } else { 1s }
+    expect not panel.send(line, then: time_left - 0.1s).has("retract 1")
+    expect panel.watch(0.4s).has("retract 1")
+  })
+}
+
+test "a program that dies once it has finished doesn't cut that time short" with scenarios {
+  in_session(Timing {}, panel => {
+    _ = panel.hear_ba_say("{tag}\ndone 1")
+    crash(ba)
+    expect not panel.watch(19.8s).has("retract 1") and panel.watch(0.4s) == ["retract 1"]
+  })
+}
+
+test "one passenger's time to collect isn't held against the next" with scenarios {
+  in_session(Timing { collect: 3s }, panel => {
+    _ = panel.hear_ba_say("{tag}\ndone 1") + panel.send("taken 1\nchoose BA")
+    expect panel.hear_ba_say("print 2 tag_printer ROE", then: 10s) == ["print 2"]
+    expect panel.hear_ba_say("done 2", then: 2.9s) == ["ended finished"]
+    expect panel.watch(0.4s) == ["retract 2"]
   })
 }
 

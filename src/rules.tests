@@ -68,7 +68,7 @@ fn World.play(edit self, move: Move) {
 
 fn World.take_warning(edit self) {
   if @is_warned and @warned_at is none { @warned_at = @now }
-  @happen(:warning_written)
+  @happen(:written(:warning))
 }
 
 fn World.forget_warning(edit self) {
@@ -149,7 +149,7 @@ fn World.check_step(edit self, step: Step) {
       if reason is :abandoned { expect @warned_at is some(at) and @now - at >= 15s }
       @serving = none
     }
-    :ping(_) | :end_rest(_) | :refuse(_, _) => {}
+    :ping(_) | :end_rest(_) | :refuse(_, _) | :retract(_) => {}
   }
 }
 

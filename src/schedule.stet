@@ -10,6 +10,7 @@ pub fn next_step(kiosk: Kiosk, now: Uptime) -> Step? {
 
   // The session comes first, so that it's ended before its frozen program is stopped.
   session_step(kiosk, now)
+    else paper_step(kiosk, now)
     else health_step(kiosk, now)
     else choice_step(kiosk, now)
     else loading.next_step(kiosk)
@@ -34,6 +35,11 @@ fn session_step(kiosk: Kiosk, now: Uptime) -> Step? {
     }
   }
 
+  none
+}
+
+fn paper_step(kiosk: Kiosk, now: Uptime) -> Step? {
+  if kiosk.paper.is_left_behind(kiosk.timing, now) { return :retract(kiosk.paper.collectable()) }
   none
 }
 

@@ -8,6 +8,7 @@ import ./host { events, with_cast_of }
 import ./config { Timing }
 import ./main as command
 import ./samples { ba }
+import ./services { Printer }
 
 // A pipe takes a page at a time.
 const page = 4096
@@ -61,8 +62,8 @@ fn piped_main() -> u8 {
 }
 
 // The scene starts a second into BA's session, as the panel stops reading.
-fn with_stalled_panel(seconds: Timing, scene: fn(HostProcess)) {
-  with_cast_of(piped_main, seconds, host => {
+fn with_stalled_panel(seconds: Timing, watched_printers: [Printer] = [], scene: fn(HostProcess)) {
+  with_cast_of(piped_main, seconds, watched_printers, host => {
     host.type_text("up tag_printer\nchoose BA\n")
     wait(1s)
     stop_reading()
@@ -151,6 +152,26 @@ test "an earlier warning doesn't start the time of one that's still waiting" wit
     expect events(host)[2..] == ["warning", "resumed", "print", "warning"]
     wait(0.5s)
     expect events(host).last() == "ended abandoned" and heard() == ["accepted 1 tag_printer"]
+  })
+}
+
+test "a passenger has the full time to collect once the panel has taken `ended`" (round: Round)
+    with scenarios {
+  with_stalled_panel(Timing { collect: 3s }, [:tag_printer], host => {
+    cue(ba, "print 1 tag_printer {"x".repeat(1000 * Int(round.tag_kb))}\ndone 1")
+    wait(1s)
+    host.type_text("printed 1\n")
+    wait(5s * round.then)
+    while not host.stdout().contains(`"reason":"finished"}` + "\n") {
+      Pipe.make_room(page)
+      wait(50ms)
+    }
+
+    read_on()
+    wait(2.9s)
+    expect events(host).last() == "ended finished"
+    wait(0.5s)
+    expect events(host).last() == "retract"
   })
 }
 
