@@ -241,6 +241,7 @@ fn Host.take_step(edit self, step: Step) {
     }))
     :end(live, reason, retracts) => has_ended(live, reason, retracts)
     :retract(jobs) => Host.retract(jobs: jobs) called and Processes.send never called
+    :call_staff(job) => only_notifies(:stuck(panel.Sheet { job: job.id, printer: job.printer }))
   }
 
   match step {
@@ -264,6 +265,10 @@ fn Host.take_step(edit self, step: Step) {
       @notify(:warning(panel.Warning { session: live.id, seconds_left: @setup.seconds.warning }))
     :end(live, reason, retracts) => @end_session(live, reason, retracts)
     :retract(jobs) => @retract(jobs)
+    :call_staff(job) => {
+      logbook.add("{job.printer}: job {job.id} is stuck")
+      @notify(:stuck(panel.Sheet(job)))
+    }
   }
 }
 

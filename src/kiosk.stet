@@ -31,7 +31,7 @@ pub type Event =
   | held_up(Duration)  // time that has passed, and that the Uptime leaves out
 
 // A notice that starts a time, which only runs from when it's written to the panel.
-pub type Timed = warning | ended
+pub type Timed = warning | ended | retract(JobId)
 
 // What a program can tell the host.
 pub type Report =
@@ -64,6 +64,7 @@ pub type Step =
   | warn(Session)
   | end(Session, EndReason, retracts: List<Job>)
   | retract(List<Job>)
+  | call_staff(Job)
 
 pub type Kiosk {
   pub readonly memory_mb: Megabytes,
@@ -114,12 +115,14 @@ pub fn Kiosk.new(setup: Config) -> Kiosk {
   }
 }
 
-// Returns what an airline can offer now, which is nothing while its program is resting.
+// Returns what an airline can offer now, which is nothing while its program is resting or paper is
+// stuck.
 pub fn Kiosk.offered(self, slot: Slot) -> List<Service> {
   claim every service: Service { result.has(service) == can_offer(self, slot, service) }
 
   program = @programs[slot]
-  if program.stage is :resting { [] } else { services.offered(program.airline.services, @working) }
+  if program.stage is :resting or @paper.is_stuck() { return [] }
+  services.offered(program.airline.services, @working)
 }
 
 pub fn Kiosk.live_session(self) -> Session? {
@@ -137,7 +140,8 @@ pub fn Kiosk.is_in_gap(self, now: Uptime) -> Bool {
 // Returns the notices that are yet to be reported written, in the order that they were sent.
 pub fn Kiosk.unwritten(self) -> List<Timed> {
   if @session?.phase is some(:warned(none)) { return [:warning] }
-  if @paper.collection is :allowed(none) { [:ended] } else { [] }
+  if @paper.collection is :allowed(none) { return [:ended] }
+  @paper.open.filter(job => job.stage is :retracting(none)).map(job => Timed.retract(job.id))
 }
 
 // `output_waiting` is the number of bytes that the panel has yet to take.
@@ -314,6 +318,7 @@ pub fn Kiosk.handle(edit self, event: Event, now: Uptime, output_waiting: Size) 
       @session = Session { ..held, phase: :warned(now) }
     }
     :written(:ended) => @paper.start_collection(now)
+    :written(:retract(job)) => @paper.note_retract_written(job, now)
     :held_up(time) => if @session?.phase is some(:active) { @passenger_seen_at -= time }
   }
 
@@ -493,6 +498,7 @@ pub fn Kiosk.advance(edit self, now: Uptime) -> Step? {
       _ = @paper.retract()
     }
     :retract(_) => _ = @paper.retract()
+    :call_staff(job) => @paper.note_stuck(job.id)
   }
 
   step

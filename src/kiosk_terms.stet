@@ -91,12 +91,14 @@ spec fn lacks_room(kiosk: Kiosk, slot: Int) -> Bool {
     and staying + program.airline.memory_mb > kiosk.memory_mb
 }
 
-// The airline has this service, its device works, and the program isn't resting after a failure.
+// The airline has this service, its device works, the program isn't resting after a failure, and no
+// paper is stuck.
 pub spec fn can_offer(kiosk: Kiosk, slot: Slot, service: Service) -> Bool {
   kiosk.programs.get(slot) is some(program)
     and program.stage is not :resting
     and program.airline.services.has(service)
     and has_device_for(kiosk, service)
+    and every job in kiosk.paper.open { job.stage is not :stuck }
 }
 
 pub spec fn can_serve(kiosk: Kiosk, slot: Slot) -> Bool {

@@ -52,6 +52,7 @@ fn Notices.add(edit self, notice: Notice) {
     is_added = match timed {
       :warning => notice is :warning(_)
       :ended => notice is :ended(_)
+      :retract(job) => notice is :retract(sheet) and sheet.job == job
     }
 
     @bytes_until(timed) == if is_added { @waiting().size } else { (old self).bytes_until(timed) }

@@ -19,6 +19,7 @@ pub type Notice =
   | print(Print)
   | ended(Ended)
   | retract(Sheet)
+  | stuck(Sheet)
 
 pub data Menu { airlines: List<menu.Entry> }
 pub data Waiting { airline: Text }
@@ -40,6 +41,7 @@ pub fn Notice.timed(self) -> Timed? {
   match self {
     :warning(_) => :warning
     :ended(_) => :ended
+    :retract(sheet) => :retract(sheet.job)
     else => none
   }
 }

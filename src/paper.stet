@@ -20,7 +20,8 @@ pub data Job {
   stage: Stage = :collectable,
 }
 
-pub type Stage = collectable | retracting
+// A retract's time only runs from when it's written to the panel.
+pub type Stage = collectable | retracting(written_at: Uptime?) | stuck
 
 // A passenger who has finished may collect their paper. The time only runs once `ended` is written.
 pub type Collection = closed | allowed(since: Uptime?)
@@ -80,8 +81,26 @@ pub fn Paper.retract(edit self) -> List<Job> {
   jobs = @collectable()
   @collection = :closed
   for edit job in @open {
-    if job.stage is :collectable { job.stage = :retracting }
+    if job.stage is :collectable { job.stage = :retracting(none) }
   }
 
   jobs
 }
+
+pub fn Paper.note_retract_written(edit self, id: JobId, now: Uptime) {
+  for edit job in @open {
+    if job.id == id and job.stage is :retracting(none) { job.stage = :retracting(now) }
+  }
+}
+
+pub fn Job.is_overdue(self, timing: Timing, now: Uptime) -> Bool {
+  @stage is :retracting(some(at)) and now - at >= timing.retract
+}
+
+pub fn Paper.note_stuck(edit self, id: JobId) {
+  for edit job in @open {
+    if job.id == id { job.stage = :stuck }
+  }
+}
+
+pub fn Paper.is_stuck(self) -> Bool { @open.any(job => job.stage is :stuck) }

@@ -35,6 +35,10 @@ fn Panel.hear_ba_say(edit self, lines: Str, then: Duration = 0.1s) -> List<Text>
   @watch(then)
 }
 
+fn Panel.menu(self) -> Text {
+  @host.stdout().lines().last_where(line => line.contains(`"menu"`)) else panic("there's a menu")
+}
+
 // The scene starts a tenth of a second into BA's session, with both printers watched and up.
 fn in_session(seconds: Timing, scene: fn(edit Panel)) {
   with_cast(seconds, both_printers, host => {
@@ -160,6 +164,62 @@ test "one passenger's time to collect isn't held against the next" with scenario
   })
 }
 
+test "stuck paper closes the kiosk until it's gone, and the programs stay loaded" with scenarios {
+  in_session(Timing { retract: 2s }, panel => {
+    _ = panel.hear_ba_say(tag)
+    crash(ba)
+    expect panel.watch(0.1s) == ["ended program_failed", "retract 1", "menu"]
+    expect panel.send("down tag_printer\nchoose LH", then: 1.8s).filter(line => line != "menu")
+      == ["waiting"]
+    expect panel.watch(0.4s) == ["stuck 1", "refused unavailable", "menu"]
+    expect panel.host.stdout().contains(`{"event":"stuck","job":1,"printer":"tag_printer"}`)
+    expect panel.menu().count(`"status":"unavailable","services":[]`) == 4
+    expect panel.send("printed 1\nchoose BA", then: 2m) == ["refused unavailable"]
+    expect Cast.everyone().map(actor => actor.is_alive()) == [false, true, true]
+
+    expect panel.send("retracted 1") == ["menu"]
+    expect panel.menu().count(`"ready"`) == 2 and not panel.menu().contains("bag_tags")
+    expect panel.send("choose LH") == ["waiting", "began"]
+    log = panel.host.stderr()
+    expect log.count("tag_printer: job 1 is stuck\n") == 1 and not log.contains("DOE")
+  })
+}
+
+test "service only returns when the last stuck job closes" with scenarios {
+  in_session(Timing {}, panel => {
+    _ = panel.hear_ba_say("{pass}\n{tag}") + panel.send("cancel", then: 9.9s)
+    expect panel.watch(0.4s) == ["stuck 1", "stuck 2", "menu"]
+    expect panel.send("taken 2\nchoose LH") == ["refused unavailable"]
+    expect panel.send("failed 1") == ["menu"]
+  })
+}
+
+// Stops the host for a minute, in which the panel sends these lines.
+fn Panel.hold_up(edit self, lines: Str) -> List<Text> {
+  @host.signal(:stop)
+  _ = @send(lines, then: 1m)
+  @host.signal(:cont)
+  @watch(0.1s)
+}
+
+test "a hold-up takes only half a second from the times to collect and to retract" with scenarios {
+  in_session(Timing { collect: 3s, retract: 3s }, panel => {
+    _ = panel.hear_ba_say("{tag}\ndone 1")
+    expect panel.hold_up("touch") + panel.watch(2.3s) == [] and panel.watch(0.4s) == ["retract 1"]
+    expect panel.hold_up("touch") + panel.watch(2s) == []
+      and panel.watch(0.7s) == ["stuck 1", "menu"]
+  })
+}
+
+test "a report in the last moment counts, even behind a choice and a hold-up" with scenarios {
+  in_session(Timing { collect: 3s, retract: 3s }, panel => {
+    _ = panel.hear_ba_say("{tag}\ndone 1", then: 2.9s)
+    expect panel.hold_up("choose LH\nprinted 1\ncancel") == ["waiting", "refused canceled"]
+    expect panel.watch(5.8s) == ["retract 1"]
+    expect panel.hold_up("choose LH\nretracted 1") == ["waiting", "began"]
+  })
+}
+
 // Returns a kiosk on which BA has session 1, and has printed this many tags on a watched printer.
 fn bench_with_tags(count: Size) -> Bench {
   var bench = Bench([ba, lh], watched_printers: [:tag_printer])
@@ -210,6 +270,14 @@ test "the next passenger's program is loaded while there's paper in the slot" {
   expect bench.after(:chosen(qf)) == [:stop(lh, :evicted), :stop(ba, :evicted)]
   expect bench.after(:exited(lh)) + bench.after(:exited(ba)) == [:start(qf)]
   expect bench.after(:reported(qf, :ready)) == []
+}
+
+test "a choice times out behind paper, and routine restarts don't wait for it" {
+  var bench = bench_with_tags(1)
+  _ = bench.after(:canceled) + bench.after(:reported(ba, :wiped(1)))
+  expect bench.after(:chosen(lh)) + bench.wait(1m) == [:refuse(lh, :timed_out)]
+  expect bench.after(:written(:retract(1))) + bench.wait(10s) is [:call_staff(_)]
+  expect bench.wait(4h) == [:stop(ba, :routine)]
 }
 
 test "only a `taken` that counts puts off the warning" {

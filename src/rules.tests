@@ -149,7 +149,7 @@ fn World.check_step(edit self, step: Step) {
       if reason is :abandoned { expect @warned_at is some(at) and @now - at >= 15s }
       @serving = none
     }
-    :ping(_) | :end_rest(_) | :refuse(_, _) | :retract(_) => {}
+    :ping(_) | :end_rest(_) | :refuse(_, _) | :retract(_) | :call_staff(_) => {}
   }
 }
 

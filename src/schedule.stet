@@ -8,7 +8,8 @@ import ./session { Session }
 pub fn next_step(kiosk: Kiosk, now: Uptime) -> Step? {
   proved require not is_gap(kiosk, now) or kiosk.last_served is none
 
-  // The session comes first, so that it's ended before its frozen program is stopped.
+  // The session comes first, so that it's ended before its frozen program is stopped. Paper
+  // comes before a choice, so that the panel hears why that's refused.
   session_step(kiosk, now)
     else paper_step(kiosk, now)
     else health_step(kiosk, now)
@@ -40,7 +41,7 @@ fn session_step(kiosk: Kiosk, now: Uptime) -> Step? {
 
 fn paper_step(kiosk: Kiosk, now: Uptime) -> Step? {
   if kiosk.paper.is_left_behind(kiosk.timing, now) { return :retract(kiosk.paper.collectable()) }
-  none
+  :call_staff(try kiosk.paper.open.first_where(job => job.is_overdue(kiosk.timing, now)))
 }
 
 fn health_step(kiosk: Kiosk, now: Uptime) -> Step? {

@@ -175,6 +175,28 @@ test "a passenger has the full time to collect once the panel has taken `ended`"
   })
 }
 
+test "each retract has its full time once the panel has taken it" with scenarios {
+  with_stalled_panel(Timing { retract: 2s }, [:tag_printer], host => {
+    // The first page of output ends between the two retracts.
+    cue(ba, "print 1 tag_printer LHR")
+    wait(1s)
+    cue(ba, "print 1 tag_printer {"x".repeat(3815)}")
+    wait(1s)
+    host.type_text("cancel\n")
+    wait(20s)
+    for job in 1..=2 {
+      Pipe.make_room(page)
+      wait(1.9s)
+      expect host.stdout().lines().count(line => line.contains("retract") and line.ends_with("}"))
+        == job
+      expect host.stderr().count("is stuck") == job - 1
+      wait(0.5s)
+      expect host.stderr().count("is stuck") == job
+      wait(20s)
+    }
+  })
+}
+
 test "a program's deadlines are kept while output waits" with scenarios {
   with_stalled_panel(Timing {}, host => {
     Cast.afflict(ba, :hoards)
