@@ -121,10 +121,24 @@ fn Host.serve(edit self, next_board: concurrent fn() -> tasks.Next<List<Flight>>
 
     match input {
       :ok(_) | :timed_out | :canceled => {}
-      :closed => return @publish()
-      :failed(_) | :malformed => fail PanelLost.unreadable
+      :closed => {
+        @publish()
+        break
+      }
+      :failed(_) | :malformed => {
+        @sign_off()
+        fail PanelLost.unreadable
+      }
     }
   }
+
+  @sign_off()
+}
+
+// The last retracts don't wait for the programs to stop, which may take all the time that's left.
+fn Host.sign_off(edit self) {
+  @handle(:shutting_down)
+  Outbox.close()
 }
 
 // Flights open and close as time passes, so this is needed even when no new board arrives.
@@ -170,7 +184,12 @@ fn Host.handle(edit self, event: Event) {
 fn Host.send_reply(edit self, reply: Reply) {
   // The program and the panel are each told what the reply calls for, and nothing else.
   claim Processes.send.calls.size <= 1
-  claim Host.notify.calls.size <= if reply is :end(_, _, retracts) { 1 + retracts.size } else { 1 }
+  claim Host.notify.calls.size <= match reply {
+    :end(_, _, retracts) => 1 + retracts.size
+    :retract(jobs) => jobs.size
+    else => 1
+  }
+
   claim match reply {
     :wait(slot) => only_notifies(:waiting(panel.Waiting { airline: @code(slot) }))
     :refuse(slot, reason) => only_notifies(:refused(panel.Refused { airline: @code(slot), reason }))
@@ -182,6 +201,7 @@ fn Host.send_reply(edit self, reply: Reply) {
       and notifies(:print(panel.Print { session: live.id, printer, document, job }))
     :refuse_print(slot, id, printer) => only_orders(slot, :refused(id, printer))
     :end(live, reason, retracts) => has_ended(live, reason, retracts)
+    :retract(jobs) => Host.retract(jobs: jobs) called and Processes.send never called
   }
 
   match reply {
@@ -198,6 +218,7 @@ fn Host.send_reply(edit self, reply: Reply) {
     }
     :refuse_print(slot, id, printer) => @processes.send(slot, :refused(id, printer))
     :end(live, reason, retracts) => @end_session(live, reason, retracts)
+    :retract(jobs) => @retract(jobs)
   }
 }
 

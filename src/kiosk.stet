@@ -29,6 +29,7 @@ pub type Event =
   | exited(Slot)
   | written(Timed)     // The panel has taken the latest such notice.
   | held_up(Duration)  // time that has passed, and that the Uptime leaves out
+  | shutting_down
 
 // A notice that starts a time, which only runs from when it's written to the panel.
 pub type Timed = warning | ended | retract(JobId)
@@ -52,6 +53,7 @@ pub type Reply =
   | print(Session, Printer, Text, JobId?)  // Only a job on a watched printer has a number.
   | refuse_print(Slot, SessionId, Printer)
   | end(Session, EndReason, retracts: List<Job>)
+  | retract(List<Job>)
 
 // What the host has to do because it's due. Only a step can stop a program or begin a session.
 pub type Step =
@@ -320,6 +322,7 @@ pub fn Kiosk.handle(edit self, event: Event, now: Uptime, output_waiting: Size) 
     :written(:ended) => @paper.start_collection(now)
     :written(:retract(job)) => @paper.note_retract_written(job, now)
     :held_up(time) => if @session?.phase is some(:active) { @passenger_seen_at -= time }
+    :shutting_down => return :retract(@paper.retract())
   }
 
   none

@@ -16,12 +16,21 @@ const piece_bytes = 4096
 
 const changed = tasks.Notify.new()
 
-pub shared port Outbox = Notices { add, bytes_waiting, is_waiting, next_piece, note_written }
+pub shared port Outbox = Notices {
+  add,
+  close,
+  is_closed,
+  bytes_waiting,
+  is_waiting,
+  next_piece,
+  note_written,
+}
 
 pub type Notices {
   buffer: List<u8> = [],
   written: Size = 0,               // how much of the buffer the panel has taken
   ends: Map<Timed, Size> = Map(),  // where the latest of each of these notices ends
+  has_last_notice: Bool = false,
 } where written <= buffer.size
 
 pub fn Notices.new() -> Notices { Notices {} }
@@ -63,6 +72,14 @@ fn Notices.add(edit self, notice: Notice) {
   changed.wake_all()
 }
 
+// Says that no more notices will come.
+fn Notices.close(edit self) {
+  @has_last_notice = true
+  changed.wake_all()
+}
+
+fn Notices.is_closed(self) -> Bool { @has_last_notice }
+
 fn Notices.next_piece(self) -> List<u8> {
   claim @waiting().starts_with(result)
 
@@ -87,7 +104,7 @@ fn Notices.note_written(edit self, count: Size) {
       if end > @written { ends[timed] = end - @written }
     }
 
-    self = Notices { buffer: copy @buffer[@written..], ends }
+    self = Notices { ..self, buffer: copy @buffer[@written..], written: 0, ends }
   }
 
   changed.wake_all()
@@ -98,8 +115,8 @@ pub fn wait_for(timed: Timed, limit: Duration) {
   _ = changed.wait_until(limit, () => not Outbox.is_waiting(timed))
 }
 
-// Writes the notices while `work` runs, and then the rest of them. If the panel is lost, `work` is
-// canceled, and what the panel didn't take is left in the Outbox.
+// Writes the notices while `work` runs, and then the rest of them. `work` has to close the Outbox.
+// If the panel is lost, `work` is canceled, and what the panel didn't take is left in the Outbox.
 pub fn write_during<R: Owned>(work: fn() -> R) -> R {
   tasks.cancel_when(
     () => {
@@ -109,7 +126,12 @@ pub fn write_during<R: Owned>(work: fn() -> R) -> R {
     },
     () => {
       while changed.wait_until(() => Outbox.bytes_waiting() > 0) and write_waiting() {}
-      if tasks.is_canceled() { _ = tasks.uncanceled(last_call, () => write_waiting()) }
+      if not tasks.is_canceled() { return }
+
+      // A signal cancels `work` too, which may have yet to add its last notices.
+      _ = tasks.uncanceled(last_call, () => {
+        changed.wait_until(() => Outbox.is_closed()) and write_waiting()
+      })
     },
   )
 }

@@ -48,7 +48,9 @@ pub fn Notice.timed(self) -> Timed? {
 
 pub fn parse_event(line: Str, setup: Config) -> Event? {
   // The panel can't speak for a program, or choose an airline that the kiosk doesn't have.
-  claim result is not some(:reported(_, _) | :exited(_) | :ranked(_) | :held_up(_) | :written(_))
+  claim result is not some(
+    :reported(_, _) | :exited(_) | :ranked(_) | :held_up(_) | :written(_) | :shutting_down
+  )
   claim if result is some(:chosen(slot)) { slot < setup.airlines.size }
 
   if line.strip_prefix("scan ") is some(document) { return :scanned(document) }

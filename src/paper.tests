@@ -1,5 +1,6 @@
 // These tests follow paper through the whole host, or through a Kiosk on the Bench.
 import json
+import unix
 import server/scenarios { HostProcess, wait }
 import ./bench { Bench }
 import ./cast { Actors, Cast, cue, running }
@@ -217,6 +218,30 @@ test "a report in the last moment counts, even behind a choice and a hold-up" wi
     expect panel.hold_up("choose LH\nprinted 1\ncancel") == ["waiting", "refused canceled"]
     expect panel.watch(5.8s) == ["retract 1"]
     expect panel.hold_up("choose LH\nretracted 1") == ["waiting", "began"]
+  })
+}
+
+test "however the host shuts down, each open job gets one retract, and at once" with scenarios {
+  (ending, exit_code) = each(("input", 0), ("term", 143), ("int", 130), ("hup", 129))
+  state = each("live", "collecting", "retracting", "stuck")
+  in_session(Timing {}, panel => {
+    _ = panel.hear_ba_say("{pass}\n{tag}\n{tag}") + panel.send("taken 2")
+    earlier = match state {
+      "collecting" => panel.hear_ba_say("done 1")
+      "retracting" => panel.send("cancel")
+      "stuck" => panel.send("cancel", then: 11s)
+      else => []
+    }
+
+    Cast.afflict(ba, :lingers)
+    match unix.SignalKind.from_name(ending) {
+      some(signal) => panel.host.signal(signal)
+      none => panel.host.close_input()
+    }
+
+    expect (earlier + panel.watch(0.1s)).filter(line => line.starts_with("retract"))
+      == ["retract 1", "retract 3"]
+    expect panel.host.wait_for_exit(3s) == exit_code and panel.watch(0s) == []
   })
 }
 

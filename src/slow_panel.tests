@@ -197,6 +197,19 @@ test "each retract has its full time once the panel has taken it" with scenarios
   })
 }
 
+test "the last retracts wait their turn for a slow panel" with scenarios {
+  is_signaled = each(false, true)
+  with_stalled_panel(Timing {}, [:tag_printer], host => {
+    cue(ba, "print 1 tag_printer {"x".repeat(5 * page)}")
+    wait(1s)
+    if is_signaled { host.signal(:term) } else { host.close_input() }
+    wait(if is_signaled { 1.5s } else { 30s })
+    read_on()
+    expect host.wait_for_exit(1s) == if is_signaled { 143 } else { 0 }
+    expect events(host)[2..] == ["print", "retract"]
+  })
+}
+
 test "a program's deadlines are kept while output waits" with scenarios {
   with_stalled_panel(Timing {}, host => {
     Cast.afflict(ba, :hoards)
