@@ -1,5 +1,7 @@
 // These tests follow paper through the whole host, or through a Kiosk on the Bench.
 import json
+import sim
+import tasks
 import unix
 import server/scenarios { HostProcess, wait }
 import ./bench { Bench }
@@ -242,6 +244,34 @@ test "however the host shuts down, each open job gets one retract, and at once" 
     expect (earlier + panel.watch(0.1s)).filter(line => line.starts_with("retract"))
       == ["retract 1", "retract 3"]
     expect panel.host.wait_for_exit(3s) == exit_code and panel.watch(0s) == []
+  })
+}
+
+test "when a program, the panel and a crash all act at once, each job is retracted once"
+    with scenarios {
+  in_session(Timing { collect: 1s }, panel => {
+    _ = panel.hear_ba_say(pass)
+    host = panel.host
+    simulate(only: [], () => {
+      _ = tasks.all(
+        () => cue(ba, "{tag}\ndone 1"),
+        () => {
+          _ = tasks.sleep(1ms * Sim.below(4))
+          host.type_text("printed 1\ncancel\nchoose LH\n")
+        },
+        () => {
+          _ = tasks.sleep(1ms * Sim.below(4))
+          crash(ba)
+        },
+      )
+      wait(0.5s)
+    })
+
+    notices = panel.watch(2s)
+    expect notices.filter(line => line.starts_with("retract"))
+      == if notices.has("print 2") { ["retract 1", "retract 2"] } else { ["retract 1"] }
+    expect not (notices + panel.send("retracted 2")).has("began")
+    expect panel.send("retracted 1") == ["began"] and heard(lh) == []
   })
 }
 

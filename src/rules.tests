@@ -1,9 +1,12 @@
 // Checks the rules in NOTES.md from outside. Passengers, programs, devices and the board act in any
 // order, and a World follows what they'd see, without looking into the Kiosk.
+import ./config { Config }
 import ./kiosk { Event, Kiosk, Reply, Step }
 import ./menu
-import ./samples { sample_config }
+import ./paper { Job, Word }
+import ./samples { both_printers, sample_config }
 import ./services { Device, Printer }
+import ./session { EndReason }
 
 type Airline = Int where 0 <= it < 4
 
@@ -19,11 +22,20 @@ type Move =
   | finish(Airline)
   | claim_wipe(Airline, is_stale: Bool)
   | crash(Airline)
-  | take_warning
+  | take_output
   | cooperate
   | wait(seconds: u8)
 
 type Process = absent | alive | dying
+
+// An open job, as the panel knows it.
+type Sheet {
+  printer: Printer,
+  is_printed: Bool = false,
+  has_retract: Bool = false,
+  retract_taken_at: Duration? = none,
+  is_stuck: Bool = false,
+}
 
 type World {
   kiosk: Kiosk,
@@ -35,6 +47,11 @@ type World {
   holds_data: Int? = none,  // the airline that has a passenger's data
   is_warned: Bool = false,
   warned_at: Duration? = none,  // when the panel took the warning
+  watched: List<Printer> = [],
+  sheets: Map<Int, Sheet> = Map(),
+  last_job: Int = 0,
+  has_finished: Bool = false,
+  collect_by: Duration? = none,
 }
 
 fn World.play(edit self, move: Move) {
@@ -57,7 +74,7 @@ fn World.play(edit self, move: Move) {
     :claim_wipe(airline, true) => @happen(:reported(airline, :wiped(@session_id - 1)))
     :claim_wipe(airline, false) => @wipe(airline)
     :crash(airline) => if @processes[airline] is not :absent { @exit(airline) }
-    :take_warning => @take_warning()
+    :take_output => @take_output()
     :cooperate => @cooperate()
     :wait(seconds) => {
       @now += Duration.from_seconds(seconds)
@@ -66,9 +83,57 @@ fn World.play(edit self, move: Move) {
   }
 }
 
-fn World.take_warning(edit self) {
+fn World.take_output(edit self) {
   if @is_warned and @warned_at is none { @warned_at = @now }
+  if @has_finished and @collect_by is none { @collect_by = @now + 20s }
+  for _, edit sheet in @sheets {
+    if sheet.has_retract and sheet.retract_taken_at is none { sheet.retract_taken_at = @now }
+  }
+
   @happen(:written(:warning))
+  for timed in @kiosk.unwritten() { @happen(:written(timed)) }
+}
+
+fn World.sense(edit self, job: Int, word: Word) {
+  counts = @sheets.get(job) is some(sheet) and not (sheet.is_printed and word is :printed)
+  if counts {
+    if word is :printed { @sheets[job].is_printed = true } else { _ = @sheets.swap_remove(job) }
+    if word is :printed | :taken and @collect_by is some(end) and @now < end {
+      @collect_by = @now + 20s
+    }
+  }
+
+  reply = @kiosk.handle(:sensed(job, word), @now, 0)
+  if counts and @serving is some(airline) {
+    expect reply is some(:pass_report(live, passed_job, passed_word))
+      and (live.slot, live.id, passed_job, passed_word) == (airline, @session_id, job, word)
+  } else {
+    expect reply is none
+  }
+
+  @settle()
+}
+
+fn World.check_job(edit self, printer: Printer, job: Int?) {
+  expect job == if @watched.has(printer) { @last_job + 1 } else { none }
+  @last_job = job else return
+  @sheets[@last_job] = Sheet { printer }
+  expect @sheets.size <= 20
+}
+
+fn World.check_end(edit self, reason: EndReason, retracts: [Job]) {
+  @serving = none
+  @has_finished = reason is :finished
+  if @has_finished { expect retracts.is_empty() } else { @check_retracts(retracts) }
+}
+
+fn World.check_retracts(edit self, jobs: [Job]) {
+  expect jobs.map(job => job.id) == @sheets.keys().sorted()
+  for job in jobs {
+    edit sheet = @sheets[job.id]
+    expect job.printer == sheet.printer and not sheet.has_retract
+    sheet.has_retract = true
+  }
 }
 
 fn World.forget_warning(edit self) {
@@ -90,7 +155,7 @@ fn World.exit(edit self, airline: Size) {
 // The panel catches up, and every program does what it was asked. It may take a round each to wipe,
 // to exit and to load.
 fn World.cooperate(edit self) {
-  @take_warning()
+  @take_output()
   for _ in 0..3 {
     for airline in 0..4 {
       if @processes[airline] is :dying { @exit(airline) }
@@ -105,10 +170,11 @@ fn World.cooperate(edit self) {
 fn World.happen(edit self, event: Event) {
   match @kiosk.handle(event, @now, 0) {
     some(:pass_scan(live, _)) => expect @serving == live.slot and not @is_warned
-    some(:print(_, printer, _, _)) => {
+    some(:print(_, printer, _, job)) => {
+      @check_job(printer, job)
       expect event is :reported(sender, _) and @serving == sender and @working.has(printer)
     }
-    some(:end(_, _, _)) => @serving = none
+    some(:end(_, reason, retracts)) => @check_end(reason, retracts)
     else => {}
   }
 
@@ -118,6 +184,17 @@ fn World.happen(edit self, event: Event) {
 fn World.settle(edit self) {
   while @kiosk.advance(@now) is some(step) { @check_step(step) }
   if @warned_at is some(at) and @now - at >= 15s { expect @serving is none }
+  for _, sheet in @sheets {
+    if @has_finished {
+      expect sheet.has_retract == (@collect_by is some(end) and @now >= end)
+    }
+
+    expect sheet.is_stuck == (sheet.retract_taken_at is some(at) and @now - at >= 10s)
+    if sheet.is_stuck {
+      expect menu.entries(@kiosk)
+        .all(entry => entry.status is :unavailable and entry.services == [])
+    }
+  }
 
   airlines = sample_config().airlines
   loaded = [0, 1, 2, 3].filter(airline => @processes[airline] is not :absent)
@@ -139,34 +216,85 @@ fn World.check_step(edit self, step: Step) {
     }
     :begin(fresh) => {
       expect @holds_data is none and @processes[fresh.slot] == :alive and fresh.id > @session_id
+      expect @sheets.is_empty()
+      @has_finished = false
+      @collect_by = none
       @session_id = fresh.id
       @serving = fresh.slot
       @holds_data = fresh.slot
       @forget_warning()
     }
     :warn(_) => @is_warned = true
-    :end(_, reason, _) => {
+    :end(_, reason, retracts) => {
       if reason is :abandoned { expect @warned_at is some(at) and @now - at >= 15s }
-      @serving = none
+      @check_end(reason, retracts)
     }
-    :ping(_) | :end_rest(_) | :refuse(_, _) | :retract(_) | :call_staff(_) => {}
+    :retract(jobs) => {
+      expect @has_finished
+      @check_retracts(jobs)
+    }
+    :call_staff(job) => {
+      expect not @sheets[job.id].is_stuck
+      @sheets[job.id].is_stuck = true
+    }
+    :ping(_) | :end_rest(_) | :refuse(_, _) => {}
   }
+}
+
+fn World.check_recovery(edit self, next: Airline) {
+  // This is long enough to clear up after any passenger, and for the longest rest.
+  for _ in 0..12 {
+    @play(:cooperate)
+    @play(:wait(30))
+  }
+
+  for move in [Move.cooperate, Move.device(:tag_printer, true), Move.choose(next), Move.cooperate] {
+    @play(move)
+  }
+
+  expect @serving == next
 }
 
 test "whatever happens, the rules hold and the kiosk recovers" (moves: List<Move>, next: Airline) {
   var world = World { kiosk: Kiosk(sample_config()) }
   for move in [Move.choose(0), Move.cooperate] { world.play(move) }
   for move in moves { world.play(move) }
+  world.check_recovery(next)
+}
 
-  // This is long enough to clear up after any passenger, and for the longest rest.
-  for _ in 0..12 {
-    world.play(:cooperate)
-    world.play(:wait(30))
+// How far a job's number is below the latest.
+type Age = Int where -1 <= it <= 3
+
+type Seconds = Int where 1 <= it <= 20
+
+// The moves that paper depends on are cases of their own, so that they're drawn often.
+type PaperMove = visit(List<Printer>) | finish | sense(Age, Word) | pause(Seconds) | other(Move)
+
+test "so they do with watched printers" (
+  moves: List<PaperMove>,
+  unwatched: Printer?,
+  next: Airline,
+) {
+  watched = both_printers.filter(printer => printer != unwatched)
+  var world = World {
+    kiosk: Kiosk(Config { ..sample_config(), watched_printers: watched }),
+    watched,
   }
 
-  for move in [Move.cooperate, Move.device(:tag_printer, true), Move.choose(next), Move.cooperate] {
-    world.play(move)
+  for printer in both_printers { world.play(:device(printer, true)) }
+  for move in moves {
+    match move {
+      :visit(printers) => {
+        for step in [Move.choose(0), Move.cooperate] { world.play(step) }
+        for printer in printers { world.play(:print(0, printer)) }
+      }
+      :finish => world.play(:finish(0))
+      :sense(age, word) => world.sense(world.last_job - age, word)
+      :pause(seconds) => for step in [Move.cooperate, Move.wait(u8(seconds))] { world.play(step) }
+      :other(step) => world.play(step)
+    }
   }
 
-  expect world.serving == next
+  for job in world.sheets.keys() { world.sense(job, :retracted) }
+  world.check_recovery(next)
 }
