@@ -84,6 +84,9 @@ fn Host.serve(edit self, next_board: concurrent fn() -> tasks.Next<List<Flight>>
   // A write waits for the panel, and meanwhile nobody would be heard and no deadline kept.
   claim never uses Stdout
 
+  // However it ends, the open jobs are retracted.
+  claim Host.handle(event: :shutting_down) called
+
   while not tasks.is_canceled() {
     @take_due_steps()
     @publish()
@@ -298,6 +301,8 @@ fn Host.refuse(edit self, slot: Slot, reason: Refusal) {
 }
 
 fn Host.end_session(edit self, ended: Session, reason: EndReason, retracts: [Job]) {
+  claim before Host.retract { notifies(:ended(panel.Ended { session: ended.id, reason })) }
+
   log(@code(ended.slot), "session {ended.id} ended: {reason.name}")
   @processes.send(ended.slot, :wipe(ended.id))
   @notify(:ended(panel.Ended { session: ended.id, reason }))
@@ -305,6 +310,12 @@ fn Host.end_session(edit self, ended: Session, reason: EndReason, retracts: [Job
 }
 
 fn Host.retract(self, jobs: [Job]) {
+  // Each job gets one retract, in order.
+  claim Host.notify.calls.size == jobs.size and Outbox.add.calls.size == jobs.size
+  claim every at, job in jobs {
+    Outbox.add.calls[at].args.notice == :retract(panel.Sheet { job: job.id, printer: job.printer })
+  }
+
   for job in jobs { @notify(:retract(panel.Sheet(job))) }
 }
 
@@ -343,7 +354,7 @@ spec fn only_notifies(notice: Notice) -> Bool { notifies(notice) and Processes.s
 
 spec fn is_silent() -> Bool { Processes.send never called and Host.notify never called }
 
-// However a session ended, its program is told to wipe it.
+// However a session ended, its program is told to wipe it, and its retracts are sent.
 spec fn has_ended(ended: Session, reason: EndReason, retracts: [Job]) -> Bool {
   orders(ended.slot, :wipe(ended.id))
     and notifies(:ended(panel.Ended { session: ended.id, reason }))

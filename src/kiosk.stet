@@ -7,6 +7,10 @@ import ./kiosk_terms {
   owes_routine_work,
 }
 import ./paper { Job, JobId, Paper, Word }
+import ./paper_terms {
+  counts, has_missed_collection, has_missed_retract, is_open, jobs_follow_event, paper_follows_step,
+  starts_collection,
+}
 import ./program { Program, StopReason, Uptime }
 import ./schedule
 import ./services { Device, Printer, Service }
@@ -85,6 +89,7 @@ pub type Kiosk {
 }
   // The limits that the other claims go by never move.
   claim every method { @memory_mb == old @memory_mb and @timing == old @timing }
+  claim every method { @watched_printers == old @watched_printers }
   // The programs that have a process fit in the kiosk's memory.
   claim @programs.sum(program => Int(program.memory_in_use())) <= @memory_mb
   // Any one program fits by itself, so room can always be made for a passenger's choice.
@@ -99,11 +104,21 @@ pub type Kiosk {
   claim if @session is some(held) { held.id == @sessions_begun }
   // Nobody waits behind a live session, so a cancel always reaches that session.
   claim if @session is some(held) { held.phase is :wiping(_) or @choice is none }
+  // No passenger's paper is ever in the slot once a later session has begun.
+  claim every job in @paper.open { job.session == @sessions_begun }
+  // The time to collect comes after the session. Outside those two, every job has had its retract.
+  claim if @session is some(held) and held.phase is not :wiping(_) {
+    @paper.collection is :closed
+  } else {
+    @paper.collection is :allowed(_) or every job in @paper.open { job.stage is not :collectable }
+  }
 
 pub fn Kiosk.new(setup: Config) -> Kiosk {
   // The limits are the config's. No device is up, and no program or session has begun.
   claim result.memory_mb == setup.memory_mb and result.timing == setup.seconds
   claim result.working.is_empty() and result.session is none and result.choice is none
+  claim result.watched_printers == setup.watched_printers
+  claim result.paper.open == [] and result.paper.jobs_accepted == 0
   claim result.programs.size == setup.airlines.size
   claim every slot, program in result.programs {
     program.airline == setup.airlines[slot] and program.stage is :unloaded
@@ -141,9 +156,22 @@ pub fn Kiosk.is_in_gap(self, now: Uptime) -> Bool {
 
 // Returns the notices that are yet to be reported written, in the order that they were sent.
 pub fn Kiosk.unwritten(self) -> List<Timed> {
-  if @session?.phase is some(:warned(none)) { return [:warning] }
-  if @paper.collection is :allowed(none) { return [:ended] }
-  @paper.open.filter(job => job.stage is :retracting(none)).map(job => Timed.retract(job.id))
+  claim every timed: Timed {
+    result.has(timed) == match timed {
+      :warning => @session is some(held) and held.phase is :warned(none)
+      :ended => @paper.collection is :allowed(none)
+      :retract(id) => any job in @paper.open { job.id == id and job.stage is :retracting(none) }
+    }
+  }
+
+  var notices = List<Timed>()
+  if @session?.phase is some(:warned(none)) { notices.push(:warning) }
+  if @paper.collection is :allowed(none) { notices.push(:ended) }
+  for job in @paper.open {
+    if job.stage is :retracting(none) { notices.push(:retract(job.id)) }
+  }
+
+  notices
 }
 
 // `output_waiting` is the number of bytes that the panel has yet to take.
@@ -243,6 +271,40 @@ pub fn Kiosk.handle(edit self, event: Event, now: Uptime, output_waiting: Size) 
       else => true
     }
   }
+
+  // Nothing closes a job but the panel's report that it's taken, failed or retracted.
+  claim every job in (old @paper).open {
+    is_open(@paper, job.id)
+      == not (event is :sensed(id, :taken | :failed | :retracted) and id == job.id)
+  }
+
+  claim jobs_follow_event(old @paper, @paper, event, result, now)
+
+  // Each report that counts is passed on during the session that printed the job, and in no other.
+  claim (result is some(:pass_report(_, _, _)))
+    == (event is :sensed(id, word)
+      and counts(old @paper, id, word)
+      and old @session is some(held)
+      and held.phase is not :wiping(_))
+  claim if result is some(:pass_report(live, id, word)) {
+    @session == live
+      and event == :sensed(id, word)
+      and any job in (old @paper).open { job.id == id and job.session == live.id }
+  }
+
+  // A passenger who finishes may collect until a step or a shutdown says otherwise. The time runs
+  // from the writing of `ended`, and then from each `printed` or `taken` that counts.
+  claim (result is some(:retract(_))) == (event is :shutting_down)
+  claim @paper.collection
+    == if event is :shutting_down or @paper.open.is_empty() {
+      :closed
+    } else if result is some(:end(_, :finished, _)) {
+      :allowed(none)
+    } else if starts_collection(old @paper, event) {
+      :allowed(now)
+    } else {
+      (old @paper).collection
+    }
 
   // The ranking is the board's latest.
   claim @ranking == if event is :ranked(ranking) { ranking } else { old @ranking }
@@ -368,7 +430,7 @@ fn Kiosk.note_exit(edit self, slot: Slot, now: Uptime) -> Reply? {
 
 // Call this until it returns none.
 pub fn Kiosk.advance(edit self, now: Uptime) -> Step? {
-  // The steps don't run out while a program or a passenger is overdue for one.
+  // The steps don't run out while a program, a job or a passenger is overdue for one.
   claim if result is none { is_settled(self, now) }
 
   // Nor do they while a load or routine work is owed.
@@ -417,6 +479,19 @@ pub fn Kiosk.advance(edit self, now: Uptime) -> Step? {
     some(:end(live, _, _)) => old @session == live
       and @session == Session { ..live, phase: :wiping(now) }
     else => @session == old @session
+  }
+
+  // Nor does one begin while a job is open, and no step closes a job.
+  claim if result is some(:begin(_)) { (old @paper).open.is_empty() }
+  claim paper_follows_step(old @paper, @paper, result)
+
+  // Paper that may be collected is left alone for its full time, and so is a retract.
+  claim if result is some(:retract(_)) or @paper.collection != (old @paper).collection {
+    has_missed_collection(old @paper, @timing, now)
+  }
+
+  claim if result is some(:call_staff(job)) {
+    (old @paper).open.has(job) and has_missed_retract(job, @timing, now)
   }
 
   // No step reopens a session that has been warned, whoever has been at the kiosk since.

@@ -2,6 +2,7 @@
 // code that they judge, so that one slip can't change both.
 import ./config { Slot, Timing }
 import ./kiosk { Event, Kiosk, Step }
+import ./paper_terms { has_missed_collection, has_missed_retract, is_open }
 import ./program { Program, StopReason, Uptime }
 import ./services { Service }
 
@@ -114,8 +115,9 @@ spec fn has_device_for(kiosk: Kiosk, service: Service) -> Bool {
   }
 }
 
-// Every program that's due a ping has had it, every one at fault is being stopped, and a passenger
-// is only left waiting for a wipe, paper or a load, and not past the limit.
+// Every program that's due a ping has had it, every one at fault is being stopped, no paper is
+// overdue, and a passenger is only left waiting for a wipe, paper or a load, and not past the
+// limit.
 pub spec fn is_settled(kiosk: Kiosk, now: Uptime) -> Bool {
   timing = kiosk.timing
   are_programs_settled = every slot, program in kiosk.programs {
@@ -129,8 +131,11 @@ pub spec fn is_settled(kiosk: Kiosk, now: Uptime) -> Bool {
   }
 
   are_programs_settled
+    and not has_missed_collection(kiosk.paper, timing, now)
+    and (every job in kiosk.paper.open { not has_missed_retract(job, timing, now) })
     and if kiosk.choice is some(choice) {
       now - choice.made_at < timing.wait
+        and (every job in kiosk.paper.open { job.stage is not :stuck })
         and kiosk.programs.get(choice.slot) is some(chosen)
         and (kiosk.session is not none or kiosk.paper.open.size > 0 or chosen.stage is not :running)
     } else {
@@ -160,8 +165,7 @@ pub spec fn is_board_loaded(kiosk: Kiosk) -> Bool {
 }
 
 pub spec fn is_touch(kiosk: Kiosk, event: Event) -> Bool {
-  event is :touched
-    or (event is :sensed(id, :taken) and any job in kiosk.paper.open { job.id == id })
+  event is :touched or (event is :sensed(id, :taken) and is_open(kiosk.paper, id))
 }
 
 pub spec fn is_gap(kiosk: Kiosk, now: Uptime) -> Bool {

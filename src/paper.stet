@@ -27,10 +27,16 @@ pub type Stage = collectable | retracting(written_at: Uptime?) | stuck
 pub type Collection = closed | allowed(since: Uptime?)
 
 pub type Paper {
-  pub readonly open: List<Job> = [],  // in order of number
+  pub readonly open: List<Job> = [],
   pub readonly jobs_accepted: Size = 0,
   pub readonly collection: Collection = :closed,
 }
+  // The open jobs are in order of number, and no number is given twice.
+  claim every at, job in @open {
+    job.id <= @jobs_accepted and every earlier in 0..at { @open[earlier].id < job.id }
+  }
+  // While a passenger may collect, there's paper to take.
+  claim if @collection is :allowed(_) { @open.size > 0 }
 
 pub fn Paper.new() -> Paper { Paper {} }
 
