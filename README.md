@@ -10,10 +10,15 @@ those who walk away, and restarts programs that freeze.
 
 You're now the *panel*, which on a real kiosk is the software that runs the screen and the devices.
 Type these lines, one at a time. Qantas is loaded in place of another airline, and prints a bag tag.
+The last two say that the tag is in the slot, and then that the passenger has taken it.
 
     up tag_printer
     choose QF
     scan DOE/JO
+    printed 1
+    taken 1
+
+If you leave the tag for 20 seconds, the host asks you to retract it. No session begins until it's gone.
 
 Then type `choose BA` and wait. You're warned after 20 seconds, and the session ends 10 later unless you
 type `continue`.
@@ -24,13 +29,16 @@ panel. A signal stops them too. Bad options or a bad config exit with 2. The log
 ## The config
 [demo/kiosk.json](demo/kiosk.json) gives the kiosk's memory, and each airline's code, name, memory
 and services. `check_in` needs no device, `passport_check` needs the `scanner`, `boarding_pass` the
-`pass_printer`, and `bag_tags` the `tag_printer`. Any of these may be set under `seconds`:
+`pass_printer`, and `bag_tags` the `tag_printer`. `watched_printers` lists, once each, any printers
+that can sense paper and pull it back. Any of these may be set under `seconds`:
 
 | Name | Default | The time |
 |-|-:|-|
 | `idle` | 45 | from a passenger's last touch or scan to the warning |
 | `warning` | 15 | from writing the warning to the end of the session |
 | `wipe` | 5 | for a program to confirm a wipe, before it's stopped |
+| `collect` | 20 | for a passenger who has finished to take their paper, from writing `ended` |
+| `retract` | 10 | from writing a retract until its job is stuck |
 | `start` | 30 | for a program to become ready |
 | `wait` | 60 | for a choice to become a session, before it's refused |
 | `ping`, `pong` | 5, 10 | between pings, and for a program to answer one |
@@ -53,8 +61,8 @@ is loaded when it's chosen.
 
 ## The panel
 It writes these lines to the host's standard input: `choose CODE`, `touch`, `continue`, `cancel`,
-`scan DATA`, `up DEVICE` and `down DEVICE`. A device is down until it's reported up. The host
-answers on standard output, with a JSON object on each line:
+`scan DATA`, `up DEVICE`, `down DEVICE`, and the reports under [Paper](#paper). A device is down until
+it's reported up. The host answers on standard output, with a JSON object on each line:
 
 | `event` | Other fields |
 |-|-|
@@ -64,8 +72,9 @@ answers on standard output, with a JSON object on each line:
 | `began` | `session`, `airline` |
 | `warning` | `session`, `seconds_left` |
 | `resumed` | `session` |
-| `print` | `session`, `printer`, `document` |
+| `print` | `session`, `printer`, `document`, and `job` if the printer is watched |
 | `ended` | `session`, and a `reason` of `finished`, `canceled`, `abandoned` or `program_failed` |
+| `retract`, `stuck` | `job`, `printer` |
 
 Only `continue` resumes a warned session, and the panel sends it when the passenger confirms that the
 session is theirs. **The host can't tell who confirmed,** so a stranger who does so gets the session.
@@ -78,6 +87,28 @@ panel's pipe. The panel is lost once it has taken nothing for 60 seconds while o
 makes room a page at a time, usually 4 KiB, so the host can't see a panel take less than that.
 A print job is `refused` if 4 MiB or more of output is already waiting in the host.
 
+## Paper
+Accepted jobs on watched printers are numbered in one series, from 1 in each run. The panel reports on
+each with `printed JOB` (it's in the slot), `taken JOB`, `failed JOB` (nothing came out) or
+`retracted JOB` (it's pulled in, or dropped unprinted). A job is *open* until one of the last three,
+and nothing else closes it. A report on a job that isn't open, or a second `printed`, doesn't count.
+While 20 jobs are open, another for a watched printer is `refused`.
+
+- **During the session,** even a warning, its program gets each report that counts. A `taken` that
+  counts is also a `touch`.
+- **After it,** no program does, and the host sends a `retract` for each open job, in order of number.
+  A passenger who finished first has `collect` seconds, which start again at each `printed` or `taken`
+  that counts. After any other ending, the retracts come right behind `ended`.
+- **No session begins while a job is open.** Choices wait and time out, as during a wipe. Wiping,
+  loading, eviction and routine restarts carry on.
+- **A job is stuck** if it's still open `retract` seconds after its retract was written. The host sends
+  `stuck` once, so that the panel can call staff, and logs it. Until the last stuck job closes, every
+  airline is `unavailable` and choices are refused, though the board's programs stay loaded.
+- **When the host shuts down,** it sends a retract for each open job that has had none, and awaits no
+  answer. **A new run knows nothing of old paper,** so the panel has to clear that itself.
+
+**The panel's reports are trusted.** If it says that a pass has gone, the next session can begin.
+
 ## An airline's program
 The host runs `LAUNCHER CODE`, and talks to it on its standard input and output.
 [demo/airline](demo/airline) is a whole one. N is the session's number.
@@ -88,7 +119,8 @@ The host runs `LAUNCHER CODE`, and talks to it on its standard input and output.
 | `ping` | `pong` |
 | `begin N SERVICE…`, and `services N SERVICE…` when a device fails or returns | |
 | `scan N DATA` | |
-| `accepted N PRINTER` or `refused N PRINTER`, in answer | `print N PRINTER DATA` |
+| `accepted N PRINTER`, with `JOB` after it if the printer is watched, or `refused N PRINTER`, in answer | `print N PRINTER DATA` |
+| `paper N JOB WORD`, where WORD is `printed`, `taken`, `failed` or `retracted` | |
 | | `done N`, when the passenger has finished |
 | `wipe N` | `wiped N`, only in answer, and once the passenger's data is gone |
 

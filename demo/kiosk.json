@@ -5,5 +5,6 @@
     {"code": "LH", "name": "Lufthansa", "memory_mb": 192, "services": ["check_in", "boarding_pass"]},
     {"code": "QF", "name": "Qantas", "memory_mb": 256, "services": ["check_in", "passport_check", "boarding_pass", "bag_tags"]}
   ],
+  "watched_printers": ["tag_printer"],
   "seconds": {"idle": 20, "warning": 10, "gap": 30}
 }

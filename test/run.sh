@@ -30,6 +30,7 @@ await published '"British Airways","status":"ready"'
 send 'up tag_printer' 'choose BA' 'scan DOE/JO'
 await published '{"event":"ended","session":1,"reason":"finished"}'
 published '"printer":"tag_printer","document":"BA tag for DOE/JO"' || fail "no tag was printed"
+send 'printed 1' 'taken 1'
 if logged DOE; then fail "the log has a passenger's data"; fi
 
 echo "A program that won't wipe is dead, with its helper, before the next session."
