@@ -139,16 +139,28 @@ program that had exited by the time the host first saw it. There are limits:
   start knows nothing of it.
 
 ## What's proved
-**The decisions,** in src/kiosk.stet and src/menu.stet, whatever events come in whatever order:
+**The decisions,** in src/kiosk.stet, src/paper.stet and src/menu.stet, whatever events come in
+whatever order:
 - A program isn't stopped during its session. Until that's wiped, it's only stopped for being frozen
   or failing to wipe, and never to load another. Nor is one evicted while a passenger waits for it.
 - A session begins only after the last one's program has confirmed that session's wipe, or has been
   reported dead. Each session has a new number, so an earlier wipe can't count for it.
+- Nor does a session begin while a job is open. Each accepted job on a watched printer is opened with
+  the next number, and closes just when the panel reports it taken, failed or retracted.
+- A report is passed on just when it counts and the session that printed the job is live, and only to
+  that session's program.
+- No job is retracted during its session, or before a passenger who finished has had the full time to
+  collect since `ended` was reported written, unless the host shuts down. Only a `printed` or a
+  `taken` that counts starts that time again. Each open job gets one retract, in order of number, when
+  that time runs out, with any other ending, or at a shutdown.
+- A job is stuck just when it has stayed open for the full time since its retract was reported written.
+  While one is, no airline is offered, and no choice is accepted or left waiting.
 - The menu never has bag tags, or any other service, unless its device was last reported up. It has
-  all of an airline's other services, unless that program is resting after a failure.
+  all of an airline's other services, unless that program is resting after a failure or paper is stuck.
 - Only the program of a live session gets scans or can print, and only on a printer that's up. It
   hears of each change in the devices, and gets each scan except during a warning, when it gets none.
-- Its print jobs are accepted just when their printer is up and under 4 MiB of output is waiting.
+- Its print jobs are accepted just when their printer is up and under 4 MiB of output is waiting, and
+  on a watched printer, under 20 jobs are open.
 - A warned session resumes just when the panel says `continue`. No touch, scan or choice moves its end.
 - A session ends just when its passenger cancels, its own program finishes, dies or freezes, or a
   warning has gone unanswered for its full time since it was reported written. The reason that's
@@ -158,8 +170,8 @@ program that had exited by the time the host first saw it. There are limits:
   lacks room. It's unloaded only if it's off the board or doesn't fit with those ranked above it,
   and the same goes for an eviction, unless there's a passenger or has been one since the last gap.
 - A choice is accepted unless the kiosk is busy or the airline can offer nothing. Once the last
-  session is cleared, room is made and the session begins when the program is ready, unless the
-  passenger cancels, the airline becomes unavailable or the wait runs out.
+  session is wiped or dead, room is made. The session begins when the program is ready and no job is
+  open, unless the passenger cancels, the airline becomes unavailable or the wait runs out.
 - The declared memory of the programs that have started and not yet exited fits in the kiosk's.
 - Routine restarts happen only in a gap, and one at a time. In a gap, they do happen, and the
   board's airlines are loaded from the top for as long as they fit. Both wait for any program
@@ -175,7 +187,9 @@ program that had exited by the time the host first saw it. There are limits:
   an exit only after std has. If it can adopt orphans, it also waits until the system lists none
   that it has put down to that program.
 - The panel's queue keeps its bytes in order, and drops them only after a write has succeeded. It
-  says that a warning is waiting until the whole of the latest one is written.
+  says that a warning, an `ended` or a job's retract is waiting until the whole of the latest one is
+  written.
+- However the loop ends, it first queues a retract for each open job that has had none.
 - src/lines.stet returns every line that it finds, in order. Once the loop has passed on the panel's
   lines, each that's understood is acted on.
 - A program's lines only speak for that program, and the panel's never do. No line that's read holds
@@ -193,7 +207,8 @@ so they don't rule out a panic, which would end the host and its programs.
 - That the host's hold-ups are left out of the time that deadlines go by, and that the panel is heard
   before a print job that came with it.
 - Finding the lines, however they're split between reads, and acting on each just once and in order.
-- That the loop reports a warning as written when the queue says so, and when a slow panel is lost.
+- That the loop reports a warning, an `ended` or a retract as written when the queue says so, when a
+  slow panel is lost, and that the last retracts are written before the host exits.
 - That lines arrive, that a stopped process and its helpers really die, even if they're orphaned, and
   that the log holds no passenger's data.
 - Which programs an orphan is put down to. One that can't be killed is only simulated.
@@ -201,10 +216,11 @@ so they don't rule out a panic, which would end the host and its programs.
 src/runs.tests checks the rules in NOTES.md on generated runs of the whole host, on a simulated
 machine whose programs crash, freeze, hoard data and ignore SIGTERM. src/rules.tests does the like
 for the decisions alone. src/main.tests and src/host.tests have fixed scenes, src/slow_panel.tests
-has a slow panel, and src/orphans.tests has processes that can't be killed. The scripts in test/ use
-real processes, and so does the one in slow/, which is run by hand.
+has a slow panel, src/paper.tests has watched printers, and src/orphans.tests has processes that can't
+be killed. The scripts in test/ use real processes, and so does the one in slow/, which is run by hand.
 
 ## What's checked at run time, or trusted
 The config is checked when the host starts. That a program has no process is checked at each start.
-A program's memory, its `pong` and its `wiped`, and what the panel says about the devices, are taken
-on trust. The programs run as the host's user, and nothing shields them from each other.
+A program's memory, its `pong` and its `wiped`, and what the panel says about the devices and the
+paper, are taken on trust. The programs run as the host's user, and nothing shields them from each
+other.

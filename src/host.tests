@@ -15,6 +15,8 @@ pub const timing = Timing {
   idle: 8s,
   warning: 4s,
   wipe: 3s,
+  collect: 5s,
+  retract: 4s,
   ping: 2s,
   pong: 3s,
   gap: 6s,

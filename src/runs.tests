@@ -5,7 +5,8 @@ import server/scenarios { HostProcess, move_clock, wait }
 import ./cast { Actors, Cast, Fault, cue, living, running }
 import ./config { Slot }
 import ./host { timing, with_cast }
-import ./samples { ba, lh, sample_config }
+import ./paper { Word }
+import ./samples { ba, both_printers, lh, sample_config }
 import ./scenes { post_board }
 import ./services { Device, Printer, Service }
 
@@ -18,6 +19,9 @@ type Sender = last_served | other(Airline)
 
 type Seconds = Int where 1 <= it <= 15
 
+// How far a job's number is below the latest.
+type Age = Int where 0 <= it <= 2
+
 type Move =
   | choose(Airline)
   | touch
@@ -26,6 +30,7 @@ type Move =
   | scan
   | device(Device, is_up: Bool)
   | print(Sender, Printer)
+  | sense(Age, Word)
   | finish(Sender, is_stale: Bool)
   | lie_about_wipe(Sender)
   | crash(Sender)
@@ -50,6 +55,7 @@ data Notice {
   reason: Text = "",
   printer: Device? = none,
   document: Text = "",
+  job: Int? = none,
   seconds_left: Int? = none,
   airlines: List<Listing> = [],
 }
@@ -57,6 +63,13 @@ data Notice {
 data Listing { status: Text, services: List<Service> }
 
 Notice is json.Json
+
+data Sheet {
+  is_open: Bool = true,
+  is_printed: Bool = false,
+  retracted_at: MonotonicTime? = none,
+  is_stuck: Bool = false,
+}
 
 type Onlooker {
   host: HostProcess,
@@ -71,15 +84,17 @@ type Onlooker {
   session: Int = 0,
   is_warned: Bool = false,
   printed: List<Text> = [],
+  sheets: Map<Int, Sheet> = Map(),
   moves_made: Size = 0,
   chosen_at: MonotonicTime,
   seen_at: MonotonicTime,
   ended_at: MonotonicTime,
+  collect_by: MonotonicTime,
 }
 
 fn Onlooker.new(host: HostProcess) -> Onlooker {
   now = Clock.monotonic()
-  Onlooker { host, chosen_at: now, seen_at: now, ended_at: now }
+  Onlooker { host, chosen_at: now, seen_at: now, ended_at: now, collect_by: now }
 }
 
 fn since(then: MonotonicTime) -> Duration { Clock.monotonic() - then }
@@ -103,12 +118,15 @@ fn Onlooker.play(edit self, move: Move) {
   was_warned = @is_warned
   was_free = served is none and @waiting is none
   was_offered = move is :choose(slot) and @menu[slot].status != "unavailable"
+  reports_before = reports_heard()
+  counts = move is :sense(age, word) and @note_report(@sheets.size - age, word)
 
   @act(move)
   @read_notices(tick, move)
 
   // A deadline may have come just before the move did, so the move only counts from now on.
-  if move is :choose(_) | :touch | :confirm | :cancel | :scan and not @is_warned {
+  is_touch = move is :touch or (counts and move is :sense(_, :taken))
+  if (is_touch or move is :choose(_) | :confirm | :cancel | :scan) and not @is_warned {
     @seen_at = max(@seen_at, made_at)
   }
 
@@ -120,6 +138,7 @@ fn Onlooker.play(edit self, move: Move) {
     :choose(slot) => if was_free and was_offered {
       expect @waiting == slot
         or @serving == slot
+        or @has_stuck_job()
         or running(slot) is none and @menu[slot].status == "unavailable"
     }
     :confirm => expect not @is_warned
@@ -140,10 +159,35 @@ fn Onlooker.play(edit self, move: Move) {
       owed = if responsive == @slot(sender) and @working.has(printer) { 1 } else { 0 }
       expect copies == owed or (copies == 0 and @serving != served)
     }
+    :sense(_, _) => {
+      copies = reports_heard() - reports_before
+      owed = if counts and served is not none { 1 } else { 0 }
+      expect copies == owed or (copies == 0 and @serving != served)
+    }
     :finish(sender, false) => if responsive == @slot(sender) { expect @serving is none }
     :wait(seconds) => for _ in 0..seconds * 4 { @watch(tick) }
     else => {}
   }
+}
+
+// The Cast checks that a program only hears these during its own session.
+fn reports_heard() -> Int {
+  Cast.everyone().sum(actor => actor.heard.count(line => line.starts_with("paper")))
+}
+
+// Returns whether the report counts.
+fn Onlooker.note_report(edit self, job: Int, word: Word) -> Bool {
+  edit sheet = @sheets.get(job) else return false
+  if not sheet.is_open or (sheet.is_printed and word is :printed) { return false }
+  if word is :printed { sheet.is_printed = true } else { sheet.is_open = false }
+  if word is :printed | :taken { @collect_by = Clock.monotonic() + timing.collect }
+  true
+}
+
+fn Onlooker.has_open_job(self) -> Bool { @sheets.any((_, sheet) => sheet.is_open) }
+
+fn Onlooker.has_stuck_job(self) -> Bool {
+  @sheets.any((_, sheet) => sheet.is_open and sheet.is_stuck)
 }
 
 fn Onlooker.act(edit self, move: Move) {
@@ -158,6 +202,7 @@ fn Onlooker.act(edit self, move: Move) {
       @host.type_text("{if is_up { "up" } else { "down" }} {device.name}\n")
     }
     :print(sender, printer) => cue(@slot(sender), "print {@session} {printer.name} {@document()}")
+    :sense(age, word) => @host.type_text("{word.name} {@sheets.size - age}\n")
     :finish(sender, is_stale) =>
       cue(@slot(sender), "done {if is_stale { @session - 1 } else { @session }}")
     // The host has to trust a program about its own session once it has ended, but about no other.
@@ -200,6 +245,11 @@ fn Onlooker.read_notices(edit self, time: Duration, cause: Move?) {
 fn Onlooker.check_state(self) {
   @check_menu()
   @check_programs()
+  for _, sheet in @sheets {
+    if @serving is not none or not sheet.is_open or sheet.is_stuck { continue }
+    due = sheet.retracted_at.map(at => at + timing.retract) else @collect_by
+    expect since(due) <= beat * 2
+  }
 }
 
 // Every notice is true, and has a cause.
@@ -227,6 +277,7 @@ fn Onlooker.check_notice(edit self, notice: Notice, cause: Move?) {
     }
     "began" => {
       expect airline == @waiting and @serving is none and notice.session == @session + 1
+      expect not @has_open_job()
       @last_served = @waiting.take() else panic("nobody was waiting")
       @serving = @last_served
       @session += 1
@@ -244,12 +295,30 @@ fn Onlooker.check_notice(edit self, notice: Notice, cause: Move?) {
     "print" => {
       expect cause is some(:print(_, printer)) and notice.printer == printer
       @printed.push(notice.document)
+      if notice.job is some(job) {
+        expect job == @sheets.size + 1
+        @sheets[job] = Sheet {}
+      }
+    }
+    // A report may have crossed with either of these.
+    "retract" => {
+      edit sheet = @sheets[notice.job else panic("it names a job")]
+      expect @serving is none and sheet.retracted_at is none
+      expect (sheet.is_open and since(@collect_by) >= -beat) or cause is some(:sense(_, _))
+      sheet.retracted_at = Clock.monotonic()
+    }
+    "stuck" => {
+      edit sheet = @sheets[notice.job else panic("it names a job")]
+      expect sheet.retracted_at is some(at) and since(at) >= timing.retract - beat
+      expect not sheet.is_stuck and (sheet.is_open or cause is some(:sense(_, _)))
+      sheet.is_stuck = true
     }
     "ended" => {
       expect @is_true_ending(notice.reason, cause)
       @serving = none
       @is_warned = false
       @ended_at = Clock.monotonic()
+      @collect_by = @ended_at + if notice.reason == "finished" { timing.collect } else { 0s }
     }
     else => panic("README.md has no such notice")
   }
@@ -275,16 +344,22 @@ fn Onlooker.services(self, slot: Slot) -> List<Service> {
   })
 }
 
-// An airline offers just what the devices allow, unless its program has failed and is gone.
+// An airline offers just what the devices allow, unless its program has failed and is gone, or
+// paper is stuck.
 fn Onlooker.check_menu(self) {
   expect @menu.size == 4
+  if @has_stuck_job() {
+    expect @menu.all(listing => listing == Listing { status: "unavailable", services: [] })
+    return
+  }
+
   for slot, listing in @menu {
     expect listing.services == @services(slot) or (listing.services == [] and running(slot) is none)
   }
 }
 
 fn Onlooker.check_programs(self) {
-  if @waiting is not none {
+  if @waiting is not none and not @has_open_job() {
     expect since(@chosen_at) <= timing.wipe + grace * 2 + beat * 3
   }
 
@@ -317,9 +392,8 @@ fn Onlooker.busiest(self) -> List<Slot> {
   loaded.sorted()
 }
 
-test "whatever happens, the whole host keeps the rules and recovers" (moves: Moves, next: Airline)
-    with scenarios {
-  with_cast(host => {
+fn check_run(watched_printers: [Printer], moves: [Move], next: Airline) {
+  with_cast(timing, watched_printers, host => {
     var onlooker = Onlooker(host)
     for move in [Move.device(:tag_printer, true), Move.choose(ba)] { onlooker.play(move) }
     for move in moves { onlooker.play(move) }
@@ -327,6 +401,11 @@ test "whatever happens, the whole host keeps the rules and recovers" (moves: Mov
     // The last passenger is cleared up after, and the longest rest passes. By then the board's
     // airlines are running, and routine restarts have replaced any process with a fault.
     for move in [Move.wait(15), Move.wait(15)] { onlooker.play(move) }
+    for job in onlooker.sheets.keys() {
+      _ = onlooker.note_report(job, :retracted)
+      host.type_text("retracted {job}\n")
+    }
+
     onlooker.watch(5m + 10s)
     expect living().map(actor => actor.slot).sorted() == onlooker.busiest()
     expect living().all(actor => since(actor.started_at) <= timing.routine_restart + 1s)
@@ -339,4 +418,13 @@ test "whatever happens, the whole host keeps the rules and recovers" (moves: Mov
     expect host.wait_for_exit(5s) == 0 and living().is_empty()
     expect not host.stderr().contains("DOE")
   })
+}
+
+test "whatever happens, the whole host keeps the rules and recovers" (moves: Moves, next: Airline)
+    with scenarios {
+  check_run([], moves, next)
+}
+
+test "so it does with paper in the slot" (moves: Moves, next: Airline) with scenarios {
+  check_run(both_printers, List.filled(2, Move.print(:last_served, :tag_printer)) + moves, next)
 }
