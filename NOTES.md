@@ -11,10 +11,9 @@
   load another. Its session is ended first.
 - **Should an airline that can offer nothing stay loaded?** It does, as when it only has bag tags and
   their printer is down. The alternative is to lend its room to the next on the board.
-- **Is a report in time if it's read just as the time to collect or to retract runs out?** Yes, as
-  `continue` is for a warning, since the host can't tell when it was sent. So one that's a fraction
-  of a second late may start the time to collect again. No retract is ever taken back.
-- **Is a `taken` still a `touch` after the session?** Yes, so it puts off the next gap.
+- **Should a good session clear a single-use airline's count of failures?** It doesn't, just as a
+  routine restart doesn't. Only one process running for 5 minutes does, which a steady queue may
+  never allow. So failures with many good sessions between them can still count as in a row.
 
 ## Rules that must always hold
 1. The program that I'm using is never taken away to load another, or for a routine restart.
@@ -31,6 +30,8 @@
 9. If I finish, I have my full time to collect my paper, however slow the panel is, unless the host
    shuts down.
 10. Only my airline hears about my paper, and only during my session.
+11. A single-use program never gets a second session.
+12. My finishing, canceling or walking away never makes a single-use airline's program rest.
 
 ## Other rules
 - Between airlines with as many open flights, the one that leaves first wins. One that doesn't fit
@@ -46,6 +47,12 @@
 - A program that fails makes its airline unavailable for 1 s, then 5 s, 30 s and 5 minutes for each
   failure in a row. From the third, another airline may have its room meanwhile. Running for
   5 minutes clears the count.
+- A single-use program's `wiped` is ignored. So the next session, with any airline, waits until that
+  program is dead.
+- How its session ended decides whether a single-use program has failed. After `finished`,
+  `canceled` or `abandoned`, neither a crash nor a missed ping counts.
+- If a gap has begun by the time a single-use program is dead, as it has after an abandoned session
+  with the default times, a fresh one is only loaded if the board or a passenger calls for it.
 - To stop a program, the host sends SIGTERM, and SIGKILL 2 s later. One that has let its input pipe
   fill up gets SIGKILL at once. It counts as dead once the processes that it started are gone too,
   even those that the host has no right to kill.
@@ -67,6 +74,9 @@
 - No waiting line is taken back. So a panel that's behind reads an old menu, perhaps with bag tags,
   before the one without, and may read a retract for a job that it has already reported closed.
 - A `printed` or a `taken` that comes before `ended` is written doesn't start the time to collect.
+- A report that's read just as the time to collect or to retract runs out is in time. So one that's a
+  fraction of a second late may start the time to collect again. No retract is ever taken back.
+- A `taken` after the session is still a `touch`, so it puts off the next gap.
 - A line that isn't understood is ignored. The host logs that, but never a line, a scan or a print
   job. What a program writes to standard error goes to the log as it is.
 - While the log isn't being read, the host keeps up to 10,000 lines for it, drops the rest, and
