@@ -16,8 +16,13 @@ fn is_code(text: Str) -> Bool {
 // An airline's position in the config, which also identifies its program.
 pub type Slot = Size
 
-pub data Airline { code: Code, name: Text, memory_mb: Megabytes, services: List<Service> }
-  where Set.of(services).size == services.size, "a service is listed twice"
+pub data Airline {
+  code: Code,
+  name: Text,
+  memory_mb: Megabytes,
+  services: List<Service>,
+  single_use: Bool = false,  // Its program can't wipe, so each passenger gets a fresh one.
+} where Set.of(services).size == services.size, "a service is listed twice"
 
 pub data Timing {
   idle: Period = 45s,            // from a passenger's last touch to the warning

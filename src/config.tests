@@ -42,3 +42,10 @@ test "no printer is watched unless it's listed, and only printers are, once each
   )
   expect complaint(`"seconds"`, `"watched_printers": ` + printers + `, "seconds"`).contains(answer)
 }
+
+test "an airline is single use only if it says so" {
+  (setting, is_single_use) =
+    each(("", false), (`, "single_use": false`, false), (`, "single_use": true`, true))
+  config = json.decode_strict<Config>(sample.replace("256", "256{setting}"))
+  expect config.airlines.map(airline => airline.single_use) == [is_single_use, false]
+}

@@ -179,6 +179,16 @@ test "so does a bad list of watched printers, or no time for paper" with scenari
   })
 }
 
+test "so does a `single_use` that isn't true or false" with scenarios {
+  value = each(`"yes"`, `"true"`, "1", "0", "null", "[]")
+  on_machine(() => {
+    airline = `{"code":"BA","name":"British","memory_mb":1,"services":[],"single_use":` + value
+    write_file("kiosk.json", `{"memory_mb":1,"airlines":[` + airline + "}]}")
+    refused = run_command(arguments)
+    expect refused.exit_code == 2 and refused.stdout == "" and refused.stderr.contains("single_use")
+  })
+}
+
 test "the loaded programs follow the board and the clock" with scenarios {
   on_machine(() => {
     post_board([("BA", 1h), ("LH", 2h)])
@@ -254,24 +264,23 @@ test "a session carries on while the board, a device and a second choice all com
   })
 }
 
+const british = Airline {
+  code: "BA",
+  name: "British Airways",
+  memory_mb: 100,
+  services: [:check_in, :bag_tags],
+}
+
 // Returns all that the host prints for this input, on a kiosk whose only program is never ready.
 fn output_for(input: Str, watched_printers: [Printer] = []) -> Text {
+  output_with(Config { memory_mb: 100, airlines: [british], watched_printers }, input)
+}
+
+fn output_with(setup: Config, input: Str) -> Text {
   var output = ""
   scenarios.run(main, autostart: false, other_programs: _ => silent_program(), () => {
     write_file("board.json", "[]")
-    write_file("kiosk.json", json.encode(Config {
-      memory_mb: 100,
-      airlines: [
-        Airline {
-          code: "BA",
-          name: "British Airways",
-          memory_mb: 100,
-          services: [:check_in, :bag_tags],
-        },
-      ],
-      watched_printers,
-    }))
-
+    write_file("kiosk.json", json.encode(setup))
     ended = run_command(arguments, input)
     expect ended.exit_code == 0
     output = ended.stdout
@@ -308,6 +317,20 @@ test "a report on a job that isn't open changes nothing" with scenarios {
   input = "printed 1\ntaken 1\nchoose BA\nfailed 2\nretracted 0\ncancel\nup tag_printer\n"
   expect output_for(input, both_printers)
     == menu_with(["check_in"]) + waiting + canceled + menu_with(["check_in", "bag_tags"])
+}
+
+test "a single-use airline is listed and chosen like any other" with scenarios {
+  setup = Config { memory_mb: 200, airlines: [Airline { ..british, single_use: true }] }
+  expect output_with(setup, "choose BA\ncancel\nup tag_printer\n")
+    == menu_with(["check_in"]) + waiting + canceled + menu_with(["check_in", "bag_tags"])
+}
+
+test "so are those that aren't single use" with scenarios {
+  airlines = [british, Airline { ..british, code: "LH", name: "Lufthansa" }]
+  entry = `{"code":"LH","name":"Lufthansa","status":"on_request","services":["check_in"]}`
+  expect output_with(Config { memory_mb: 200, airlines }, "choose LH\ncancel\n")
+    == menu_with(["check_in"]).replace("}]}", "},{entry}]}")
+      + (waiting + canceled).replace("BA", "LH")
 }
 
 test "a line behind an empty one is acted on" with scenarios {
