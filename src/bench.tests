@@ -8,8 +8,12 @@ import ./session { Session }
 pub data Bench { kiosk: Kiosk, now: Duration = 0s, frozen: Set<Slot> = Set() }
 
 // Returns a kiosk whose board has these airlines, with those that fit already running.
-pub fn Bench.new(ranking: [Slot], watched_printers: [Printer] = []) -> Bench {
-  var bench = Bench { kiosk: Kiosk(Config { ..sample_config(), watched_printers }) }
+pub fn Bench.new(
+  ranking: [Slot],
+  watched_printers: [Printer] = [],
+  single_use: [Slot] = [],
+) -> Bench {
+  var bench = Bench { kiosk: Kiosk(Config { ..sample_config(single_use), watched_printers }) }
   for step in bench.after(:ranked(ranking)) {
     if step is :start(slot) { _ = bench.after(:reported(slot, :ready)) }
   }

@@ -203,7 +203,7 @@ fn Host.send_reply(edit self, reply: Reply) {
     :print(live, printer, document, job) => orders(live.slot, :accepted(live.id, printer, job))
       and notifies(:print(panel.Print { session: live.id, printer, document, job }))
     :refuse_print(slot, id, printer) => only_orders(slot, :refused(id, printer))
-    :end(live, reason, retracts) => has_ended(live, reason, retracts)
+    :end(live, reason, retracts) => has_ended(@setup, live, reason, retracts)
     :retract(jobs) => Host.retract(jobs: jobs) called and Processes.send never called
   }
 
@@ -263,7 +263,7 @@ fn Host.take_step(edit self, step: Step) {
       session: live.id,
       seconds_left: @setup.seconds.warning,
     }))
-    :end(live, reason, retracts) => has_ended(live, reason, retracts)
+    :end(live, reason, retracts) => has_ended(@setup, live, reason, retracts)
     :retract(jobs) => Host.retract(jobs: jobs) called and Processes.send never called
     :call_staff(job) => only_notifies(:stuck(panel.Sheet { job: job.id, printer: job.printer }))
   }
@@ -304,7 +304,7 @@ fn Host.end_session(edit self, ended: Session, reason: EndReason, retracts: [Job
   claim before Host.retract { notifies(:ended(panel.Ended { session: ended.id, reason })) }
 
   log(@code(ended.slot), "session {ended.id} ended: {reason.name}")
-  @processes.send(ended.slot, :wipe(ended.id))
+  if not @setup.airlines[ended.slot].single_use { @processes.send(ended.slot, :wipe(ended.id)) }
   @notify(:ended(panel.Ended { session: ended.id, reason }))
   @retract(retracts)
 }
@@ -354,9 +354,15 @@ spec fn only_notifies(notice: Notice) -> Bool { notifies(notice) and Processes.s
 
 spec fn is_silent() -> Bool { Processes.send never called and Host.notify never called }
 
-// However a session ended, its program is told to wipe it, and its retracts are sent.
-spec fn has_ended(ended: Session, reason: EndReason, retracts: [Job]) -> Bool {
-  orders(ended.slot, :wipe(ended.id))
-    and notifies(:ended(panel.Ended { session: ended.id, reason }))
+// However a session ended, its retracts are sent. Its program is told to wipe it, unless that's
+// single use, and then it's told nothing.
+spec fn has_ended(setup: Config, ended: Session, reason: EndReason, retracts: [Job]) -> Bool {
+  notifies(:ended(panel.Ended { session: ended.id, reason }))
     and Host.retract(jobs: retracts) called
+    and setup.airlines.get(ended.slot) is some(airline)
+    and if airline.single_use {
+      Processes.send never called
+    } else {
+      orders(ended.slot, :wipe(ended.id))
+    }
 }

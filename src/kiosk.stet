@@ -177,10 +177,12 @@ pub fn Kiosk.unwritten(self) -> List<Timed> {
 // `output_waiting` is the number of bytes that the panel has yet to take.
 pub fn Kiosk.handle(edit self, event: Event, now: Uptime, output_waiting: Size) -> Reply? {
   // A session is forgotten when its process is dead, or its program confirms the wipe that it was
-  // asked for, and at no other time.
+  // asked for, and at no other time. A single-use program is never asked for one.
   claim if old @session is some(held) {
     if event == :exited(held.slot)
-        or (held.phase is :wiping(_) and event == :reported(held.slot, :wiped(held.id))) {
+        or (held.phase is :wiping(_)
+          and not (old @programs)[held.slot].airline.single_use
+          and event == :reported(held.slot, :wiped(held.id))) {
       @session is none
     } else if held.phase is :warned(_) and event is :continued {
       @session == Session { ..held, phase: :active }
@@ -337,7 +339,7 @@ pub fn Kiosk.handle(edit self, event: Event, now: Uptime, output_waiting: Size) 
 
   // What's known of a program is what it has really done.
   claim every slot in 0..@programs.size {
-    follows_event((old @programs)[slot], @programs[slot], slot, event, now)
+    follows_event((old @programs)[slot], @programs[slot], slot, event, result, now)
   }
 
   if event is :chosen(_) | :canceled | :continued | :scanned(_) { @passenger_seen_at = now }
@@ -369,11 +371,15 @@ pub fn Kiosk.handle(edit self, event: Event, now: Uptime, output_waiting: Size) 
     }
     :reported(slot, :done(id)) => if @live_session() is some(live) and live.is_named(slot, id) {
       @session = live.ended(now)
+      @programs[slot].note_session_end(:finished)
       @paper.allow_collection()
       return :end(live, :finished, [])
     }
     :reported(slot, :wiped(id)) => {
-      if @session is some(last) and not last.is_live() and last.is_named(slot, id) {
+      if @session is some(last)
+          and not last.is_live()
+          and last.is_named(slot, id)
+          and not @programs[slot].airline.single_use {
         @session = none
       }
     }
@@ -406,6 +412,7 @@ fn Kiosk.cancel(edit self, now: Uptime) -> Reply? {
   if @choice.take() is some(choice) { return :refuse(choice.slot, :canceled) }
   live = try @live_session()
   @session = live.ended(now)
+  @programs[live.slot].note_session_end(:canceled)
   :end(live, :canceled, @paper.retract())
 }
 
@@ -446,11 +453,12 @@ pub fn Kiosk.advance(edit self, now: Uptime) -> Step? {
       old @last_served
     }
 
-  // A passenger's program is never stopped, except for a fault of its own after the session's end.
+  // A passenger's program is only stopped after the session's end, and then for a fault of its own
+  // or for being single use.
   claim if result is some(:stop(slot, reason))
       and old @session is some(held)
       and held.slot == slot {
-    held.phase is :wiping(_) and reason is :frozen | :never_wiped
+    held.phase is :wiping(_) and reason is :frozen | :never_wiped | :used_up | :used_up_and_frozen
   }
 
   // The reason that's given for a stop is true.
@@ -571,8 +579,9 @@ pub fn Kiosk.advance(edit self, now: Uptime) -> Step? {
       @passenger_seen_at = now  // The wait for a program doesn't count against the passenger.
     }
     :warn(live) => @session = Session { ..live, phase: :warned(none) }
-    :end(live, _, _) => {
+    :end(live, reason, _) => {
       @session = live.ended(now)
+      @programs[live.slot].note_session_end(reason)
       _ = @paper.retract()
     }
     :retract(_) => _ = @paper.retract()

@@ -1,10 +1,11 @@
 // The terms that the Kiosk's claims are written in. They read only fields, and call none of the
 // code that they judge, so that one slip can't change both.
 import ./config { Slot, Timing }
-import ./kiosk { Event, Kiosk, Step }
+import ./kiosk { Event, Kiosk, Reply, Step }
 import ./paper_terms { has_missed_collection, has_missed_retract, is_open }
 import ./program { Program, StopReason, Uptime }
 import ./services { Service }
+import ./session { EndReason }
 
 pub spec fn has_missed_ping(program: Program, timing: Timing, now: Uptime) -> Bool {
   program.stage is :running and program.heartbeat is :asked(at) and now - at >= timing.pong
@@ -21,11 +22,23 @@ spec fn has_missed_wipe(kiosk: Kiosk, slot: Slot, now: Uptime) -> Bool {
     and now - since >= kiosk.timing.wipe
 }
 
+// The program is single use, and is still running though its session has ended.
+pub spec fn is_used_up(kiosk: Kiosk, slot: Slot) -> Bool {
+  kiosk.programs.get(slot) is some(program)
+    and program.airline.single_use
+    and program.stage is :running
+    and kiosk.session is some(held)
+    and held.slot == slot
+    and held.phase is :wiping(_)
+}
+
 pub spec fn is_true_reason(kiosk: Kiosk, slot: Slot, reason: StopReason, now: Uptime) -> Bool {
   kiosk.programs.get(slot) is some(program) and match reason {
     :frozen => has_missed_ping(program, kiosk.timing, now)
     :never_ready => has_missed_start(program, kiosk.timing, now)
     :never_wiped => program.stage is :running and has_missed_wipe(kiosk, slot, now)
+    :used_up => is_used_up(kiosk, slot) and program.is_stop_planned
+    :used_up_and_frozen => is_used_up(kiosk, slot) and not program.is_stop_planned
     :routine => is_old(program, kiosk.timing, now)
     :not_needed => program.stage is :running and not has_place_on_board(kiosk, slot)
     :evicted => may_evict(kiosk, slot)
@@ -115,9 +128,9 @@ spec fn has_device_for(kiosk: Kiosk, service: Service) -> Bool {
   }
 }
 
-// Every program that's due a ping has had it, every one at fault is being stopped, no paper is
-// overdue, and a passenger is only left waiting for a wipe, paper or a load, and not past the
-// limit.
+// Every program that's due a ping has had it, every one that's at fault or used up is being
+// stopped, no paper is overdue, and a passenger is only left waiting for a wipe, paper or a load,
+// and not past the limit.
 pub spec fn is_settled(kiosk: Kiosk, now: Uptime) -> Bool {
   timing = kiosk.timing
   are_programs_settled = every slot, program in kiosk.programs {
@@ -126,6 +139,7 @@ pub spec fn is_settled(kiosk: Kiosk, now: Uptime) -> Bool {
         and now - at >= timing.ping)
       and not has_missed_ping(program, timing, now)
       and not has_missed_start(program, timing, now)
+      and not is_used_up(kiosk, slot)
       and not (program.stage is :running and has_missed_wipe(kiosk, slot, now))
       and not (program.stage is :resting and now - program.since >= 5m)
   }
@@ -187,15 +201,34 @@ pub spec fn owes_routine_work(kiosk: Kiosk, now: Uptime) -> Bool {
   }
 }
 
-// Only a program's own `ready`, `pong` or exit changes it, and each of those is noted. It rests
-// after any exit but a planned one.
+// A session's end plans the stop of a single-use program that hasn't failed, and does no more.
+spec fn follows_end(was: Program, program: Program, reason: EndReason) -> Bool {
+  program.stage == was.stage
+    and program.since == was.since
+    and program.heartbeat == was.heartbeat
+    and program.failures_in_a_row == was.failures_in_a_row
+    and program.is_stop_planned
+      == if was.airline.single_use {
+        reason is :finished | :canceled | :abandoned
+      } else {
+        was.is_stop_planned
+      }
+}
+
+// Only a program's own `ready`, `pong` or exit changes it, or the end of its session, and each of
+// those is noted. It rests after any exit but a planned one.
 pub spec fn follows_event(
   was: Program,
   program: Program,
   slot: Slot,
   event: Event,
+  reply: Reply?,
   now: Uptime,
 ) -> Bool {
+  if reply is some(:end(live, reason, _)) and live.slot == slot and event != :exited(slot) {
+    return program.airline == was.airline and follows_end(was, program, reason)
+  }
+
   program.airline == was.airline
     and program.is_stop_planned == was.is_stop_planned
     and if event == :exited(slot) {
@@ -232,7 +265,9 @@ pub spec fn follows_step(
         and program.is_stop_planned == was.is_stop_planned
     } else if step is some(:stop(stopped, reason)) and stopped == slot {
       program.stage is :stopping
-        and program.is_stop_planned == (reason is :evicted | :not_needed | :routine)
+        and program.is_stop_planned == (reason is :evicted | :not_needed | :routine | :used_up)
+    } else if step is some(:end(live, reason, _)) and live.slot == slot {
+      follows_end(was, program, reason)
     } else if step == :end_rest(slot) {
       was.stage is :resting and program.stage is :unloaded
     } else {

@@ -29,7 +29,9 @@ pub fn entries(kiosk: Kiosk) -> List<Entry> {
       })
       and (listed.status is :unavailable) == listed.services.is_empty()
       and (listed.status is :ready)
-        == (program.stage is :running and not listed.services.is_empty())
+        == (program.stage is :running
+          and not program.is_stop_planned
+          and not listed.services.is_empty())
   }
 
   List.filled_by(kiosk.programs.size, slot => entry(kiosk, slot))
@@ -40,7 +42,7 @@ fn entry(kiosk: Kiosk, slot: Slot) -> Entry {
   offered = kiosk.offered(slot)
   status: Status = if offered.is_empty() {
     :unavailable
-  } else if program.stage is :running {
+  } else if program.stage is :running and not program.is_stop_planned {
     :ready
   } else {
     :on_request

@@ -1,5 +1,6 @@
 // What the host knows about one airline's program, from its start to its exit.
 import ./config { Airline, Timing }
+import ./session { EndReason }
 
 // The time since the host started, less its hold-ups. Setting the machine's clock doesn't move it.
 pub type Uptime = Duration
@@ -17,8 +18,10 @@ pub table StopReason | is_fault: Bool | message: LogLine {
   evicted            | false          | "its memory is needed"
   not_needed         | false          | "the departures don't call for it"
   routine            | false          | "it's due for a routine restart"
+  used_up            | false          | "it's single use"
   never_ready        | true           | "it didn't become ready"
   frozen             | true           | "it's frozen"
+  used_up_and_frozen | true           | "it's frozen, and it's single use"
   never_wiped        | true           | "it didn't confirm a wipe"
 }
 
@@ -27,7 +30,7 @@ pub type Program {
   pub readonly stage: Stage = :unloaded,
   pub readonly since: Uptime = 0s,  // when it reached this stage
   pub readonly heartbeat: Heartbeat = :answered(0s),
-  pub readonly is_stop_planned: Bool = false,
+  pub readonly is_stop_planned: Bool = false,  // If so, its exit isn't a failure.
   pub readonly failures_in_a_row: Size = 0,
 }
 
@@ -72,6 +75,11 @@ pub fn Program.ping(edit self, now: Uptime) { @heartbeat = :asked(now) }
 
 pub fn Program.note_pong(edit self, now: Uptime) {
   if @heartbeat is :asked(_) { @heartbeat = :answered(now) }
+}
+
+// A single-use program may exit before it's stopped, so its stop is planned from this moment.
+pub fn Program.note_session_end(edit self, reason: EndReason) {
+  if @airline.single_use { @is_stop_planned = reason is not :program_failed }
 }
 
 pub fn Program.stop(edit self, reason: StopReason, now: Uptime) {

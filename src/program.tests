@@ -28,7 +28,7 @@ test "a program holds its memory until it exits, and can't talk its way out of a
   expect program.stage == :stopping and program.memory_in_use() == 200
   program.note_exit(3s)
   expect program.memory_in_use() == 0
-  expect (program.stage is :unloaded) == (reason is :evicted | :not_needed | :routine)
+  expect (program.stage is :unloaded) == (reason is :evicted | :not_needed | :routine | :used_up)
 }
 
 test "each failure in a row earns a longer rest, until the program runs steadily" {

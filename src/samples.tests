@@ -1,5 +1,5 @@
 // A kiosk for the other tests. It has room for two of BA, LH and AF, or for QF alone.
-import ./config { Airline, Config }
+import ./config { Airline, Config, Slot }
 import ./services { Printer, Service }
 
 pub const ba = 0
@@ -9,8 +9,8 @@ pub const qf = 3
 
 pub const both_printers: List<Printer> = [:pass_printer, :tag_printer]
 
-pub fn sample_config() -> Config {
-  Config {
+pub fn sample_config(single_use: [Slot] = []) -> Config {
+  var setup = Config {
     memory_mb: 500,
     airlines: [
       Airline { code: "BA", name: "British", memory_mb: 200, services: Service.all },
@@ -19,4 +19,8 @@ pub fn sample_config() -> Config {
       Airline { code: "QF", name: "Qantas", memory_mb: 400, services: Service.all },
     ],
   }
+
+  for slot in single_use { setup.airlines[slot].single_use = true }
+
+  setup
 }

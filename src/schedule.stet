@@ -31,8 +31,15 @@ fn session_step(kiosk: Kiosk, now: Uptime) -> Step? {
     :warned(some(at)) => if now - at >= kiosk.timing.warning {
       return :end(held, :abandoned, kiosk.paper.collectable())
     }
-    :wiping(since) => if now - since >= kiosk.timing.wipe and program.stage is :running {
-      return :stop(held.slot, :never_wiped)
+    :wiping(since) => if program.stage is :running {
+      if program.airline.single_use {
+        return :stop(
+          held.slot,
+          if program.is_stop_planned { :used_up } else { :used_up_and_frozen },
+        )
+      }
+
+      if now - since >= kiosk.timing.wipe { return :stop(held.slot, :never_wiped) }
     }
   }
 

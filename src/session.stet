@@ -10,7 +10,7 @@ pub type Refusal = busy | unavailable | canceled | timed_out
 pub type SessionId = Int
 
 // A session is kept for as long as its program may hold the passenger's data. It's live until it
-// has ended, and then it's being wiped.
+// has ended, and then it's being wiped, which for a single-use program means being stopped.
 pub data Session { id: SessionId, slot: Slot, phase: Phase = :active }
 
 // A warning takes effect at once, but its time only runs from when it's written to the panel.
