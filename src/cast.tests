@@ -93,7 +93,7 @@ pub fn living() -> List<Actor> { Cast.everyone().filter(actor => actor.is_alive(
 
 pub fn running(slot: Slot) -> Actor? { living().first_where(actor => actor.slot == slot) }
 
-// Has an airline's program say this, if it has a process and isn't frozen.
+// Has an airline's program say this, if it has a process and isn't frozen. At "exit", it exits.
 pub fn cue(slot: Slot, line: Str) {
   actor = running(slot) else return
   if actor.faults.has(:freezes) { return }
@@ -135,6 +135,9 @@ fn obey_orders(index: Size) {
 fn obey_signals(index: Size, signals: sockets.SignalQueue) {
   while signals.next() is some(signal) {
     if signal is :term and not Cast.actor(index).faults.has(:lingers) { return }
-    for line in Cast.take_cues(index) { say(line) }
+    for line in Cast.take_cues(index) {
+      if line == "exit" { return }
+      say(line)
+    }
   }
 }
