@@ -5,7 +5,7 @@ import tasks
 import unix
 import server/scenarios { HostProcess, move_clock, start_command, wait, write_file }
 import ./cast { Actors, Cast, Fault, cue, living, perform, running }
-import ./config { Config, Timing }
+import ./config { Config, Slot, Timing }
 import ./main as command
 import ./samples { ba, lh, sample_config }
 import ./scenes { arguments, post_board }
@@ -29,9 +29,10 @@ with Cast = Actors {}
 pub fn with_cast(
   seconds: Timing = timing,
   watched_printers: [Printer] = [],
+  single_use: [Slot] = [],
   scene: fn(HostProcess),
 ) {
-  with_cast_of(command.main, seconds, watched_printers, scene)
+  with_cast_of(command.main, seconds, watched_printers, single_use, scene)
 }
 
 // `host_main` runs the real main, perhaps on a machine that differs in some way.
@@ -39,10 +40,12 @@ pub fn with_cast_of(
   host_main: concurrent fn() -> u8,
   seconds: Timing,
   watched_printers: [Printer] = [],
+  single_use: [Slot] = [],
   scene: fn(HostProcess),
 ) {
   scenarios.run(host_main, autostart: false, other_programs: _ => perform(), () => {
-    write_file("kiosk.json", json.encode(Config { ..sample_config(), watched_printers, seconds }))
+    setup = Config { ..sample_config(single_use), watched_printers, seconds }
+    write_file("kiosk.json", json.encode(setup))
     post_board([("BA", 1h), ("LH", 2h)])
     host = start_command(arguments)
     wait(1s)

@@ -1,6 +1,6 @@
 // Checks the rules in NOTES.md from outside. Passengers, programs, devices and the board act in any
 // order, and a World follows what they'd see, without looking into the Kiosk.
-import ./config { Config }
+import ./config { Config, Slot }
 import ./kiosk { Event, Kiosk, Reply, Step }
 import ./menu
 import ./paper { Job, Word }
@@ -52,6 +52,9 @@ type World {
   last_job: Int = 0,
   has_finished: Bool = false,
   collect_by: Duration? = none,
+  single_use: List<Slot> = [],
+  has_served: [Bool; 4] = [false; 4],  // since its process was started
+  last_ending: EndReason? = none,
 }
 
 fn World.play(edit self, move: Move) {
@@ -123,6 +126,7 @@ fn World.check_job(edit self, printer: Printer, job: Int?) {
 
 fn World.check_end(edit self, reason: EndReason, retracts: [Job]) {
   @serving = none
+  @last_ending = reason
   @has_finished = reason is :finished
   if @has_finished { expect retracts.is_empty() } else { @check_retracts(retracts) }
 }
@@ -142,14 +146,25 @@ fn World.forget_warning(edit self) {
 }
 
 fn World.wipe(edit self, airline: Size) {
-  if @holds_data == airline and @serving is none { @holds_data = none }
+  if @holds_data == airline and @serving is none and not @single_use.has(airline) {
+    @holds_data = none
+  }
+
   @happen(:reported(airline, :wiped(@session_id)))
 }
 
 fn World.exit(edit self, airline: Size) {
+  is_excused = @is_used_up(airline) and @last_ending is not some(:program_failed)
+  listed = menu.entries(@kiosk)[airline]
   @processes[airline] = :absent
+  @has_served[airline] = false
   if @holds_data == airline { @holds_data = none }
   @happen(:exited(airline))
+  if is_excused { expect menu.entries(@kiosk)[airline] == listed }
+}
+
+fn World.is_used_up(self, airline: Slot) -> Bool {
+  @single_use.has(airline) and @has_served[airline] and @serving != airline
 }
 
 // The panel catches up, and every program does what it was asked. It may take a round each to wipe,
@@ -183,6 +198,7 @@ fn World.happen(edit self, event: Event) {
 
 fn World.settle(edit self) {
   while @kiosk.advance(@now) is some(step) { @check_step(step) }
+  expect not @single_use.any(airline => @is_used_up(airline) and @processes[airline] is :alive)
   if @warned_at is some(at) and @now - at >= 15s { expect @serving is none }
   for _, sheet in @sheets {
     if @has_finished {
@@ -216,7 +232,8 @@ fn World.check_step(edit self, step: Step) {
     }
     :begin(fresh) => {
       expect @holds_data is none and @processes[fresh.slot] == :alive and fresh.id > @session_id
-      expect @sheets.is_empty()
+      expect @sheets.is_empty() and not @is_used_up(fresh.slot)
+      @has_served[fresh.slot] = true
       @has_finished = false
       @collect_by = none
       @session_id = fresh.id
@@ -262,6 +279,14 @@ test "whatever happens, the rules hold and the kiosk recovers" (moves: List<Move
   world.check_recovery(next)
 }
 
+test "so they do with single-use airlines" (moves: List<Move>, other: Airline, next: Airline) {
+  single_use: List<Slot> = [0, other]
+  var world = World { kiosk: Kiosk(sample_config(single_use)), single_use }
+  for move in [Move.choose(0), Move.cooperate] { world.play(move) }
+  for move in moves { world.play(move) }
+  world.check_recovery(next)
+}
+
 // How far a job's number is below the latest.
 type Age = Int where -1 <= it <= 3
 
@@ -273,12 +298,15 @@ type PaperMove = visit(List<Printer>) | finish | sense(Age, Word) | pause(Second
 test "so they do with watched printers" (
   moves: List<PaperMove>,
   unwatched: Printer?,
+  is_single_use: Bool,
   next: Airline,
 ) {
   watched = both_printers.filter(printer => printer != unwatched)
+  single_use: List<Slot> = if is_single_use { [0] } else { [] }
   var world = World {
-    kiosk: Kiosk(Config { ..sample_config(), watched_printers: watched }),
+    kiosk: Kiosk(Config { ..sample_config(single_use), watched_printers: watched }),
     watched,
+    single_use,
   }
 
   for printer in both_printers { world.play(:device(printer, true)) }

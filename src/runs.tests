@@ -73,6 +73,7 @@ data Sheet {
 
 type Onlooker {
   host: HostProcess,
+  single_use: List<Slot>,
   bytes_seen: Int = 0,
   lines_read: Size = 0,
   flights: List<Airline> = [ba, lh],
@@ -92,9 +93,9 @@ type Onlooker {
   collect_by: MonotonicTime,
 }
 
-fn Onlooker.new(host: HostProcess) -> Onlooker {
+fn Onlooker.new(host: HostProcess, single_use: [Slot]) -> Onlooker {
   now = Clock.monotonic()
-  Onlooker { host, chosen_at: now, seen_at: now, ended_at: now, collect_by: now }
+  Onlooker { host, single_use, chosen_at: now, seen_at: now, ended_at: now, collect_by: now }
 }
 
 fn since(then: MonotonicTime) -> Duration { Clock.monotonic() - then }
@@ -373,7 +374,16 @@ fn Onlooker.check_programs(self) {
 
   // A passenger's data is wiped at once, or else its process is soon dead.
   for actor in living().filter(actor => actor.has_data and actor.slot != @serving) {
-    expect not actor.will_wipe() and since(@ended_at) <= timing.wipe + grace + beat * 2
+    if @single_use.has(actor.slot) {
+      expect actor.faults.has(:lingers) and since(@ended_at) <= grace + beat
+    } else {
+      expect not actor.will_wipe() and since(@ended_at) <= timing.wipe + grace + beat * 2
+    }
+  }
+
+  // A single-use program is never told to wipe, so the Cast would notice a second session.
+  for actor in Cast.everyone().filter(actor => @single_use.has(actor.slot)) {
+    expect actor.session == actor.last_session
   }
 }
 
@@ -392,9 +402,9 @@ fn Onlooker.busiest(self) -> List<Slot> {
   loaded.sorted()
 }
 
-fn check_run(watched_printers: [Printer], moves: [Move], next: Airline) {
-  with_cast(timing, watched_printers, host => {
-    var onlooker = Onlooker(host)
+fn check_run(watched_printers: [Printer], single_use: [Slot], moves: [Move], next: Airline) {
+  with_cast(timing, watched_printers, single_use, host => {
+    var onlooker = Onlooker(host, single_use)
     for move in [Move.device(:tag_printer, true), Move.choose(ba)] { onlooker.play(move) }
     for move in moves { onlooker.play(move) }
 
@@ -422,9 +432,14 @@ fn check_run(watched_printers: [Printer], moves: [Move], next: Airline) {
 
 test "whatever happens, the whole host keeps the rules and recovers" (moves: Moves, next: Airline)
     with scenarios {
-  check_run([], moves, next)
+  check_run([], [], moves, next)
+}
+
+test "so it does with single-use airlines" (moves: Moves, other: Airline, next: Airline)
+    with scenarios {
+  check_run(both_printers, [ba, other], moves, next)
 }
 
 test "so it does with paper in the slot" (moves: Moves, next: Airline) with scenarios {
-  check_run(both_printers, List.filled(2, Move.print(:last_served, :tag_printer)) + moves, next)
+  check_run(both_printers, [], List.filled(2, Move.print(:last_served, :tag_printer)) + moves, next)
 }
