@@ -4,7 +4,7 @@ import ./config { Config, Megabytes, Slot, Timing }
 import ./kiosk_terms {
   can_offer, can_serve, follows_event, follows_step, has_missed_ping, is_board_loaded,
   is_called_for, is_gap, is_settled, is_time_for_routine_work, is_touch, is_true_reason, owes_load,
-  owes_routine_work,
+  owes_routine_work, stays_excused,
 }
 import ./paper { Job, JobId, Paper, Word }
 import ./paper_terms {
@@ -99,6 +99,16 @@ pub type Kiosk {
     held.slot < @programs.size
       and (@programs[held.slot].stage is :running
         or (@programs[held.slot].stage is :stopping and held.phase is :wiping(_)))
+  }
+  // A program whose stop is planned doesn't rest. It only runs on if it's about to be stopped for
+  // being single use.
+  claim every slot, program in @programs {
+    if program.is_stop_planned and program.stage is not :stopping | :unloaded {
+      program.airline.single_use
+        and @session is some(held)
+        and held.slot == slot
+        and held.phase is :wiping(_)
+    }
   }
   // The session that's held has the latest number.
   claim if @session is some(held) { held.id == @sessions_begun }
@@ -195,6 +205,22 @@ pub fn Kiosk.handle(edit self, event: Event, now: Uptime, output_waiting: Size) 
   } else {
     @session is none
   }
+
+  // No session begins while one is held, so a single-use program never gets a second.
+  claim if old @session is some(held) and (old @programs)[held.slot].airline.single_use {
+    @session?.id == held.id
+      or (event == :exited(held.slot) and @programs[held.slot].stage is :unloaded | :resting)
+  }
+
+  // Once its passenger has finished or canceled, no event makes a single-use program rest.
+  claim if result is some(:end(live, :finished | :canceled, _)) {
+    @programs[live.slot].is_stop_planned == @programs[live.slot].airline.single_use
+  }
+
+  claim every slot, was in old @programs { stays_excused(was, @programs[slot]) }
+
+  // A crash during a session is a failure, whatever the airline.
+  claim if result is some(:end(live, :program_failed, _)) { @programs[live.slot].stage is :resting }
 
   // A warned session resumes just when its passenger confirms that it's theirs.
   claim (result is some(:resume(_)))
@@ -459,6 +485,17 @@ pub fn Kiosk.advance(edit self, now: Uptime) -> Step? {
       and old @session is some(held)
       and held.slot == slot {
     held.phase is :wiping(_) and reason is :frozen | :never_wiped | :used_up | :used_up_and_frozen
+  }
+
+  // Walking away doesn't make a single-use program rest, though freezing does. No step then finds
+  // fault with it, until a fresh one is started.
+  claim if result is some(:end(live, reason, _)) {
+    @programs[live.slot].is_stop_planned
+      == (@programs[live.slot].airline.single_use and reason is :abandoned)
+  }
+
+  claim every slot, was in old @programs {
+    result == :start(slot) or stays_excused(was, @programs[slot])
   }
 
   // The reason that's given for a stop is true.

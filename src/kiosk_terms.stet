@@ -201,6 +201,14 @@ pub spec fn owes_routine_work(kiosk: Kiosk, now: Uptime) -> Bool {
   }
 }
 
+// A program whose stop was planned doesn't rest, and its count of failures doesn't rise.
+pub spec fn stays_excused(was: Program, program: Program) -> Bool {
+  not was.is_stop_planned
+    or (program.is_stop_planned
+      and program.stage is not :resting
+      and program.failures_in_a_row <= was.failures_in_a_row)
+}
+
 // A session's end plans the stop of a single-use program that hasn't failed, and does no more.
 spec fn follows_end(was: Program, program: Program, reason: EndReason) -> Bool {
   program.stage == was.stage
