@@ -30,7 +30,8 @@ panel. A signal stops them too. Bad options or a bad config exit with 2. The log
 [demo/kiosk.json](demo/kiosk.json) gives the kiosk's memory, and each airline's code, name, memory
 and services. `check_in` needs no device, `passport_check` needs the `scanner`, `boarding_pass` the
 `pass_printer`, and `bag_tags` the `tag_printer`. `watched_printers` lists, once each, any printers
-that can sense paper and pull it back. Any of these may be set under `seconds`:
+that can sense paper and pull it back. An airline may be [single use](#single-use-programs). Any of
+these may be set under `seconds`:
 
 | Name | Default | The time |
 |-|-:|-|
@@ -138,14 +139,32 @@ program that had exited by the time the host first saw it. There are limits:
 - It can still shut down, within 15 seconds. It leaves such a process running, and the next host to
   start knows nothing of it.
 
+## Single-use programs
+If an airline's program can't wipe, give that airline `"single_use": true` in the config, and each
+passenger gets a fresh one. The default is false, and any value but true or false is a bad config.
+
+- **When its session ends,** for any reason, the host sends no `wipe`. It stops the program at once,
+  and logs that it's single use. The next session waits until it's dead.
+- **That isn't a failure,** so the program doesn't rest. Nor is an exit of its own behind its `done`,
+  with any status. A session that ends as `program_failed` still counts as one failure, and so does a
+  failure outside a session.
+- **The airline stays on the menu** as `on_request` until a fresh program is ready. That's loaded as
+  the last passenger's program, without waiting for a gap.
+- A choice that's canceled or times out doesn't use a program up.
+
 ## What's proved
 **The decisions,** in src/kiosk.stet, src/paper.stet and src/menu.stet, whatever events come in
 whatever order:
-- A program isn't stopped during its session. Until that's wiped, it's only stopped for being frozen
-  or failing to wipe, and never to load another. Nor is one evicted while a passenger waits for it.
+- A program isn't stopped during its session. Until that's wiped, it's only stopped for being frozen,
+  failing to wipe or being single use, and never to load another. Nor is one evicted while a passenger
+  waits for it.
 - A session begins only after the last one's program has confirmed that session's wipe, or has been
   reported dead. Each session has a new number, so an earlier wipe can't count for it.
-- Nor does a session begin while a job is open. Each accepted job on a watched printer is opened with
+- A single-use program never gets a second session. Once its session has ended it's stopped, unless it
+  has exited, and no session begins until it's reported dead. No other is stopped as single use.
+- If that session was finished, canceled or abandoned, the program doesn't rest and its count of
+  failures doesn't rise, however it exits. If it ended as `program_failed`, the exit isn't excused.
+- No session begins while a job is open. Each accepted job on a watched printer is opened with
   the next number, and closes just when the panel reports it taken, failed or retracted.
 - A report is passed on just when it counts and the session that printed the job is live, and only to
   that session's program.
@@ -179,8 +198,8 @@ whatever order:
   be started again. A program doesn't rest after a routine restart, an eviction or an unloading.
 
 **Carrying them out,** in src/host.stet, src/processes.stet and the modules that they use:
-- Each decision is passed on to the right program and to the panel's queue. So every session that
-  ends is sent a `wipe`, and every stop is asked of the process, whatever the reason.
+- Each decision is passed on to the right program and to the panel's queue. So a session that ends
+  is sent a `wipe` just when its airline isn't single use, and every stop is asked of the process.
 - While it serves, src/host.stet gives no other order or notice, and asks for no other start or
   stop. Each menu that it queues is the current one.
 - src/processes.stet has std start, stop or write to a program only when it's asked to, and reports
@@ -201,7 +220,8 @@ so they don't rule out a panic, which would end the host and its programs.
 
 ## What's only tested
 - Ranking the board, which program is evicted first, loading a smaller airline when a larger one
-  doesn't fit, keeping the last passenger's program, and how long a failed program rests.
+  doesn't fit, keeping the last passenger's program or loading a fresh one in its place, counting
+  failures, and how long a failed program rests.
 - The wording of each line, reading the board and the clock, and that the loop passes on every event
   and keeps up with its deadlines, even behind a slow panel or a stalled log.
 - That the host's hold-ups are left out of the time that deadlines go by, and that the panel is heard
@@ -216,8 +236,9 @@ so they don't rule out a panic, which would end the host and its programs.
 src/runs.tests checks the rules in NOTES.md on generated runs of the whole host, on a simulated
 machine whose programs crash, freeze, hoard data and ignore SIGTERM. src/rules.tests does the like
 for the decisions alone. src/main.tests and src/host.tests have fixed scenes, src/slow_panel.tests
-has a slow panel, src/paper.tests has watched printers, and src/orphans.tests has processes that can't
-be killed. The scripts in test/ use real processes, and so does the one in slow/, which is run by hand.
+has a slow panel, src/paper.tests has watched printers, src/single_use.tests has single-use programs,
+and src/orphans.tests has processes that can't be killed. The scripts in test/ use real processes, and
+so does the one in slow/, which is run by hand.
 
 ## What's checked at run time, or trusted
 The config is checked when the host starts. That a program has no process is checked at each start.
