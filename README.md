@@ -154,7 +154,8 @@ passenger gets a fresh one. The default is false, and any value but true or fals
 
 ## What's proved
 **The decisions,** in src/kiosk.stet, src/paper.stet and src/menu.stet, whatever events come in
-whatever order:
+whatever order. A program *rests* after a failure, and its airline is unavailable meanwhile. A *gap* is
+a time with no session or choice, at least `gap` seconds after a passenger was last seen.
 - A program isn't stopped during its session. Until that's wiped, it's only stopped for being frozen,
   failing to wipe or being single use, and never to load another. Nor is one evicted while a passenger
   waits for it.
@@ -163,7 +164,7 @@ whatever order:
 - A single-use program never gets a second session. Once its session has ended it's stopped, unless it
   has exited, and no session begins until it's reported dead. No other is stopped as single use.
 - If that session was finished, canceled or abandoned, the program doesn't rest and its count of
-  failures doesn't rise, however it exits. If it ended as `program_failed`, the exit isn't excused.
+  failures doesn't rise, however it exits. If it ended as `program_failed`, the program does rest.
 - No session begins while a job is open. Each accepted job on a watched printer is opened with
   the next number, and closes just when the panel reports it taken, failed or retracted.
 - A report is passed on just when it counts and the session that printed the job is live, and only to
@@ -185,45 +186,55 @@ whatever order:
   warning has gone unanswered for its full time since it was reported written. The reason that's
   given is the true one. Unless its program is frozen, a quiet session is warned.
 - A program is stopped as frozen, late to start or unwiped only once it has missed that deadline,
-  and none that has missed one is left alone. It's evicted only when a program that's called for
-  lacks room. It's unloaded only if it's off the board or doesn't fit with those ranked above it,
-  and the same goes for an eviction, unless there's a passenger or has been one since the last gap.
-- A choice is accepted unless the kiosk is busy or the airline can offer nothing. Once the last
-  session is wiped or dead, room is made. The session begins when the program is ready and no job is
-  open, unless the passenger cancels, the airline becomes unavailable or the wait runs out.
+  and none that has missed one is left alone.
+- A choice is accepted unless the kiosk is busy or the airline can offer nothing. The session begins
+  once the last is wiped or dead, the program is ready and no job is open, unless the passenger
+  cancels, the airline becomes unavailable or the wait runs out.
+- Once the last session is wiped or dead, room is made for a choice. That's only proved while no
+  program is being stopped, and one that can't be killed may hold it up ([REVIEWS.md](REVIEWS.md)).
 - The declared memory of the programs that have started and not yet exited fits in the kiosk's.
-- Routine restarts happen only in a gap, and one at a time. In a gap, they do happen, and the
-  board's airlines are loaded from the top for as long as they fit. Both wait for any program
-  that's being stopped, and a restart also waits for one that's starting, and for those airlines to
-  be started again. A program doesn't rest after a routine restart, an eviction or an unloading.
+- A program is evicted only while another lacks room, and that one is chosen, on the board or the last
+  passenger's. It isn't proved that the eviction helps.
+- In a gap, the board's airlines are loaded from the top for as long as they fit, apart from any that
+  are resting. Those are never unloaded as not needed, and are only evicted if there's a passenger or
+  has been one since the last gap.
+- Routine restarts happen only in a gap, and one at a time. In a gap, they do happen, once those
+  airlines are loaded and no program is starting. The loads and the restarts may both have to wait for
+  a program that's being stopped.
+- A program doesn't rest after a routine restart, an eviction or an unloading.
 
 **Carrying them out,** in src/host.stet, src/processes.stet and the modules that they use:
 - Each decision is passed on to the right program and to the panel's queue. So a session that ends
   is sent a `wipe` just when its airline isn't single use, and every stop is asked of the process.
 - While it serves, src/host.stet gives no other order or notice, and asks for no other start or
   stop. Each menu that it queues is the current one.
-- src/processes.stet has std start, stop or write to a program only when it's asked to, and reports
-  an exit only after std has. If it can adopt orphans, it also waits until the system lists none
-  that it has put down to that program.
+- src/processes.stet has std start, stop or write to a program only when it's asked to.
+- Where it collects exits, it finds a program dead only after std has reported the exit. If it can
+  adopt orphans, it also waits until the system lists none that it has put down to that program.
 - The panel's queue keeps its bytes in order, and drops them only after a write has succeeded. It
   says that a warning, an `ended` or a job's retract is waiting until the whole of the latest one is
   written.
 - However the loop ends, it first queues a retract for each open job that has had none.
 - src/lines.stet returns every line that it finds, in order. Once the loop has passed on the panel's
   lines, each that's understood is acted on.
-- A program's lines only speak for that program, and the panel's never do. No line that's read holds
-  a line break or a character below a space.
+- As it's read, a program's line is put down to that program, and a line from the panel to no program.
+  No line that's read holds a line break or a character below a space.
 
 **Where the proofs stop.** They start from the events and the times that the Kiosk is given, and end
 where a line is queued or std is asked to start or stop a process. They're about calls that return,
-so they don't rule out a panic, which would end the host and its programs.
+so they don't rule out a panic, which would end the host and its programs. Two jobs that the rules
+above rely on are only tested:
+- **Getting the programs' lines and exits to the Kiosk,** in order, with none lost or made up. So it's
+  only tested that a program that's reported dead has really exited, and that a single-use program's
+  `done` is heard before its exit.
+- **Sending a new menu whenever it changes,** as when the tag printer fails.
 
 ## What's only tested
 - Ranking the board, which program is evicted first, loading a smaller airline when a larger one
   doesn't fit, keeping the last passenger's program or loading a fresh one in its place, counting
   failures, and how long a failed program rests.
-- The wording of each line, reading the board and the clock, and that the loop passes on every event
-  and keeps up with its deadlines, even behind a slow panel or a stalled log.
+- The wording of each line, reading the config, the board and the clock, and that the loop passes on
+  every event and keeps up with its deadlines, even behind a slow panel or a stalled log.
 - That the host's hold-ups are left out of the time that deadlines go by, and that the panel is heard
   before a print job that came with it.
 - Finding the lines, however they're split between reads, and acting on each just once and in order.
