@@ -24,14 +24,18 @@ stop_host() {
 
 send() { printf '%s\n' "$@" >&3; }
 
-# Waits up to 30 seconds for a command to succeed.
-await() {
-  for _ in $(seq 600); do
+# Waits up to this many seconds for a command to succeed.
+within() {
+  tries=$(($1 * 20))
+  shift
+  for _ in $(seq "$tries"); do
     if "$@"; then return; fi
     sleep 0.05
   done
   fail "gave up waiting for: $*"
 }
+
+await() { within 30 "$@"; }
 
 published() { grep -qF -- "$1" out; }
 logged() { grep -qF -- "$1" log; }
