@@ -63,9 +63,19 @@ fn Actor.hear(edit self, line: Str) -> Text? {
   none
 }
 
-pub shared port Cast = Actors { everyone, actor, join, hear, take_cues, add_cue, afflict }
+pub shared port Cast = Actors {
+  everyone,
+  actor,
+  join,
+  hear,
+  take_cues,
+  add_cue,
+  afflict,
+  stall_launcher,
+  is_launcher_stalled,
+}
 
-pub data Actors { actors: List<Actor> = [] }
+pub data Actors { actors: List<Actor> = [], is_stalled: Bool = false }
 
 pub fn Actors.everyone(self) -> List<Actor> { @actors }
 
@@ -89,6 +99,15 @@ pub fn Actors.afflict(edit self, slot: Slot, fault: Fault) {
   if edit @actors.last_where(actor => actor.slot == slot) is some(actor) { actor.faults.add(fault) }
 }
 
+pub fn Actors.stall_launcher(edit self, is_stalled: Bool) { @is_stalled = is_stalled }
+
+pub fn Actors.is_launcher_stalled(self) -> Bool { @is_stalled }
+
+// Whichever process opens the launcher waits for as long as that's stalled.
+pub fn open_launcher() {
+  while Cast.is_launcher_stalled() and tasks.sleep(100ms) is :woke {}
+}
+
 pub fn living() -> List<Actor> { Cast.everyone().filter(actor => actor.is_alive()) }
 
 pub fn running(slot: Slot) -> Actor? { living().first_where(actor => actor.slot == slot) }
@@ -103,6 +122,7 @@ pub fn cue(slot: Slot, line: Str) {
 
 // The main of an airline's program.
 pub fn perform() -> u8 {
+  open_launcher()
   setup = sample_config()
   slot = setup.slot_of(Env.args()[0]) else panic("the launcher wasn't given an airline's code")
   expect running(slot) is none

@@ -1,73 +1,12 @@
 // These tests run the whole host on a machine where it has no right to kill an orphan.
-import exec { Exec }
-import unix
 import server/scenarios { HostProcess, wait }
 import ./cast { Actors, Cast, running }
 import ./config { Slot, Timing }
 import ./host { events, with_cast_of }
-import ./main as command
+import ./machine { Pids, Strays, powerless_main }
 import ./samples { ba, lh }
 
-shared port Strays = Pids { living, add, end, set_hidden }
-
-data Pids { pids: List<Int> = [], are_hidden: Bool = false }
-
-fn Pids.living(self) -> List<Int>? {
-  if @are_hidden { none } else { @pids }
-}
-
-fn Pids.set_hidden(edit self, are_hidden: Bool) { @are_hidden = are_hidden }
-
-fn Pids.add(edit self, pid: Int) { @pids.push(pid) }
-
-fn Pids.end(edit self, pid: Int) { @pids.retain(other => other != pid) }
-
 with Cast = Actors {}, Strays = Pids {}
-
-// The host has adopted the Strays, and may signal none of them.
-data Powerless {}
-
-Powerless is Exec {
-  forward stream, wait, wait_without_reaping, defer_reaping
-  forward killed_leftovers, wait_for_any, has_ended, resource_usage, signal, attach_to_task, pid
-  forward standard_stream, inherited, open_stream, adopt_orphans, unreaped, take_adopted, reap
-  forward modes, set_modes, resize, window_size, control_line, line_status, foreground
-  forward set_foreground, reclaim_foreground, pipe, open_terminal, terminal_name, from_file
-  forward from_file_at_end
-
-  // Only std may call these five, so they can't be forwarded.
-  fn spawn(self, run: Command, options: exec.Start) -> Exec.spawn {
-    match exec.start(run, options) {
-      :started(child) => :started(child)
-      :not_runnable => :not_runnable
-      :failed(cause) => :failed(cause)
-    }
-  }
-
-  fn replace(self, _run: Command, _options: exec.Start) -> Exec.replace { :failed(:unsupported) }
-
-  fn find(self, _run: Command, _options: exec.Start) -> Exec.find { :failed(:unsupported) }
-
-  fn report_invalid(self, why: Literal) { panic(why) }
-
-  fn sandbox_replacement(
-    self,
-    _readable: [List<u8>],
-    _is_unlimited: Bool,
-  ) -> Exec.sandbox_replacement {
-    :failed(:unsupported)
-  }
-
-  fn adopted(self) -> Exec.adopted { :ok(Strays.living() else return :failed(:busy)) }
-
-  fn signal_adopted(self, _pid: Int, _kind: unix.SignalKind) -> Exec.signal_adopted {
-    :failed(:denied)
-  }
-}
-
-fn powerless_main() -> u8 {
-  with Exec = Powerless {} { command.main() }
-}
 
 // The scene starts a second into BA's session.
 fn in_session(scene: fn(HostProcess)) {

@@ -4,13 +4,15 @@ import json
 import server/scenarios { HostProcess, move_clock, wait }
 import ./cast { Actors, Cast, Fault, cue, living, running }
 import ./config { Slot }
-import ./host { timing, with_cast }
+import ./host { timing, with_cast_of }
+import ./machine { Pids, Strays, powerless_main }
+import ./main as command
 import ./paper { Word }
 import ./samples { ba, both_printers, lh, sample_config }
 import ./scenes { post_board }
 import ./services { Device, Printer, Service }
 
-with Cast = Actors {}
+with Cast = Actors {}, Strays = Pids {}
 
 type Airline = Size where it < 4
 
@@ -360,7 +362,8 @@ fn Onlooker.check_menu(self) {
 }
 
 fn Onlooker.check_programs(self) {
-  if @waiting is not none and not @has_open_job() {
+  awaits_launcher = Cast.is_launcher_stalled() and @waiting is some(slot) and running(slot) is none
+  if @waiting is not none and not @has_open_job() and not awaits_launcher {
     expect since(@chosen_at) <= timing.wipe + grace * 2 + beat * 3
   }
 
@@ -402,11 +405,20 @@ fn Onlooker.busiest(self) -> List<Slot> {
   loaded.sorted()
 }
 
-fn check_run(watched_printers: [Printer], single_use: [Slot], moves: [Move], next: Airline) {
-  with_cast(timing, watched_printers, single_use, host => {
+fn check_run(
+  host_main: concurrent fn() -> u8,
+  watched_printers: [Printer],
+  single_use: [Slot],
+  moves: [Move],
+  next: Airline,
+  launcher_hangs: Bool = false,
+) {
+  with_cast_of(host_main, timing, watched_printers, single_use, host => {
     var onlooker = Onlooker(host, single_use)
     for move in [Move.device(:tag_printer, true), Move.choose(ba)] { onlooker.play(move) }
+    Cast.stall_launcher(launcher_hangs)
     for move in moves { onlooker.play(move) }
+    Cast.stall_launcher(false)
 
     // The last passenger is cleared up after, and the longest rest passes. By then the board's
     // airlines are running, and routine restarts have replaced any process with a fault.
@@ -432,14 +444,27 @@ fn check_run(watched_printers: [Printer], single_use: [Slot], moves: [Move], nex
 
 test "whatever happens, the whole host keeps the rules and recovers" (moves: Moves, next: Airline)
     with scenarios {
-  check_run([], [], moves, next)
+  check_run(command.main, [], [], moves, next)
 }
 
 test "so it does with single-use airlines" (moves: Moves, other: Airline, next: Airline)
     with scenarios {
-  check_run(both_printers, [ba, other], moves, next)
+  check_run(command.main, both_printers, [ba, other], moves, next)
 }
 
 test "so it does with paper in the slot" (moves: Moves, next: Airline) with scenarios {
-  check_run(both_printers, [], List.filled(2, Move.print(:last_served, :tag_printer)) + moves, next)
+  check_run(
+    command.main,
+    both_printers,
+    [],
+    List.filled(2, Move.print(:last_served, :tag_printer)) + moves,
+    next,
+  )
+}
+
+// The first moves have LH started again, so that at least one start hangs.
+test "so it does while the launcher hangs" (moves: Moves, single_use: Airline, next: Airline)
+    with scenarios {
+  all_moves = [Move.crash(:other(lh)), Move.wait(2)] + moves
+  check_run(powerless_main, [], [single_use], all_moves, next, launcher_hangs: true)
 }
