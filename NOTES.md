@@ -23,7 +23,7 @@
 3. I'm never offered bag tags while their printer is unavailable, nor any service without its device.
 4. Only the airline that I chose gets my scans or can print, and only during my session.
 5. If I walk away, my session is ended, but never without a warning and time to answer it.
-6. The loaded programs never need more memory than the kiosk has.
+6. The programs that are starting, running or not yet dead never need more memory than the kiosk has.
 7. Once I'm warned, nothing but `continue` keeps my session open, and my airline gets no scan until
    then.
 8. However slow the panel is, a warning has its full time after it's written.
@@ -32,6 +32,7 @@
 10. Only my airline hears about my paper, and only during my session.
 11. A single-use program never gets a second session.
 12. My finishing, canceling or walking away never makes a single-use airline's program rest.
+13. A slow start never holds up the menu or another airline's session.
 
 ## Other rules
 - Between airlines with as many open flights, the one that leaves first wins. One that doesn't fit
@@ -53,6 +54,8 @@
   `canceled` or `abandoned`, neither a crash nor a missed ping counts.
 - If a gap has begun by the time a single-use program is dead, as it has after an abandoned session
   with the default times, a fresh one is only loaded if the board or a passenger calls for it.
+- A launcher that can't be run shows in the log as a line from `nice`, and an exit with 126 or 127.
+  One with no `#!` line is run by `sh`.
 - To stop a program, the host sends SIGTERM, and SIGKILL 2 s later. One that has let its input pipe
   fill up gets SIGKILL at once. It counts as dead once the processes that it started are gone too,
   even those that the host has no right to kill.

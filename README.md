@@ -125,6 +125,11 @@ The host runs `LAUNCHER CODE`, and talks to it on its standard input and output.
 | | `done N`, when the passenger has finished |
 | `wipe N` | `wiped N`, only in answer, and once the passenger's data is gone |
 
+The host runs the launcher through `/usr/bin/nice -n 0`, and never opens it itself. So if it's slow to
+open, as on a stalled network share, everything else carries on. The delay counts against `start`, and
+the program's memory is counted meanwhile. **The host's own file and /usr/bin/nice have to be on a disk
+that answers,** since the host does wait for those at each start.
+
 A line from the panel or a program is UTF-8 of up to 1 MiB with its ending. It has no character below
 a space and no other line break (U+0085, U+2028 or U+2029). So encode DATA that's binary or has
 several lines, in base64 for example.

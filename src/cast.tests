@@ -120,11 +120,13 @@ pub fn cue(slot: Slot, line: Str) {
   actor.process.signal(:usr1)
 }
 
-// The main of an airline's program.
+// The main of an airline's program, and of the `nice` that opens it.
 pub fn perform() -> u8 {
   open_launcher()
   setup = sample_config()
-  slot = setup.slot_of(Env.args()[0]) else panic("the launcher wasn't given an airline's code")
+  arguments = Env.args()
+  slot = setup.slot_of(arguments[arguments.size - 1])
+    else panic("the launcher wasn't given an airline's code")
   expect running(slot) is none
   index = Cast.join(Actor {
     slot,

@@ -57,7 +57,12 @@ pub fn Processes.start(edit self, slot: Slot, code: Str) {
     input_permit: exec.any_input(),
   }
 
-  started = exec.start("{@launcher.setting()} {exec.any_argument(code)}", options)
+  // `exec.start` waits until the program's file has opened. A task of its own wouldn't do, since a
+  // start that's given up on blocks every task for a second, and its process can't be killed. So
+  // `nice`, which changes nothing here, opens the launcher in a process that can be stopped like
+  // any other. `env` would misread a path that has an `=`.
+  launcher = exec.any_argument(@launcher.setting())
+  started = exec.start("/usr/bin/nice -n 0 -- {launcher} {exec.any_argument(code)}", options)
 
   // With a limit on `after_kill`, a process that outlived it would be reported as having exited.
   if not @running.add(slot, started, stop: exec.StopOptions { grace, after_kill: forever }) {
@@ -223,8 +228,8 @@ fn describe(status: exec.ExitStatus) -> LogLine {
   match status {
     :exited(code) => "exited with code {code}"
     :killed(signal) => "killed by signal {signal}"
-    :not_runnable => "the launcher isn't a program"
-    :failed(cause) => "the launcher failed: {cause}"
+    :not_runnable => "/usr/bin/nice isn't a program"
+    :failed(cause) => "can't run the launcher through /usr/bin/nice: {cause}"
     :needs_terminal => "needed the terminal"
     :canceled | :timed_out | :too_large => "stopped"
   }

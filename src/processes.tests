@@ -17,7 +17,7 @@ with Exec, Scripts = FakeExec.new(),
 fn logged() -> List<Text> { queue.drain(logbook.backlog).map(line => line.unquoted()) }
 
 fn started(take script: Script) -> Processes {
-  Exec.register("launch", script)
+  Exec.register("/usr/bin/nice", script)
   var processes = Processes(cli.read<Options>("test").launcher)
   processes.start(0, "BA")
   processes
@@ -41,7 +41,7 @@ test "a program's lines become events, and its nonsense is kept out of the log" 
 
   processes.send(0, :ping)
   expect processes.events_until_exit() == [:reported(0, :ready), :reported(0, :pong), :exited(0)]
-  expect Exec.calls == [["launch", "BA"]]
+  expect Exec.calls == [["/usr/bin/nice", "-n", "0", "--", "launch", "BA"]]
   expect logged() == ["BA: ignoring lines that aren't understood", "BA: exited with code 3"]
 }
 

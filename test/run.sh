@@ -87,3 +87,9 @@ echo "A launcher that's missing makes its airlines unavailable."
 start_host ./missing
 await published '"British Airways","status":"unavailable"'
 stop_host
+
+echo "A launcher's path is taken as it is."
+cp polite './v=2 $(false)'
+start_host './v=2 $(false)'
+await published '"British Airways","status":"ready"'
+stop_host
