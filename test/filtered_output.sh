@@ -1,0 +1,58 @@
+#!/bin/sh
+# Runs real programs that exit while a helper still has their last lines.
+set -eu
+. "$(dirname "$0")/helpers.sh"
+
+cat > kiosk.json <<'CONFIG'
+{"memory_mb": 200, "airlines": [
+  {"code": "BA", "name": "British", "memory_mb": 100, "services": ["bag_tags"], "single_use": true},
+  {"code": "LH", "name": "Lufthansa", "memory_mb": 100, "services": ["bag_tags"]}
+]}
+CONFIG
+echo '[]' > board.json
+
+echo 'while read -r line; do sleep 0.2; echo "$line"; done' > filter
+
+# A program runs ./setup as it loads, and ./ending once it has printed a tag.
+cat > launch <<'LAUNCH'
+#!/bin/bash
+. ./setup
+echo ready
+while read -r order session _; do
+  case $order in
+    ping) echo pong ;;
+    begin)
+      echo "print $session tag_printer x"
+      . ./ending
+      ;;
+  esac
+done
+LAUNCH
+chmod +x launch
+
+# Begins a session on a new host, given the airline, its setup and its ending.
+begin() {
+  echo "$2" > setup
+  echo "$3" > ending
+  start_host ./launch
+  send 'up tag_printer' "choose $1"
+  await published '"began","session":1'
+}
+
+expect_tag_and() {
+  await published '"event":"ended"'
+  sed -n '/"event":"print"/,$p' out | grep -qF "\"reason\":\"$1\"" ||
+    fail "no tag and then $1, with: $(cat setup ending)"
+}
+
+expect_no_rest() {
+  send 'choose BA'
+  await published '"began","session":2'
+  if sed '1,/"began"/d' out | grep -q unavailable; then fail "BA rested"; fi
+}
+
+echo "A tag and a \`done\` count, though they reach the host after the exit."
+begin BA 'exec > >(sh filter)' 'echo "done $session"; exit'
+expect_tag_and finished
+expect_no_rest
+stop_host
