@@ -56,3 +56,37 @@ begin BA 'exec > >(sh filter)' 'echo "done $session"; exit'
 expect_tag_and finished
 expect_no_rest
 stop_host
+
+echo "So they do for any airline, whatever the helper, and however the program ends."
+for setup in \
+  'exec > >(tee copy)' \
+  'exec > >(sh filter | cat | tee copy)' \
+  'exec > >(setsid sh filter)' \
+  'exec > >(setsid -f sh filter)'; do
+  for exit in 'exit 0' 'exit 3' 'kill -KILL $$'; do
+    for airline in BA LH; do
+      begin "$airline" "$setup" "echo done \$session; $exit"
+      expect_tag_and finished
+      if [ "$airline" = BA ]; then expect_no_rest; fi
+      stop_host
+    done
+  done
+
+  begin LH "$setup" 'exit 0'
+  expect_tag_and program_failed
+  stop_host
+done
+
+echo "A helper that stays is killed after its second, and is dead before the next session."
+for helper in 'sleep 60' 'setsid sleep 60 > /dev/null' 'yes pong'; do
+  begin BA : "trap '' TERM; $helper & echo \$! > helper.\$session; exit"
+  within 2 published '"session":1,"reason":"program_failed"'
+  is_dead "$(cat helper.1)" || fail "the session was forgotten while $helper was alive"
+  stop_host
+done
+
+echo "A program that leaves no helper isn't waited for."
+begin BA : 'date +%s%3N > exited_ms; exit'
+expect_tag_and program_failed
+[ $(($(date -r out +%s%3N) - $(cat exited_ms))) -lt 900 ] || fail "its exit was heard late"
+stop_host
