@@ -59,6 +59,9 @@
 - To stop a program, the host sends SIGTERM, and SIGKILL 2 s later. One that has let its input pipe
   fill up gets SIGKILL at once. It counts as dead once the processes that it started are gone too,
   even those that the host has no right to kill.
+- The host only learns of an exit, or a crash, once the helpers have had their second. Until then the
+  airline may be `ready` and be given a session. If the host stops it meanwhile, as it does behind a
+  single-use program's `done`, the helpers get SIGTERM and the usual 2 s.
 - On Linux, the host adopts the orphans of every process below it, and kills them when a program
   exits. Children that it was started with are spared, but not their orphans.
 - A program that crashes and leaves a process that can't be killed is treated as frozen, once it has

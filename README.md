@@ -134,6 +134,10 @@ A line from the panel or a program is UTF-8 of up to 1 MiB with its ending. It h
 a space and no other line break (U+0085, U+2028 or U+2029). So encode DATA that's binary or has
 several lines, in base64 for example.
 
+When a program exits by itself, its helpers have **1 second** to pass on its lines, as when its output
+goes through `tee`. Those count as said before the exit, and then whatever is left is killed. A program
+that leaves no helper causes no delay.
+
 A program is dead only when the processes that it started are gone too, even one that the host has no
 right to kill, as under sudo. Until then its memory stays counted, and behind its unwiped session,
 choices wait and time out as usual. The log says once what the host is waiting for, and service

@@ -14,6 +14,9 @@ import ./protocol { Order }
 // How long a program has between SIGTERM and SIGKILL.
 const grace = 2s
 
+// How long the helpers of a program that exits by itself have to pass on its last lines.
+const time_to_relay = 1s
+
 // An orphan that's still alive this long after its program's exit is worth a line in the log.
 const time_to_die = 1s
 
@@ -53,7 +56,7 @@ pub fn Processes.start(edit self, slot: Slot, code: Str) {
     output: :pipe,
     error: :inherit,
     // A helper may hold a passenger's data too, so an exit only counts once the whole tree is gone.
-    group: :tree(0s),
+    group: :tree(time_to_relay),
     input_permit: exec.any_input(),
   }
 
