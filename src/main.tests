@@ -3,7 +3,7 @@
 import json
 import tasks
 import server/scenarios { HostProcess, run_command, start_command, wait, write_file }
-import ./config { Airline }
+import ./config { Airline, Timing }
 import ./samples { both_printers, sample_config }
 import ./scenes { arguments, post_board, say }
 import ./services { Printer }
@@ -74,6 +74,8 @@ fn Panel.ready_airlines(self) -> Text {
 }
 
 fn Panel.has_logged(self, text: Str) -> Bool { @host.stderr().contains(text) }
+
+fn Panel.routine_restarts(self) -> Int { @host.stderr().count("due for a routine restart") }
 
 test "a passenger chooses an airline, scans, gets a tag and finishes" with scenarios {
   on_machine(() => {
@@ -261,6 +263,38 @@ test "a session carries on while the board, a device and a second choice all com
     _ = panel.send("scan finish")
     wait(61s)
     expect panel.ready_airlines() == "QF"
+  })
+}
+
+fn updated_program() -> u8 {
+  if (io.read_text("update") catch _ { return 2 }) == "bad" { 1 } else { airline_program() }
+}
+
+test "after a bad update, routine restarts take down one airline at a time" with scenarios {
+  is_mended = each(false, true)
+  scenarios.run(main, autostart: false, other_programs: _ => updated_program(), () => {
+    seconds = Timing { routine_restart: 60s, gap: 1s }
+    write_file("kiosk.json", json.encode(Config { ..sample_config(), memory_mb: 900, seconds }))
+    post_board([("BA", 1h), ("LH", 1h), ("QF", 1h)])
+    write_file("update", "good")
+    panel = Panel()
+    wait(29s)
+    write_file("update", "bad")
+    wait(33s)
+    expect panel.ready_airlines() == "LH QF" and panel.routine_restarts() == 1
+
+    if is_mended {
+      write_file("update", "good")
+      wait(2.5s)
+      expect panel.ready_airlines() == "LH QF" and panel.routine_restarts() == 1
+      wait(1.5s)
+      expect panel.ready_airlines() == "BA LH QF" and panel.routine_restarts() == 3
+    } else {
+      wait(56.5s)
+      expect panel.ready_airlines() == "LH QF" and panel.routine_restarts() == 1
+      wait(1.5s)
+      expect panel.ready_airlines() == "QF" and panel.routine_restarts() == 2
+    }
   })
 }
 
