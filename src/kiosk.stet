@@ -2,9 +2,9 @@
 // `advance` takes a step that's due. Neither uses a port: they return what the host has to do.
 import ./config { Config, Megabytes, Slot, Timing }
 import ./kiosk_terms {
-  can_offer, can_serve, follows_event, follows_step, has_missed_ping, is_board_loaded,
-  is_called_for, is_gap, is_settled, is_time_for_routine_work, is_touch, is_true_reason, owes_load,
-  owes_routine_work, stays_excused,
+  awaits_restart, can_offer, can_serve, follows_event, follows_step, has_missed_ping,
+  is_board_loaded, is_called_for, is_gap, is_settled, is_time_for_routine_work, is_touch,
+  is_true_reason, owes_load, owes_routine_work, stays_excused,
 }
 import ./paper { Job, JobId, Paper, Word }
 import ./paper_terms {
@@ -131,7 +131,9 @@ pub fn Kiosk.new(setup: Config) -> Kiosk {
   claim result.paper.open == [] and result.paper.jobs_accepted == 0
   claim result.programs.size == setup.airlines.size
   claim every slot, program in result.programs {
-    program.airline == setup.airlines[slot] and program.stage is :unloaded
+    program.airline == setup.airlines[slot]
+      and program.stage is :unloaded
+      and program.restarting_since is none
   }
 
   Kiosk {
@@ -363,6 +365,12 @@ pub fn Kiosk.handle(edit self, event: Event, now: Uptime, output_waiting: Size) 
       or @programs[slot].memory_in_use() == (old @programs)[slot].memory_in_use()
   }
 
+  // A routine restart is over when its airline is ready again, and no failure on the way ends it.
+  claim every slot, was in old @programs {
+    is_ready = event == :reported(slot, :ready) and was.stage is :starting
+    @programs[slot].restarting_since == if is_ready { none } else { was.restarting_since }
+  }
+
   // What's known of a program is what it has really done.
   claim every slot in 0..@programs.size {
     follows_event((old @programs)[slot], @programs[slot], slot, event, result, now)
@@ -578,6 +586,13 @@ pub fn Kiosk.advance(edit self, now: Uptime) -> Step? {
   // Routine work waits until nobody has been at the kiosk for a while, and for the last to be done.
   claim if result is some(:stop(_, :routine | :not_needed)) {
     is_time_for_routine_work(old self, now) and is_board_loaded(old self)
+  }
+
+  // No routine restart takes down a second airline while the last one's is still awaited.
+  claim if result is some(:stop(_, :routine)) { not awaits_restart(old self, now) }
+  claim every slot, was in old @programs {
+    @programs[slot].restarting_since
+      == if result == :stop(slot, :routine) { now } else { was.restarting_since }
   }
 
   // A program's memory is counted from its start, and no step frees any.

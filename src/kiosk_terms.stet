@@ -193,6 +193,14 @@ pub spec fn is_time_for_routine_work(kiosk: Kiosk, now: Uptime) -> Bool {
     and every program in kiosk.programs { program.stage is not :starting | :stopping }
 }
 
+// A routine restart has taken an airline down, less than `routine_restart` ago, and it hasn't been
+// ready since.
+pub spec fn awaits_restart(kiosk: Kiosk, now: Uptime) -> Bool {
+  any program in kiosk.programs {
+    program.restarting_since is some(stopped_at) and now - stopped_at < kiosk.timing.routine_restart
+  }
+}
+
 // It's time for routine work, and a program is old or has left the board.
 pub spec fn owes_routine_work(kiosk: Kiosk, now: Uptime) -> Bool {
   is_time_for_routine_work(kiosk, now) and any slot, program in kiosk.programs {

@@ -32,6 +32,7 @@ pub type Program {
   pub readonly heartbeat: Heartbeat = :answered(0s),
   pub readonly is_stop_planned: Bool = false,  // If so, its exit isn't a failure.
   pub readonly failures_in_a_row: Size = 0,
+  pub readonly restarting_since: Uptime? = none,  // from a routine stop until it's next ready
 }
 
 pub type Heartbeat = answered(Uptime) | asked(Uptime)
@@ -68,6 +69,7 @@ pub fn Program.start(edit self, now: Uptime) {
 pub fn Program.note_ready(edit self, now: Uptime) {
   if @stage is not :starting { return }
   @heartbeat = :answered(now)
+  @restarting_since = none
   @enter(:running, now)
 }
 
@@ -84,6 +86,7 @@ pub fn Program.note_session_end(edit self, reason: EndReason) {
 
 pub fn Program.stop(edit self, reason: StopReason, now: Uptime) {
   @is_stop_planned = not reason.is_fault
+  if reason is :routine { @restarting_since = now }
   @enter(:stopping, now)
 }
 
