@@ -45,6 +45,8 @@
 - In a gap, programs that the board doesn't call for are unloaded, and old ones are restarted, one at
   a time. A touch on the menu ends a gap. A scan or a choice during a warning puts off the next
   gap, but a touch then doesn't.
+- An airline that leaves the board during its routine restart still holds up the next one, until it has
+  been ready again or `routine_restart` has passed.
 - A program that fails makes its airline unavailable for 1 s, then 5 s, 30 s and 5 minutes for each
   failure in a row. From the third, another airline may have its room meanwhile. Running for
   5 minutes clears the count.

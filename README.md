@@ -208,8 +208,9 @@ a time with no session or choice, at least `gap` seconds after a passenger was l
   are resting. Those are never unloaded as not needed, and are only evicted if there's a passenger or
   has been one since the last gap.
 - Routine restarts happen only in a gap, and one at a time. In a gap, they do happen, once those
-  airlines are loaded and no program is starting. The loads and the restarts may both have to wait for
-  a program that's being stopped.
+  airlines are loaded and no program is starting. Each also waits until the last one's airline has been
+  ready again, or was stopped `routine_restart` seconds ago. Loading, unloading and sessions don't wait
+  for that. The loads and the restarts may both have to wait for a program that's being stopped.
 - A program doesn't rest after a routine restart, an eviction or an unloading.
 
 **Carrying them out,** in src/host.stet, src/processes.stet and the modules that they use:

@@ -201,10 +201,11 @@ pub spec fn awaits_restart(kiosk: Kiosk, now: Uptime) -> Bool {
   }
 }
 
-// It's time for routine work, and a program is old or has left the board.
+// It's time for routine work, and a program has left the board, or is old while no restart is
+// awaited.
 pub spec fn owes_routine_work(kiosk: Kiosk, now: Uptime) -> Bool {
   is_time_for_routine_work(kiosk, now) and any slot, program in kiosk.programs {
-    is_old(program, kiosk.timing, now)
+    (is_old(program, kiosk.timing, now) and not awaits_restart(kiosk, now))
       or (program.stage is :running and not is_called_for(kiosk, slot))
   }
 }

@@ -114,6 +114,10 @@ pub fn Program.is_due_for_restart(self, timing: Timing, now: Uptime) -> Bool {
   @stage is :running and now - @since >= timing.routine_restart
 }
 
+pub fn Program.holds_up_restarts(self, timing: Timing, now: Uptime) -> Bool {
+  @restarting_since is some(at) and now - at < timing.routine_restart
+}
+
 pub fn Program.has_rested(self, now: Uptime) -> Bool {
   @stage is :resting and now - @since >= rest_after(@failures_in_a_row)
 }

@@ -1,6 +1,8 @@
 // Decides what the kiosk does next.
 import ./kiosk { Kiosk, Step }
-import ./kiosk_terms { is_gap, is_time_for_routine_work, is_true_reason, owes_routine_work }
+import ./kiosk_terms {
+  awaits_restart, is_gap, is_time_for_routine_work, is_true_reason, owes_routine_work,
+}
 import ./loading
 import ./program { Program, Uptime }
 import ./session { Session }
@@ -81,6 +83,7 @@ fn routine_step(kiosk: Kiosk, now: Uptime) -> Step? {
     some(:stop(slot, reason)) => reason is :routine | :not_needed
       and is_true_reason(kiosk, slot, reason, now)
       and is_time_for_routine_work(kiosk, now)
+      and not (reason is :routine and awaits_restart(kiosk, now))
     some(_) => false
     none => not owes_routine_work(kiosk, now)
   }
@@ -88,9 +91,14 @@ fn routine_step(kiosk: Kiosk, now: Uptime) -> Step? {
   if not kiosk.is_in_gap(now) { return none }
   if kiosk.programs.any(program => program.stage is :starting | :stopping) { return none }
   wanted = loading.wanted(kiosk)
+
+  // If the last one hasn't come back, as after a bad update, the next may not either.
+  may_restart = not kiosk.programs.any(program => program.holds_up_restarts(kiosk.timing, now))
   for slot, program in kiosk.programs {
     if program.stage is :running and not wanted.has(slot) { return :stop(slot, :not_needed) }
-    if program.is_due_for_restart(kiosk.timing, now) { return :stop(slot, :routine) }
+    if may_restart and program.is_due_for_restart(kiosk.timing, now) {
+      return :stop(slot, :routine)
+    }
   }
 
   none

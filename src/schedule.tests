@@ -74,6 +74,18 @@ test "routine restarts wait for a gap, and happen one at a time" {
   expect bench.after(:reported(ba, :ready)) == [:stop(lh, :routine)]
 }
 
+test "a restarted airline that doesn't come back holds up the next restart, and nothing else" {
+  var bench = Bench([ba, lh])
+  expect bench.wait(4h) == [:stop(ba, :routine)]
+  expect bench.after(:reported(ba, :ready)) == []  // This is the old process.
+  expect bench.after(:ranked([lh])) + bench.wait(2s) + bench.after(:exited(ba)) == []
+  if each(false, true) {
+    expect bench.after(:ranked([])) == [:stop(lh, :not_needed)]
+  } else {
+    expect bench.wait(4h - 3s) == [] and bench.wait(1s) == [:stop(lh, :routine)]
+  }
+}
+
 test "an airline that has left the board is unloaded in a gap" {
   var bench = Bench([ba, lh])
   expect bench.after(:ranked([lh])) == []
