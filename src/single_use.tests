@@ -94,6 +94,20 @@ test "so is one outside a session, and a good session leaves the count as it was
   expect bench.after(:exited(ba)) == [] and bench.failures() == 2
 }
 
+test "crashes with finished sessions between them each earn the shortest rest" {
+  var bench = Bench([ba], single_use: [ba])
+  for id in 1..=13 {
+    _ = bench.begin(ba)
+    if id is 1 | 7 | 13 {
+      expect bench.after(:exited(ba)) == [] and bench.wait(1s) == [:end_rest(ba), :start(ba)]
+    } else {
+      _ = bench.after(:reported(ba, :done(id))) + bench.after(:exited(ba))
+    }
+
+    _ = bench.after(:reported(ba, :ready))
+  }
+}
+
 test "the fresh program is loaded as the last passenger's, unless another needs the room" {
   var bench = in_session()
   expect bench.after(:ranked([af, lh])) == [:stop(lh, :evicted)]
