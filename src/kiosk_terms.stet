@@ -218,12 +218,23 @@ pub spec fn stays_excused(was: Program, program: Program) -> Bool {
       and program.failures_in_a_row <= was.failures_in_a_row)
 }
 
-// A session's end plans the stop of a single-use program that hasn't failed, and does no more.
+// The failures that still count as a program ends. Running for 5 minutes clears them.
+spec fn unforgiven(program: Program, now: Uptime) -> Int {
+  if program.stage is :running and now - program.since >= 5m {
+    0
+  } else {
+    program.failures_in_a_row
+  }
+}
+
+// A session's end plans the stop of a single-use program that hasn't failed, and if it was
+// finished, clears that one's count of failures. It does no more.
 spec fn follows_end(was: Program, program: Program, reason: EndReason) -> Bool {
   program.stage == was.stage
     and program.since == was.since
     and program.heartbeat == was.heartbeat
-    and program.failures_in_a_row == was.failures_in_a_row
+    and program.failures_in_a_row
+      == (if was.airline.single_use and reason is :finished { 0 } else { was.failures_in_a_row })
     and program.is_stop_planned
       == if was.airline.single_use {
         reason is :finished | :canceled | :abandoned
@@ -250,13 +261,19 @@ pub spec fn follows_event(
     and program.is_stop_planned == was.is_stop_planned
     and if event == :exited(slot) {
       program.stage == (if was.is_stop_planned { :unloaded } else { :resting })
+        and program.failures_in_a_row
+          == unforgiven(was, now) + (if was.is_stop_planned { 0 } else { 1 })
         and program.since == now
     } else if event == :reported(slot, :ready) and was.stage is :starting {
-      program.stage is :running and program.since == now and program.heartbeat == :answered(now)
+      program.stage is :running
+        and program.since == now
+        and program.heartbeat == :answered(now)
+        and program.failures_in_a_row == was.failures_in_a_row
     } else if event == :reported(slot, :pong) and was.heartbeat is :asked(_) {
       program.stage == was.stage
         and program.since == was.since
         and program.heartbeat == :answered(now)
+        and program.failures_in_a_row == was.failures_in_a_row
     } else {
       program == was
     }
@@ -272,21 +289,28 @@ pub spec fn follows_step(
 ) -> Bool {
   program.airline == was.airline
     and if step == :start(slot) {
-      program.stage is :starting and program.since == now and not program.is_stop_planned
+      program.stage is :starting
+        and program.since == now
+        and not program.is_stop_planned
+        and program.failures_in_a_row == was.failures_in_a_row
     } else if step == :ping(slot) {
       was.heartbeat is :answered(_)
         and program.heartbeat == :asked(now)
+        and program.failures_in_a_row == was.failures_in_a_row
         and program.stage is :running
         and was.stage is :running
         and program.since == was.since
         and program.is_stop_planned == was.is_stop_planned
     } else if step is some(:stop(stopped, reason)) and stopped == slot {
       program.stage is :stopping
+        and program.failures_in_a_row == unforgiven(was, now)
         and program.is_stop_planned == (reason is :evicted | :not_needed | :routine | :used_up)
     } else if step is some(:end(live, reason, _)) and live.slot == slot {
       follows_end(was, program, reason)
     } else if step == :end_rest(slot) {
-      was.stage is :resting and program.stage is :unloaded
+      was.stage is :resting
+        and program.stage is :unloaded
+        and program.failures_in_a_row == was.failures_in_a_row
     } else {
       program == was
     }
