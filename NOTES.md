@@ -11,9 +11,6 @@
   load another. Its session is ended first.
 - **Should an airline that can offer nothing stay loaded?** It does, as when it only has bag tags and
   their printer is down. The alternative is to lend its room to the next on the board.
-- **Should a good session clear a single-use airline's count of failures?** It doesn't, just as a
-  routine restart doesn't. Only one process running for 5 minutes does, which a steady queue may
-  never allow. So failures with many good sessions between them can still count as in a row.
 
 ## Rules that must always hold
 1. The program that I'm using is never taken away to load another, or for a routine restart.
@@ -49,7 +46,7 @@
   been ready again or `routine_restart` has passed.
 - A program that fails makes its airline unavailable for 1 s, then 5 s, 30 s and 5 minutes for each
   failure in a row. From the third, another airline may have its room meanwhile. Running for
-  5 minutes clears the count.
+  5 minutes clears the count, even if a single-use program's session is then canceled or abandoned.
 - A single-use program's `wiped` is ignored. So the next session, with any airline, waits until that
   program is dead.
 - How its session ended decides whether a single-use program has failed. After `finished`,

@@ -157,6 +157,8 @@ passenger gets a fresh one. The default is false, and any value but true or fals
 - **That isn't a failure,** so the program doesn't rest. Nor is an exit of its own behind its `done`,
   with any status. A session that ends as `program_failed` still counts as one failure, and so does a
   failure outside a session.
+- **A `finished` session clears its count of failures,** so its next rest is the shortest. One that's
+  `canceled` or `abandoned` doesn't.
 - **The airline stays on the menu** as `on_request` until a fresh program is ready. That's loaded as
   the last passenger's program, without waiting for a gap.
 - A choice that's canceled or times out doesn't use a program up.
@@ -174,6 +176,8 @@ a time with no session or choice, at least `gap` seconds after a passenger was l
   has exited, and no session begins until it's reported dead. No other is stopped as single use.
 - If that session was finished, canceled or abandoned, the program doesn't rest and its count of
   failures doesn't rise, however it exits. If it ended as `program_failed`, the program does rest.
+- An airline's count of failures rises by one with each rest. It's cleared just by a run of 5 minutes
+  or, for a single-use airline, by a finished session.
 - No session begins while a job is open. Each accepted job on a watched printer is opened with
   the next number, and closes just when the panel reports it taken, failed or retracted.
 - A report is passed on just when it counts and the session that printed the job is live, and only to
@@ -241,8 +245,8 @@ above rely on are only tested:
 
 ## What's only tested
 - Ranking the board, which program is evicted first, loading a smaller airline when a larger one
-  doesn't fit, keeping the last passenger's program or loading a fresh one in its place, counting
-  failures, and how long a failed program rests.
+  doesn't fit, keeping the last passenger's program or loading a fresh one in its place, and how long
+  a failed program rests.
 - The wording of each line, reading the config, the board and the clock, and that the loop passes on
   every event and keeps up with its deadlines, even behind a slow panel or a stalled log.
 - That the host's hold-ups are left out of the time that deadlines go by, and that the panel is heard

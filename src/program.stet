@@ -81,7 +81,11 @@ pub fn Program.note_pong(edit self, now: Uptime) {
 
 // A single-use program may exit before it's stopped, so its stop is planned from this moment.
 pub fn Program.note_session_end(edit self, reason: EndReason) {
-  if @airline.single_use { @is_stop_planned = reason is not :program_failed }
+  if not @airline.single_use { return }
+  @is_stop_planned = reason is not :program_failed
+
+  // With a steady queue, it would never run for long enough to be forgiven.
+  if reason is :finished { @failures_in_a_row = 0 }
 }
 
 pub fn Program.stop(edit self, reason: StopReason, now: Uptime) {

@@ -11,7 +11,7 @@ import ./main as command
 import ./menu
 import ./samples { af, ba, both_printers, lh, qf, sample_config }
 import ./scenes { arguments, post_board }
-import ./session { Session }
+import ./session { EndReason, Session }
 
 with Cast = Actors {}
 
@@ -82,16 +82,31 @@ test "a crash or a freeze during a session is one failure" {
   expect bench.wait(1s) == [:end_rest(ba), :start(ba)] and bench.failures() == 1
 }
 
-test "so is one outside a session, and a good session leaves the count as it was" {
+test "so is one outside a session, and only a finished session clears the count" {
   var bench = Bench([ba], single_use: [ba])
   bench.frozen.add(ba)
   expect bench.wait(15s) == [:stop(ba, :frozen)]
   expect bench.after(:exited(ba)) + bench.wait(1s) == [:end_rest(ba), :start(ba)]
   _ = bench.after(:reported(ba, :ready))
   _ = bench.begin(ba)
-  expect bench.after(done) + bench.after(:exited(ba)) == [:stop(ba, :used_up), :start(ba)]
-  expect bench.failures() == 1
-  expect bench.after(:exited(ba)) == [] and bench.failures() == 2
+  ending = each(EndReason.finished, EndReason.canceled, EndReason.abandoned)
+  if ending is :abandoned {
+    _ = bench.frozen.swap_remove(ba)
+    expect bench.wait(1m) is [:warn(_), :end(_, :abandoned, []), :stop(_, :used_up)]
+  } else {
+    expect bench.after(if ending is :finished { done } else { :canceled }) == [:stop(ba, :used_up)]
+  }
+
+  kept = if ending is :finished { 0 } else { 1 }
+  expect bench.after(:exited(ba)) == [:start(ba)] and bench.failures() == kept
+  expect bench.after(:exited(ba)) == [] and bench.failures() == kept + 1
+}
+
+test "another airline's count outlasts a finished session" {
+  var bench = Bench([ba])
+  _ = bench.after(:exited(ba)) + bench.wait(1s) + bench.after(:reported(ba, :ready))
+  _ = bench.begin(ba)
+  expect bench.after(done) == [] and bench.failures() == 1
 }
 
 test "crashes with finished sessions between them each earn the shortest rest" {
