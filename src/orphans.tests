@@ -4,7 +4,7 @@ import ./cast { Actors, Cast, running }
 import ./config { Slot, Timing }
 import ./host { events, with_cast_of }
 import ./machine { Pids, Strays, powerless_main }
-import ./samples { ba, lh }
+import ./samples { af, ba, lh, qf }
 
 with Cast = Actors {}, Strays = Pids {}
 
@@ -129,5 +129,43 @@ test "one that's known to be another's doesn't hold up a program, or its session
     host.type_text("choose BA\n")
     wait(1s)
     expect events(host).last() == if has_its_own { "waiting" } else { "began" }
+  })
+}
+
+// The scene starts 30 seconds after LH has crashed and left a stray. There has been no session.
+fn beside_stray(scene: fn(HostProcess)) {
+  with_cast_of(powerless_main, Timing {}, host => {
+    Strays.add(7001)
+    crash(lh)
+    wait(30s)
+    scene(host)
+  })
+}
+
+test "room is made for a choice that fits beside a stray" with scenarios {
+  beside_stray(host => {
+    host.type_text("up tag_printer\nchoose AF\n")
+    wait(0.5s)
+    expect events(host) == ["waiting", "began"]
+    expect running(ba) is none and running(af)?.session == 1
+  })
+}
+
+test "nothing is evicted for one that doesn't, until the stray ends" with scenarios {
+  beside_stray(host => {
+    host.type_text("choose QF\n")
+    wait(10s)
+    expect events(host) == ["waiting"] and running(ba) is not none
+    if each(false, true) {
+      Strays.end(7001)
+      wait(0.5s)
+      expect running(ba) is none and running(qf)?.session == 1
+    } else {
+      wait(49.9s)
+      expect events(host) == ["waiting"]
+      wait(0.5s)
+      expect events(host) == ["waiting", "refused timed_out"]
+      expect running(ba) is not none and Cast.everyone().size == 2
+    }
   })
 }
