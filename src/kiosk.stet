@@ -2,9 +2,9 @@
 // `advance` takes a step that's due. Neither uses a port: they return what the host has to do.
 import ./config { Config, Megabytes, Slot, Timing }
 import ./kiosk_terms {
-  awaits_restart, can_offer, can_serve, follows_event, follows_step, has_missed_ping,
-  is_board_loaded, is_called_for, is_gap, is_settled, is_time_for_routine_work, is_touch,
-  is_true_reason, owes_load, owes_routine_work, stays_excused,
+  awaits_load, awaits_restart, can_fit_choice, can_offer, can_serve, follows_event, follows_step,
+  has_missed_ping, is_board_loaded, is_called_for, is_gap, is_settled, is_time_for_routine_work,
+  is_touch, is_true_reason, owes_load, owes_room, owes_routine_work, stays_excused,
 }
 import ./paper { Job, JobId, Paper, Word }
 import ./paper_terms {
@@ -476,6 +476,13 @@ pub fn Kiosk.advance(edit self, now: Uptime) -> Step? {
 
   // Nor do they while a load or routine work is owed.
   claim if result is none { not owes_load(self) and not owes_routine_work(self, now) }
+
+  // A program that won't die shuts out no choice that fits beside it, and nothing is evicted for
+  // one that doesn't.
+  claim if result is none { not owes_room(self, now) }
+  claim if result is some(:stop(_, :evicted)) and awaits_load(old self) {
+    can_fit_choice(old self, now)
+  }
 
   // The last passenger's program is remembered until a gap, which gives the board all the room.
   claim @last_served

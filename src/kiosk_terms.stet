@@ -170,6 +170,40 @@ pub spec fn owes_load(kiosk: Kiosk) -> Bool {
     }
 }
 
+pub spec fn has_outstayed(program: Program, now: Uptime) -> Bool {
+  program.stage is :stopping and now - program.since >= 5s
+}
+
+pub spec fn memory_outstaying(programs: [Program], now: Uptime) -> Int {
+  programs.sum(program => if has_outstayed(program, now) {
+    Int(program.airline.memory_mb)
+  } else {
+    0
+  })
+}
+
+// The last session is wiped or dead, and a passenger has chosen a program that isn't loaded.
+pub spec fn awaits_load(kiosk: Kiosk) -> Bool {
+  kiosk.session is none
+    and kiosk.choice is some(choice)
+    and kiosk.programs.get(choice.slot) is some(chosen)
+    and chosen.stage is :unloaded
+}
+
+// The chosen program fits beside all those that have outstayed their stop.
+pub spec fn can_fit_choice(kiosk: Kiosk, now: Uptime) -> Bool {
+  kiosk.choice is some(choice)
+    and kiosk.programs.get(choice.slot) is some(chosen)
+    and memory_outstaying(kiosk.programs, now) + chosen.airline.memory_mb <= kiosk.memory_mb
+}
+
+// A choice that can fit is waiting for its load, and no stop is recent enough to be waited for.
+pub spec fn owes_room(kiosk: Kiosk, now: Uptime) -> Bool {
+  awaits_load(kiosk) and can_fit_choice(kiosk, now) and every program in kiosk.programs {
+    program.stage is not :stopping or has_outstayed(program, now)
+  }
+}
+
 // No program with a place on the board is waiting to be started, as one is halfway through a
 // restart.
 pub spec fn is_board_loaded(kiosk: Kiosk) -> Bool {
