@@ -64,7 +64,8 @@
 - On Linux, the host adopts the orphans of every process below it, and kills them when a program
   exits. Children that it was started with are spared, but not their orphans.
 - A program that crashes and leaves a process that can't be killed is treated as frozen, once it has
-  missed a ping. Routine restarts and unloading then wait until that process is gone.
+  missed a ping, and a choice's 5 s run from then. Routine restarts and unloading wait until that process
+  is gone. So does a load for the board that needs its memory, even of an airline that a choice evicted.
 - A choice is refused as busy during a session or another choice. During a wipe, or while a job is
   open, it waits, and its program is loaded meanwhile.
 - A scan outside a session is dropped, even while a passenger is waiting for one.

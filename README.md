@@ -140,9 +140,13 @@ that leaves no helper causes no delay.
 
 A program is dead only when the processes that it started are gone too, even one that the host has no
 right to kill, as under sudo. Until then its memory stays counted, and behind its unwiped session,
-choices wait and time out as usual. The log says once what the host is waiting for, and service
-returns by itself. If the host can't tell whose a process is, it waits. So an orphan holds up every
-program that had exited by the time the host first saw it. There are limits:
+choices wait and time out as usual. Once it has been stopping for 5 seconds, a choice no longer waits
+for its memory, and room is made among the other programs. If the choice can't fit beside it, nothing
+is evicted for it, and it waits.
+
+The log says once what the host is waiting for, and service returns by itself. If the host can't tell
+whose a process is, it waits. So an orphan holds up every program that had exited by the time the host
+first saw it. There are limits:
 - It only sees processes below it, and only on Linux with /proc. It doesn't see one that a daemon
   starts for a program. On another system, one that can't be killed is given up on within 10 seconds.
 - It can still shut down, within 15 seconds. It leaves such a process running, and the next host to
@@ -203,8 +207,9 @@ a time with no session or choice, at least `gap` seconds after a passenger was l
 - A choice is accepted unless the kiosk is busy or the airline can offer nothing. The session begins
   once the last is wiped or dead, the program is ready and no job is open, unless the passenger
   cancels, the airline becomes unavailable or the wait runs out.
-- Once the last session is wiped or dead, room is made for a choice. That's only proved while no
-  program is being stopped, and one that can't be killed may hold it up ([REVIEWS.md](REVIEWS.md)).
+- Once the last session is wiped or dead, room is made for a choice whose program isn't loaded. That
+  only waits for programs that have been stopping for under 5 seconds. If it can't fit beside those that
+  have been stopping for longer, nothing is evicted.
 - The declared memory of the programs that have started and not yet exited fits in the kiosk's.
 - A program is evicted only while another lacks room, and that one is chosen, on the board or the last
   passenger's. It isn't proved that the eviction helps.

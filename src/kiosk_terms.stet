@@ -41,7 +41,7 @@ pub spec fn is_true_reason(kiosk: Kiosk, slot: Slot, reason: StopReason, now: Up
     :used_up_and_frozen => is_used_up(kiosk, slot) and not program.is_stop_planned
     :routine => is_old(program, kiosk.timing, now)
     :not_needed => program.stage is :running and not has_place_on_board(kiosk, slot)
-    :evicted => may_evict(kiosk, slot)
+    :evicted => may_evict(kiosk, slot, now)
   }
 }
 
@@ -51,7 +51,7 @@ spec fn is_old(program: Program, timing: Timing, now: Uptime) -> Bool {
 
 // No passenger is waiting for this program, and another one lacks room. Only a passenger's program
 // can take the room of one that has a place on the board.
-pub spec fn may_evict(kiosk: Kiosk, slot: Slot) -> Bool {
+pub spec fn may_evict(kiosk: Kiosk, slot: Slot, now: Uptime) -> Bool {
   kiosk.programs.get(slot) is some(program)
     and program.stage is :starting | :running
     and kiosk.choice?.slot != slot
@@ -59,7 +59,7 @@ pub spec fn may_evict(kiosk: Kiosk, slot: Slot) -> Bool {
       or kiosk.choice is not none
       or kiosk.last_served is not none
       or not has_place_on_board(kiosk, slot))
-    and any other in 0..kiosk.programs.size { lacks_room(kiosk, other) }
+    and any other in 0..kiosk.programs.size { lacks_room(kiosk, other, now) }
 }
 
 pub spec fn has_room_to_start(kiosk: Kiosk, slot: Slot) -> Bool {
@@ -91,13 +91,18 @@ pub spec fn is_called_for(kiosk: Kiosk, slot: Int) -> Bool {
     or any ranked in kiosk.ranking { ranked == slot }
 }
 
-// The program is called for, and wouldn't fit even once those that are being stopped have gone.
-spec fn lacks_room(kiosk: Kiosk, slot: Int) -> Bool {
-  staying = kiosk.programs.sum(program => if program.stage is :starting | :running {
-    Int(program.airline.memory_mb)
-  } else {
-    0
-  })
+// The program is called for, and wouldn't fit even once those that are being stopped have gone. A
+// choice doesn't count on those that have outstayed their stop.
+pub spec fn lacks_room(kiosk: Kiosk, slot: Int, now: Uptime) -> Bool {
+  is_chosen = kiosk.choice is some(choice) and choice.slot == slot
+  staying = kiosk.programs.sum(
+    program => if program.stage is :starting | :running
+        or (is_chosen and has_outstayed(program, now)) {
+      Int(program.airline.memory_mb)
+    } else {
+      0
+    }
+  )
 
   kiosk.programs.get(slot) is some(program)
     and program.stage is :unloaded

@@ -4,9 +4,10 @@ part proofs/loading
 import ./config { Slot }
 import ./kiosk { Kiosk, Step }
 import ./kiosk_terms {
-  has_place_on_board, has_room_to_start, is_called_for, may_evict, memory_of, owes_load,
+  awaits_load, can_fit_choice, has_outstayed, has_place_on_board, has_room_to_start, is_called_for,
+  lacks_room, may_evict, memory_of, memory_outstaying, owes_load, owes_room,
 }
-import ./program { Program }
+import ./program { Program, Uptime }
 
 // A program keeps its place through its first rests, which are too short to load another in.
 fn has_lost_its_place(program: Program) -> Bool {
@@ -24,18 +25,38 @@ fn priorities(kiosk: Kiosk) -> List<Slot> {
 }
 
 // Returns the programs that should be loaded, most important first. One that doesn't fit is passed
-// over, and a smaller one may take the room.
-pub fn wanted(kiosk: Kiosk) -> List<Slot> {
+// over, and a smaller one may take the room. Those that are `immovable` have theirs first.
+pub fn wanted(kiosk: Kiosk, immovable: [Slot] = []) -> List<Slot> {
   claim if kiosk.session is some(held) { result.has(held.slot) }
-  claim if kiosk.choice is some(choice) and kiosk.programs.get(choice.slot) is some(chosen) {
+  claim if immovable.is_empty()
+      and kiosk.choice is some(choice)
+      and kiosk.programs.get(choice.slot) is some(chosen) {
     if chosen.stage is :starting | :running
         or (chosen.stage is :unloaded and kiosk.session is none) {
       result.has(choice.slot)
     }
   }
 
-  claim every slot in result { kiosk.session?.slot == slot or is_called_for(kiosk, slot) }
-  claim if kiosk.session is none and kiosk.choice is none and kiosk.last_served is none {
+  claim if kiosk.session is none and memory_of(kiosk.programs, immovable) <= kiosk.memory_mb {
+    every slot in immovable {
+      result.has(slot) or kiosk.programs.get(slot)?.stage is not some(:stopping)
+    }
+  }
+
+  claim if awaits_load(kiosk) and immovable.is_empty() { result.first() == kiosk.choice?.slot }
+  claim if awaits_load(kiosk) and kiosk.choice is some(choice) {
+    result.has(choice.slot)
+      or memory_of(kiosk.programs, immovable + [choice.slot]) > kiosk.memory_mb
+  }
+
+  claim every slot in result {
+    kiosk.session?.slot == slot or immovable.has(slot) or is_called_for(kiosk, slot)
+  }
+
+  claim if immovable.is_empty()
+      and kiosk.session is none
+      and kiosk.choice is none
+      and kiosk.last_served is none {
     every slot, program in kiosk.programs {
       if has_place_on_board(kiosk, slot) and program.stage is not :resting { result.has(slot) }
     }
@@ -54,7 +75,7 @@ pub fn wanted(kiosk: Kiosk) -> List<Slot> {
     room -= kiosk.programs[held.slot].airline.memory_mb
   }
 
-  candidates = priorities(kiosk)
+  candidates = copy immovable + priorities(kiosk)
   spec first_room = room
 
   for at, slot in candidates {
@@ -83,24 +104,51 @@ pub fn wanted(kiosk: Kiosk) -> List<Slot> {
 }
 
 // Works on one missing program at a time, so that memory that's freed for it can't go to another.
-pub fn next_step(kiosk: Kiosk) -> Step? {
+pub fn next_step(kiosk: Kiosk, now: Uptime) -> Step? {
   claim match result {
     some(:start(slot)) => is_called_for(kiosk, slot) and has_room_to_start(kiosk, slot)
-    some(:stop(slot, :evicted)) => may_evict(kiosk, slot) and kiosk.session?.slot != slot
+    some(:stop(slot, :evicted)) => may_evict(kiosk, slot, now)
+      and kiosk.session?.slot != slot
+      and (can_fit_choice(kiosk, now) or not awaits_load(kiosk))
     some(_) => false
-    none => not owes_load(kiosk)
+    none => not owes_load(kiosk) and not owes_room(kiosk, now)
   }
 
-  keep = wanted(kiosk)
-  missing = try keep.first_where(slot => kiosk.programs[slot].stage is :unloaded)
+  missing = try wanted(kiosk).first_where(slot => kiosk.programs[slot].stage is :unloaded)
   needed = Int(kiosk.programs[missing].airline.memory_mb)
   free = kiosk.memory_mb - kiosk.programs.sum(program => Int(program.memory_in_use()))
   if needed <= free { return :start(missing) }
 
-  stopping = kiosk.programs.filter(program => program.stage is :stopping)
-  if needed <= free + stopping.sum(program => Int(program.memory_in_use())) { return none }
+  // The board can wait for memory that may never be freed, but a passenger can't.
+  is_chosen = kiosk.choice?.slot == missing
+  leaving = kiosk.programs.filter(
+    program => program.stage is :stopping and not (is_chosen and program.is_late_to_die(now))
+  )
+  if needed <= free + leaving.sum(program => Int(program.memory_in_use())) { return none }
+  prove lacks_room(kiosk, missing, now) by { cases is_chosen }
+
+  keep = wanted(kiosk, if is_chosen { late_to_die(kiosk.programs, now) } else { [] })
+  if not keep.has(missing) { return none }
   proof others_hold_the_room(kiosk.programs, keep, missing, kiosk.programs.size)
+  proof fits_beside_outstayers(kiosk.programs, keep, missing, now, kiosk.programs.size)
   :stop(try least_needed(kiosk, keep), :evicted)
+}
+
+fn late_to_die(programs: [Program], now: Uptime) -> List<Slot> {
+  claim every slot: Slot {
+    result.has(slot) == (programs.get(slot) is some(program) and has_outstayed(program, now))
+  }
+
+  claim memory_of(programs, result) == memory_outstaying(programs, now)
+
+  var slots = List<Slot>()
+  for slot, program in programs {
+    invariant memory_of(programs, slots) == memory_outstaying(programs[..slot], now)
+
+    if program.is_late_to_die(now) { slots.push(slot) }
+  }
+
+  slots
 }
 
 // Returns the loaded program that's lowest on the board, apart from those to keep.

@@ -1,4 +1,5 @@
 import ./bench { Bench }
+import ./config { Airline, Config }
 import ./samples { af, ba, lh, qf }
 
 test "the busiest airlines that fit are loaded" {
@@ -38,4 +39,72 @@ test "the last passenger's program stays for the next in the queue, until there'
   expect bench.wait(1s) == [:stop(qf, :evicted)]
   expect bench.after(:exited(qf)) == [:start(ba)]
   expect bench.after(:touched) == []
+}
+
+// BA is idle, and LH has just been stopped.
+fn beside_stopping(edit bench: Bench) {
+  bench.frozen.add(lh)
+  expect bench.wait(15s) == [:stop(lh, :frozen)] and bench.after(:device_up(:tag_printer)) == []
+}
+
+test "a choice waits 5 seconds for a stop, and then takes even the last passenger's room" {
+  var bench = Bench(each([ba, lh], [lh, ba]))
+  if each(false, true) {
+    _ = bench.begin(ba)
+    _ = bench.after(:canceled) + bench.after(:reported(ba, :wiped(1)))
+  }
+
+  beside_stopping(edit bench)
+  expect bench.after(:chosen(af)) + bench.wait(4s) == []
+  expect bench.wait(1s) == [:stop(ba, :evicted)]
+  expect bench.after(:exited(ba)) == [:start(af)]
+  expect bench.after(:reported(af, :ready)) is [:begin(_)]
+}
+
+test "it doesn't take the room of a session that isn't wiped" {
+  var bench = Bench([ba, lh])
+  _ = bench.begin(ba)
+  beside_stopping(edit bench)
+  expect bench.wait(5s) + bench.after(:canceled) + bench.after(:chosen(af)) == []
+  expect bench.after(:reported(ba, :wiped(1))) == [:stop(ba, :evicted)]
+}
+
+type Memory = u32 where 1 <= it <= 4
+
+data Tenant { memory: Memory, never_dies: Bool }
+
+type Tenants = List<Tenant> where 1 <= it.size <= 6
+
+test "whichever programs won't die, a choice is loaded just if it fits beside them" (
+  tenants: Tenants,
+  needed: Memory,
+) {
+  sizes = tenants.map(tenant => tenant.memory) + [needed]
+  memory_mb = max(tenants.sum(tenant => Int(tenant.memory)), 4)
+  airlines = List.filled_by(sizes.size, slot => Airline {
+    code: "A{slot}",
+    name: "",
+    memory_mb: sizes[slot],
+    services: [:check_in],
+  })
+
+  var bench = Bench { kiosk: Kiosk(Config { memory_mb: u32(memory_mb), airlines }) }
+  _ = bench.after(:ranked(List.filled_by(tenants.size, slot => Size(slot))))
+  for slot in 0..tenants.size { _ = bench.after(:reported(slot, :ready)) }
+
+  chosen = tenants.size
+  var steps = bench.after(:chosen(chosen)), evicted = List<Slot>()
+  for _ in 0..50 {
+    for step in copy steps {
+      if step is :stop(slot, _) and not evicted.has(slot) {
+        evicted.push(slot)
+        if not tenants[slot].never_dies { steps += bench.after(:exited(slot)) }
+      }
+    }
+
+    steps += bench.after(:reported(chosen, :ready)) + bench.wait(1s)
+  }
+
+  lost = evicted.filter(slot => tenants[slot].never_dies).sum(slot => Int(sizes[slot]))
+  expect steps.has(:start(chosen)) == (lost + needed <= memory_mb)
 }

@@ -40,6 +40,9 @@ pub type Heartbeat = answered(Uptime) | asked(Uptime)
 // A program that has run for this long is forgiven its earlier failures.
 const steady_run = 5m
 
+// A program that has been stopping for this long has outlived SIGKILL, and may never die.
+const longest_stop = 5s
+
 table rest_after(failures_in_a_row: Size) -> Duration {
   0..=1 => 1s
   2     => 5s
@@ -112,6 +115,10 @@ pub fn Program.needs_ping(self, timing: Timing, now: Uptime) -> Bool {
 
 pub fn Program.is_frozen(self, timing: Timing, now: Uptime) -> Bool {
   @stage is :running and @heartbeat is :asked(at) and now - at >= timing.pong
+}
+
+pub fn Program.is_late_to_die(self, now: Uptime) -> Bool {
+  @stage is :stopping and now - @since >= longest_stop
 }
 
 pub fn Program.is_due_for_restart(self, timing: Timing, now: Uptime) -> Bool {

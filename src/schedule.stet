@@ -16,7 +16,7 @@ pub fn next_step(kiosk: Kiosk, now: Uptime) -> Step? {
     else paper_step(kiosk, now)
     else health_step(kiosk, now)
     else choice_step(kiosk, now)
-    else loading.next_step(kiosk)
+    else loading.next_step(kiosk, now)
     else routine_step(kiosk, now)
 }
 

@@ -45,3 +45,25 @@ proof fn others_hold_the_room(programs: [Program], keep: [Slot], missing: Slot, 
 
   if count > 0 { others_hold_the_room(programs, keep, missing, count - 1) }
 }
+
+proof fn fits_beside_outstayers(
+  programs: [Program],
+  keep: [Slot],
+  missing: Slot,
+  now: Uptime,
+  count: Int,
+) {
+  require 0 <= count <= programs.size and missing < programs.size
+  require keep.has(missing) and programs[missing].stage is :unloaded
+  claim if every slot, program in programs { keep.has(slot) or not has_outstayed(program, now) } {
+    memory_outstaying(programs[..count], now)
+        + (if missing < count { Int(programs[missing].airline.memory_mb) } else { 0 })
+      <= memory_kept(programs, keep, count)
+  }
+
+  decreases count
+
+  if count > 0 {
+    fits_beside_outstayers(programs, keep, missing, now, count - 1)
+  }
+}
