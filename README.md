@@ -259,16 +259,18 @@ above rely on are only tested:
 - Finding the lines, however they're split between reads, and acting on each just once and in order.
 - That the loop reports a warning, an `ended` or a retract as written when the queue says so, when a
   slow panel is lost, and that the last retracts are written before the host exits.
+- That a launcher that hangs holds up nothing else, and that helpers get their second after an exit.
+- That the host runs nothing but the launcher. The limits in package.stet can only name `nice`.
 - That lines arrive, that a stopped process and its helpers really die, even if they're orphaned, and
   that the log holds no passenger's data.
 - Which programs an orphan is put down to. One that can't be killed is only simulated.
 
 src/runs.tests checks the rules in NOTES.md on generated runs of the whole host, on a simulated
-machine whose programs crash, freeze, hoard data and ignore SIGTERM. src/rules.tests does the like
-for the decisions alone. src/main.tests and src/host.tests have fixed scenes, src/slow_panel.tests
-has a slow panel, src/paper.tests has watched printers, src/single_use.tests has single-use programs,
-and src/orphans.tests has processes that can't be killed. The scripts in test/ use real processes, and
-so does the one in slow/, which is run by hand.
+machine whose programs crash, freeze, hoard data and ignore SIGTERM, and whose launcher hangs.
+src/rules.tests does the like for the decisions alone. src/main.tests and src/host.tests have fixed
+scenes, src/slow_panel.tests has a slow panel, src/paper.tests has watched printers,
+src/single_use.tests has single-use programs, and src/orphans.tests has processes that can't be killed.
+The scripts in test/ use real processes, and so does the one in slow/, which is run by hand.
 
 ## What's checked at run time, or trusted
 The config is checked when the host starts. That a program has no process is checked at each start.

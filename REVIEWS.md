@@ -1,4 +1,6 @@
 # Reviews
+Bugs 1, 2 and 4 have since been fixed, and so has the first point for the owner in each review. The
+other findings stand.
 
 ## 2027-01-08, at c0f1712
 Three bugs. None breaks SPEC.md's three rules.

@@ -367,6 +367,27 @@ test "so are those that aren't single use" with scenarios {
       + (waiting + canceled).replace("BA", "LH")
 }
 
+test "choices are answered while their programs are still starting, or being evicted"
+    with scenarios {
+  airlines = [british, Airline { ..british, code: "LH", name: "Lufthansa" }]
+  entry = `{"code":"LH","name":"Lufthansa","status":"on_request","services":["check_in"]}`
+  menu = menu_with(["check_in"]).replace("}]}", "},{entry}]}")
+  expect output_with(
+    Config { memory_mb: 200, airlines },
+    "choose BA\nchoose LH\ncancel\nup tag_printer\n",
+  )
+    == menu
+      + waiting
+      + busy.replace("BA", "LH")
+      + canceled
+      + menu.replace(`"check_in"`, `"check_in","bag_tags"`)
+
+  visit = waiting + canceled
+  input = "choose BA\ncancel\nchoose LH\ncancel\nchoose BA\ncancel\n"
+  expect output_with(Config { memory_mb: 100, airlines }, input)
+    == menu + visit + visit.replace("BA", "LH") + visit
+}
+
 test "a line behind an empty one is acted on" with scenarios {
   expect output_for("touch\n\nup tag_printer\n")
     == menu_with(["check_in"]) + menu_with(["check_in", "bag_tags"])

@@ -90,3 +90,17 @@ begin BA : 'date +%s%3N > exited_ms; exit'
 expect_tag_and program_failed
 [ $(($(date -r out +%s%3N) - $(cat exited_ms))) -lt 900 ] || fail "its exit was heard late"
 stop_host
+
+echo "Nor does a helper that holds the output open keep the host from ending."
+for setup in 'sleep 20 &' "trap '' TERM; sleep 20 &"; do
+  rm -f helper
+  echo "$setup echo \$! > helper; wait" > setup
+  start_host ./launch
+  send 'up tag_printer' 'choose BA' cancel
+  await test -s helper
+  exec 3>&-
+  within 5 is_dead "$host"
+  stop_host
+  published '"airline":"BA","reason":"canceled"' || fail "the choice wasn't canceled"
+  is_dead "$(cat helper)" || fail "the helper outlived the host"
+done
