@@ -227,6 +227,8 @@ a time with no session or choice, at least `gap` seconds after a passenger was l
   is sent a `wipe` just when its airline isn't single use, and every stop is asked of the process.
 - While it serves, src/host.stet gives no other order or notice, and asks for no other start or
   stop. Each menu that it queues is the current one.
+- The only command that the host runs is `/usr/bin/nice -n 0 -- LAUNCHER CODE`, with the launcher that
+  its command line names.
 - src/processes.stet has std start, stop or write to a program only when it's asked to.
 - Where it collects exits, it finds a program dead only after std has reported the exit. If it can
   adopt orphans, it also waits until the system lists none that it has put down to that program.
@@ -260,7 +262,6 @@ above rely on are only tested:
 - That the loop reports a warning, an `ended` or a retract as written when the queue says so, when a
   slow panel is lost, and that the last retracts are written before the host exits.
 - That a launcher that hangs holds up nothing else, and that helpers get their second after an exit.
-- That the host runs nothing but the launcher. The limits in package.stet can only name `nice`.
 - That lines arrive, that a stopped process and its helpers really die, even if they're orphaned, and
   that the log holds no passenger's data.
 - Which programs an orphan is put down to. One that can't be killed is only simulated.

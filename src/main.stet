@@ -4,7 +4,7 @@
 // exchanges with them and with the panel.
 import children
 import cli
-import exec
+import exec { Exec }
 import io
 import settings
 import sockets
@@ -53,6 +53,15 @@ claim never uses children.Children.send except [Processes.send]
 claim never uses children.Children.stop except [Processes.stop, Processes.stop_all]
 claim never uses children.Children.stop_all except [Processes.stop_all]
 claim never uses children.Children.set_time_limit
+
+// The host runs nothing but the launcher. `Processes.start` claims to run only the one that it was
+// given, and these say that it's the operator's, and that there's no other way to run a program.
+claim before Processes.new(launcher) {
+  any cli.read<Options> returned options { launcher.text() == options.launcher.text() }
+}
+
+claim never uses Exec.spawn except [exec.start]
+claim never uses Exec.replace
 
 // How long the programs have to die after a signal, before the host ends anyway.
 const shutdown_limit = 15s

@@ -29,12 +29,15 @@ pub type Processes {
   suspects: Map<Int, List<Slot>> = Map(),  // the programs that may have left each orphan
   early_events: List<Event> = [],          // what a flush came across
 }
+  claim every method { @launcher.text() == (old @launcher).text() }
 
 type Output { code: Text, lines: Lines, has_sent_bad_line: Bool = false }
 
 type Exit { code: Text, at: MonotonicTime, is_wait_logged: Bool = false }
 
 pub fn Processes.new(take launcher: cli.Setting) -> Processes {
+  claim result.launcher.text() == launcher.text()
+
   Processes {
     launcher,
     running: children.Children<Slot>.new(16 * max_line_bytes),
@@ -44,6 +47,12 @@ pub fn Processes.new(take launcher: cli.Setting) -> Processes {
 
 // A start that fails shows up later, as an exit.
 pub fn Processes.start(edit self, slot: Slot, code: Str) {
+  // It runs nothing but the launcher. A command that std has rejected has no words, and never runs.
+  claim before exec.start(command, _) {
+    command.words() == ["/usr/bin/nice", "-n", "0", "--", (old @launcher).text(), code]
+      or command.words() == []
+  }
+
   // The next session waits for an exit, so that's the whole tree's, and is never assumed after a
   // time.
   claim before exec.start(_, options) { options.group is :tree(_) }
@@ -64,8 +73,8 @@ pub fn Processes.start(edit self, slot: Slot, code: Str) {
   // start that's given up on blocks every task for a second, and its process can't be killed. So
   // `nice`, which changes nothing here, opens the launcher in a process that can be stopped like
   // any other. `env` would misread a path that has an `=`.
-  launcher = exec.any_argument(@launcher.setting())
-  started = exec.start("/usr/bin/nice -n 0 -- {launcher} {exec.any_argument(code)}", options)
+  command = exec.any_command(["/usr/bin/nice", "-n", "0", "--", @launcher.text(), code])
+  started = exec.start(command, options)
 
   // With a limit on `after_kill`, a process that outlived it would be reported as having exited.
   if not @running.add(slot, started, stop: exec.StopOptions { grace, after_kill: forever }) {
