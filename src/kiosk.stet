@@ -399,24 +399,12 @@ pub fn Kiosk.handle(edit self, event: Event, now: Uptime, output_waiting: Size) 
     }
     :reported(slot, :ready) => @programs[slot].note_ready(now)
     :reported(slot, :pong) => @programs[slot].note_pong(now)
-    :reported(slot, :print(id, printer, document)) => {
-      if output_waiting >= output_limit { return :refuse_print(slot, id, printer) }
-      return @print(slot, id, printer, document)
-    }
+    :reported(slot, :print(id, printer, document)) =>
+      return @print(slot, id, printer, document, output_waiting)
     :reported(slot, :done(id)) => if @live_session() is some(live) and live.is_named(slot, id) {
-      @session = live.ended(now)
-      @programs[slot].note_session_end(:finished)
-      @paper.allow_collection()
-      return :end(live, :finished, [])
+      return :end(live, :finished, @end_session(live, :finished, now))
     }
-    :reported(slot, :wiped(id)) => {
-      if @session is some(last)
-          and not last.is_live()
-          and last.is_named(slot, id)
-          and not @programs[slot].airline.single_use {
-        @session = none
-      }
-    }
+    :reported(slot, :wiped(id)) => @note_wiped(slot, id)
     :exited(slot) => return @note_exit(slot, now)
     :written(:warning) => if @session is some(held) and held.phase is :warned(none) {
       @session = Session { ..held, phase: :warned(now) }
@@ -445,19 +433,46 @@ fn Kiosk.choose(edit self, slot: Slot, now: Uptime) -> Reply {
 fn Kiosk.cancel(edit self, now: Uptime) -> Reply? {
   if @choice.take() is some(choice) { return :refuse(choice.slot, :canceled) }
   live = try @live_session()
-  @session = live.ended(now)
-  @programs[live.slot].note_session_end(:canceled)
-  :end(live, :canceled, @paper.retract())
+  :end(live, :canceled, @end_session(live, :canceled, now))
 }
 
 // The printers are lent to one program, for as long as its session is live.
-fn Kiosk.print(edit self, slot: Slot, id: SessionId, printer: Printer, document: Str) -> Reply {
-  if @live_session() is some(live) and live.is_named(slot, id) and @working.has(printer) {
+fn Kiosk.print(
+  edit self,
+  slot: Slot,
+  id: SessionId,
+  printer: Printer,
+  document: Str,
+  output_waiting: Size,
+) -> Reply {
+  if @live_session() is some(live)
+      and live.is_named(slot, id)
+      and @working.has(printer)
+      and output_waiting < output_limit {
     if not @watched_printers.has(printer) { return :print(live, printer, document, none) }
     if @paper.accept(id, printer) is some(job) { return :print(live, printer, document, job) }
   }
 
   :refuse_print(slot, id, printer)
+}
+
+// Ends a session whose program is still alive. Returns the jobs that have to be retracted now.
+fn Kiosk.end_session(edit self, live: Session, reason: EndReason, now: Uptime) -> List<Job> {
+  @session = live.ended(now)
+  @programs[live.slot].note_session_end(reason)
+  if reason is not :finished { return @paper.retract() }
+  @paper.allow_collection()
+  []
+}
+
+// Only a wipe that was asked for counts, and a single-use program is never asked for one.
+fn Kiosk.note_wiped(edit self, slot: Slot, id: SessionId) {
+  if @session is some(last)
+      and not last.is_live()
+      and last.is_named(slot, id)
+      and not @programs[slot].airline.single_use {
+    @session = none
+  }
 }
 
 // A session dies with the process that held it, so there's nothing left to wipe.
@@ -638,11 +653,7 @@ pub fn Kiosk.advance(edit self, now: Uptime) -> Step? {
       @passenger_seen_at = now  // The wait for a program doesn't count against the passenger.
     }
     :warn(live) => @session = Session { ..live, phase: :warned(none) }
-    :end(live, reason, _) => {
-      @session = live.ended(now)
-      @programs[live.slot].note_session_end(reason)
-      _ = @paper.retract()
-    }
+    :end(live, reason, _) => _ = @end_session(live, reason, now)
     :retract(_) => _ = @paper.retract()
     :call_staff(job) => @paper.note_stuck(job.id)
   }
