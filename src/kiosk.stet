@@ -98,7 +98,7 @@ pub type Kiosk {
   claim if @session is some(held) {
     held.slot < @programs.size
       and (@programs[held.slot].stage is :running
-        or (@programs[held.slot].stage is :stopping and held.phase is :wiping(_)))
+        or (@programs[held.slot].stage is :stopping and held.phase is :ended(_)))
   }
   // A program whose stop is planned doesn't rest. It only runs on if it's about to be stopped for
   // being single use.
@@ -107,17 +107,17 @@ pub type Kiosk {
       program.airline.single_use
         and @session is some(held)
         and held.slot == slot
-        and held.phase is :wiping(_)
+        and held.phase is :ended(_)
     }
   }
   // The session that's held has the latest number.
   claim if @session is some(held) { held.id == @sessions_begun }
   // Nobody waits behind a live session, so a cancel always reaches that session.
-  claim if @session is some(held) { held.phase is :wiping(_) or @choice is none }
+  claim if @session is some(held) { held.phase is :ended(_) or @choice is none }
   // No passenger's paper is ever in the slot once a later session has begun.
   claim every job in @paper.open { job.session == @sessions_begun }
   // The time to collect comes after the session. Outside those two, every job has had its retract.
-  claim if @session is some(held) and held.phase is not :wiping(_) {
+  claim if @session is some(held) and held.phase is not :ended(_) {
     @paper.collection is :closed
   } else {
     @paper.collection is :allowed(_) or every job in @paper.open { job.stage is not :collectable }
@@ -192,7 +192,7 @@ pub fn Kiosk.handle(edit self, event: Event, now: Uptime, output_waiting: Size) 
   // asked for, and at no other time. A single-use program is never asked for one.
   claim if old @session is some(held) {
     if event == :exited(held.slot)
-        or (held.phase is :wiping(_)
+        or (held.phase is :ended(_)
           and not (old @programs)[held.slot].airline.single_use
           and event == :reported(held.slot, :wiped(held.id))) {
       @session is none
@@ -202,7 +202,7 @@ pub fn Kiosk.handle(edit self, event: Event, now: Uptime, output_waiting: Size) 
       @session == Session { ..held, phase: :warned(now) }
     } else {
       @session == held
-        or (result is some(:end(_, _, _)) and @session == Session { ..held, phase: :wiping(now) })
+        or (result is some(:end(_, _, _)) and @session == Session { ..held, phase: :ended(now) })
     }
   } else {
     @session is none
@@ -233,7 +233,7 @@ pub fn Kiosk.handle(edit self, event: Event, now: Uptime, output_waiting: Size) 
   // dies. The reason says which it was, and the session is live no more.
   claim (result is some(:end(_, _, _)))
     == (old @session is some(held)
-      and held.phase is not :wiping(_)
+      and held.phase is not :ended(_)
       and (event is :canceled
         or event == :reported(held.slot, :done(held.id))
         or event == :exited(held.slot)))
@@ -252,7 +252,7 @@ pub fn Kiosk.handle(edit self, event: Event, now: Uptime, output_waiting: Size) 
   // A choice is accepted unless another passenger has the kiosk or the airline can't serve, and it
   // then stands until it's canceled.
   claim if event is :chosen(slot) {
-    if old @choice is not none or (old @session is some(held) and held.phase is not :wiping(_)) {
+    if old @choice is not none or (old @session is some(held) and held.phase is not :ended(_)) {
       result == :refuse(slot, :busy) and @choice == old @choice
     } else if can_serve(self, slot) {
       result == :wait(slot) and @choice == Choice { slot, made_at: now }
@@ -273,14 +273,14 @@ pub fn Kiosk.handle(edit self, event: Event, now: Uptime, output_waiting: Size) 
 
   claim if result is some(:print(live, printer, document, _)) {
     @session == live
-      and live.phase is not :wiping(_)
+      and live.phase is not :ended(_)
       and @working.has(printer)
       and event == :reported(live.slot, :print(live.id, printer, document))
   }
 
   // That program does get every other scan and its turn at a printer, unless 4 MiB of output is
   // waiting or a watched job would be the 21st that's open, and hears when a device changes.
-  claim if old @session is some(held) and held.phase is not :wiping(_) {
+  claim if old @session is some(held) and held.phase is not :ended(_) {
     match event {
       :scanned(document) => held.phase is not :active or result == :pass_scan(held, document)
       :reported(slot, :print(id, printer, document)) => {
@@ -315,7 +315,7 @@ pub fn Kiosk.handle(edit self, event: Event, now: Uptime, output_waiting: Size) 
     == (event is :sensed(id, word)
       and counts(old @paper, id, word)
       and old @session is some(held)
-      and held.phase is not :wiping(_))
+      and held.phase is not :ended(_))
   claim if result is some(:pass_report(live, id, word)) {
     @session == live
       and event == :sensed(id, word)
@@ -458,7 +458,7 @@ fn Kiosk.print(
 
 // Ends a session whose program is still alive. Returns the jobs that have to be retracted now.
 fn Kiosk.end_session(edit self, live: Session, reason: EndReason, now: Uptime) -> List<Job> {
-  @session = live.ended(now)
+  @session = Session { ..live, phase: :ended(now) }
   @programs[live.slot].note_session_end(reason)
   if reason is not :finished { return @paper.retract() }
   @paper.allow_collection()
@@ -514,7 +514,7 @@ pub fn Kiosk.advance(edit self, now: Uptime) -> Step? {
   claim if result is some(:stop(slot, reason))
       and old @session is some(held)
       and held.slot == slot {
-    held.phase is :wiping(_) and reason is :frozen | :never_wiped | :used_up | :used_up_and_frozen
+    held.phase is :ended(_) and reason is :frozen | :never_wiped | :used_up | :used_up_and_frozen
   }
 
   // Walking away doesn't make a single-use program rest, though freezing does. No step then finds
@@ -534,12 +534,11 @@ pub fn Kiosk.advance(edit self, now: Uptime) -> Step? {
   // A step ends a live session only as abandoned, or else just when its program is frozen.
   claim if old @session is some(held) {
     (result is some(:end(live, :program_failed, _)) and live == held)
-      == (held.phase is not :wiping(_)
-        and has_missed_ping((old @programs)[held.slot], @timing, now))
+      == (held.phase is not :ended(_) and has_missed_ping((old @programs)[held.slot], @timing, now))
   }
 
   claim if result is some(:end(live, reason, _)) {
-    live.phase is not :wiping(_) and reason is :abandoned | :program_failed
+    live.phase is not :ended(_) and reason is :abandoned | :program_failed
   }
 
   // A session begins only when the last is forgotten, and no step forgets one.
@@ -552,7 +551,7 @@ pub fn Kiosk.advance(edit self, now: Uptime) -> Step? {
       and live.phase is :active
       and @session == Session { ..live, phase: :warned(none) }
     some(:end(live, _, _)) => old @session == live
-      and @session == Session { ..live, phase: :wiping(now) }
+      and @session == Session { ..live, phase: :ended(now) }
     else => @session == old @session
   }
 

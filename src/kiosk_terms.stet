@@ -18,8 +18,8 @@ spec fn has_missed_start(program: Program, timing: Timing, now: Uptime) -> Bool 
 spec fn has_missed_wipe(kiosk: Kiosk, slot: Slot, now: Uptime) -> Bool {
   kiosk.session is some(held)
     and held.slot == slot
-    and held.phase is :wiping(since)
-    and now - since >= kiosk.timing.wipe
+    and held.phase is :ended(at)
+    and now - at >= kiosk.timing.wipe
 }
 
 // The program is single use, and is still running though its session has ended.
@@ -29,7 +29,7 @@ pub spec fn is_used_up(kiosk: Kiosk, slot: Slot) -> Bool {
     and program.stage is :running
     and kiosk.session is some(held)
     and held.slot == slot
-    and held.phase is :wiping(_)
+    and held.phase is :ended(_)
 }
 
 pub spec fn is_true_reason(kiosk: Kiosk, slot: Slot, reason: StopReason, now: Uptime) -> Bool {

@@ -33,7 +33,7 @@ fn session_step(kiosk: Kiosk, now: Uptime) -> Step? {
     :warned(some(at)) => if now - at >= kiosk.timing.warning {
       return :end(held, :abandoned, kiosk.paper.collectable())
     }
-    :wiping(since) => if program.stage is :running {
+    :ended(at) => if program.stage is :running {
       if program.airline.single_use {
         return :stop(
           held.slot,
@@ -41,7 +41,7 @@ fn session_step(kiosk: Kiosk, now: Uptime) -> Step? {
         )
       }
 
-      if now - since >= kiosk.timing.wipe { return :stop(held.slot, :never_wiped) }
+      if now - at >= kiosk.timing.wipe { return :stop(held.slot, :never_wiped) }
     }
   }
 
