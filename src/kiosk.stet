@@ -3,8 +3,9 @@
 import ./config { Config, Megabytes, Slot, Timing }
 import ./kiosk_terms {
   awaits_load, awaits_restart, can_fit_choice, can_offer, can_serve, follows_event, follows_step,
-  has_missed_ping, is_board_loaded, is_called_for, is_gap, is_settled, is_time_for_routine_work,
-  is_touch, is_true_reason, owes_load, owes_room, owes_routine_work, stays_excused,
+  has_missed_ping, is_board_loaded, is_called_for, is_excused, is_gap, is_settled,
+  is_time_for_routine_work, is_touch, is_true_reason, is_used_up, owes_load, owes_room,
+  owes_routine_work, stays_excused,
 }
 import ./paper { Job, JobId, Paper, Word }
 import ./paper_terms {
@@ -100,14 +101,14 @@ pub type Kiosk {
       and (@programs[held.slot].stage is :running
         or (@programs[held.slot].stage is :stopping and held.phase is :ended(_)))
   }
-  // A program whose stop is planned doesn't rest. It only runs on if it's about to be stopped for
-  // being single use.
+  // A program that's stopped for no fault of its own doesn't rest.
+  claim every program in @programs { not (is_excused(program) and program.stage is :resting) }
+  // A program runs on after its stop is decided just when it's used up.
   claim every slot, program in @programs {
-    if program.is_stop_planned and program.stage is not :stopping | :unloaded {
-      program.airline.single_use
-        and @session is some(held)
-        and held.slot == slot
-        and held.phase is :ended(_)
+    if is_used_up(self, slot) {
+      program.stop_reason is some(:used_up | :used_up_and_frozen)
+    } else {
+      program.stop_reason is none or program.stage is not :starting | :running
     }
   }
   // The session that's held has the latest number.
@@ -216,7 +217,7 @@ pub fn Kiosk.handle(edit self, event: Event, now: Uptime, output_waiting: Size) 
 
   // Once its passenger has finished or canceled, no event makes a single-use program rest.
   claim if result is some(:end(live, :finished | :canceled, _)) {
-    @programs[live.slot].is_stop_planned == @programs[live.slot].airline.single_use
+    is_excused(@programs[live.slot]) == @programs[live.slot].airline.single_use
   }
 
   claim every slot, was in old @programs { stays_excused(was, @programs[slot]) }
@@ -458,6 +459,8 @@ fn Kiosk.print(
 
 // Ends a session whose program is still alive. Returns the jobs that have to be retracted now.
 fn Kiosk.end_session(edit self, live: Session, reason: EndReason, now: Uptime) -> List<Job> {
+  proved require @live_session() == live
+
   @session = Session { ..live, phase: :ended(now) }
   @programs[live.slot].note_session_end(reason)
   if reason is not :finished { return @paper.retract() }
@@ -520,7 +523,7 @@ pub fn Kiosk.advance(edit self, now: Uptime) -> Step? {
   // Walking away doesn't make a single-use program rest, though freezing does. No step then finds
   // fault with it, until a fresh one is started.
   claim if result is some(:end(live, reason, _)) {
-    @programs[live.slot].is_stop_planned
+    is_excused(@programs[live.slot])
       == (@programs[live.slot].airline.single_use and reason is :abandoned)
   }
 

@@ -37,8 +37,7 @@ pub spec fn is_true_reason(kiosk: Kiosk, slot: Slot, reason: StopReason, now: Up
     :frozen => has_missed_ping(program, kiosk.timing, now)
     :never_ready => has_missed_start(program, kiosk.timing, now)
     :never_wiped => program.stage is :running and has_missed_wipe(kiosk, slot, now)
-    :used_up => is_used_up(kiosk, slot) and program.is_stop_planned
-    :used_up_and_frozen => is_used_up(kiosk, slot) and not program.is_stop_planned
+    :used_up | :used_up_and_frozen => is_used_up(kiosk, slot) and program.stop_reason == reason
     :routine => is_old(program, kiosk.timing, now)
     :not_needed => program.stage is :running and not has_place_on_board(kiosk, slot)
     :evicted => may_evict(kiosk, slot, now)
@@ -249,10 +248,15 @@ pub spec fn owes_routine_work(kiosk: Kiosk, now: Uptime) -> Bool {
   }
 }
 
-// A program whose stop was planned doesn't rest, and its count of failures doesn't rise.
+// The host has decided to stop the program, for no fault of its own.
+pub spec fn is_excused(program: Program) -> Bool {
+  program.stop_reason is some(:evicted | :not_needed | :routine | :used_up)
+}
+
+// A program that's excused doesn't rest, and its count of failures doesn't rise.
 pub spec fn stays_excused(was: Program, program: Program) -> Bool {
-  not was.is_stop_planned
-    or (program.is_stop_planned
+  not is_excused(was)
+    or (is_excused(program)
       and program.stage is not :resting
       and program.failures_in_a_row <= was.failures_in_a_row)
 }
@@ -266,24 +270,26 @@ spec fn unforgiven(program: Program, now: Uptime) -> Int {
   }
 }
 
-// A session's end plans the stop of a single-use program that hasn't failed, and if it was
-// finished, clears that one's count of failures. It does no more.
+// A session's end uses up a single-use program, and if it was finished, clears that one's count of
+// failures. It does no more.
 spec fn follows_end(was: Program, program: Program, reason: EndReason) -> Bool {
   program.stage == was.stage
     and program.since == was.since
     and program.heartbeat == was.heartbeat
     and program.failures_in_a_row
       == (if was.airline.single_use and reason is :finished { 0 } else { was.failures_in_a_row })
-    and program.is_stop_planned
-      == if was.airline.single_use {
-        reason is :finished | :canceled | :abandoned
+    and program.stop_reason
+      == if not was.airline.single_use {
+        was.stop_reason
+      } else if reason is :finished | :canceled | :abandoned {
+        :used_up
       } else {
-        was.is_stop_planned
+        :used_up_and_frozen
       }
 }
 
 // Only a program's own `ready`, `pong` or exit changes it, or the end of its session, and each of
-// those is noted. It rests after any exit but a planned one.
+// those is noted. It rests after any exit that isn't excused.
 pub spec fn follows_event(
   was: Program,
   program: Program,
@@ -297,11 +303,11 @@ pub spec fn follows_event(
   }
 
   program.airline == was.airline
-    and program.is_stop_planned == was.is_stop_planned
+    and program.stop_reason == was.stop_reason
     and if event == :exited(slot) {
-      program.stage == (if was.is_stop_planned { :unloaded } else { :resting })
+      program.stage == (if is_excused(was) { :unloaded } else { :resting })
         and program.failures_in_a_row
-          == unforgiven(was, now) + (if was.is_stop_planned { 0 } else { 1 })
+          == unforgiven(was, now) + (if is_excused(was) { 0 } else { 1 })
         and program.since == now
     } else if event == :reported(slot, :ready) and was.stage is :starting {
       program.stage is :running
@@ -330,7 +336,7 @@ pub spec fn follows_step(
     and if step == :start(slot) {
       program.stage is :starting
         and program.since == now
-        and not program.is_stop_planned
+        and program.stop_reason is none
         and program.failures_in_a_row == was.failures_in_a_row
     } else if step == :ping(slot) {
       was.heartbeat is :answered(_)
@@ -339,11 +345,11 @@ pub spec fn follows_step(
         and program.stage is :running
         and was.stage is :running
         and program.since == was.since
-        and program.is_stop_planned == was.is_stop_planned
+        and program.stop_reason == was.stop_reason
     } else if step is some(:stop(stopped, reason)) and stopped == slot {
       program.stage is :stopping
         and program.failures_in_a_row == unforgiven(was, now)
-        and program.is_stop_planned == (reason is :evicted | :not_needed | :routine | :used_up)
+        and program.stop_reason == reason
     } else if step is some(:end(live, reason, _)) and live.slot == slot {
       follows_end(was, program, reason)
     } else if step == :end_rest(slot) {

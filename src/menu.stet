@@ -1,7 +1,7 @@
 // The menu that passengers choose from.
 import ./config { Slot }
 import ./kiosk { Kiosk }
-import ./kiosk_terms { can_offer }
+import ./kiosk_terms { can_offer, is_used_up }
 import ./services { Service }
 
 // A passenger who chooses an airline that's `on_request` waits while its program is loaded.
@@ -30,7 +30,7 @@ pub fn entries(kiosk: Kiosk) -> List<Entry> {
       and (listed.status is :unavailable) == listed.services.is_empty()
       and (listed.status is :ready)
         == (program.stage is :running
-          and not program.is_stop_planned
+          and not is_used_up(kiosk, slot)
           and not listed.services.is_empty())
   }
 
@@ -42,7 +42,7 @@ fn entry(kiosk: Kiosk, slot: Slot) -> Entry {
   offered = kiosk.offered(slot)
   status: Status = if offered.is_empty() {
     :unavailable
-  } else if program.stage is :running and not program.is_stop_planned {
+  } else if program.is_ready() {
     :ready
   } else {
     :on_request

@@ -30,7 +30,7 @@ pub type Program {
   pub readonly stage: Stage = :unloaded,
   pub readonly since: Uptime = 0s,  // when it reached this stage
   pub readonly heartbeat: Heartbeat = :answered(0s),
-  pub readonly is_stop_planned: Bool = false,  // If so, its exit isn't a failure.
+  pub readonly stop_reason: StopReason? = none,  // from when a stop is decided until the next start
   pub readonly failures_in_a_row: Size = 0,
   pub readonly restarting_since: Uptime? = none,  // from a routine stop until it's next ready
 }
@@ -65,7 +65,7 @@ fn Program.enter(edit self, stage: Stage, now: Uptime) {
 }
 
 pub fn Program.start(edit self, now: Uptime) {
-  @is_stop_planned = false
+  @stop_reason = none
   @enter(:starting, now)
 }
 
@@ -82,28 +82,34 @@ pub fn Program.note_pong(edit self, now: Uptime) {
   if @heartbeat is :asked(_) { @heartbeat = :answered(now) }
 }
 
-// A single-use program may exit before it's stopped, so its stop is planned from this moment.
+// A session uses up a single-use program. That may exit before it's stopped, so whether it's at
+// fault is decided now.
 pub fn Program.note_session_end(edit self, reason: EndReason) {
   if not @airline.single_use { return }
-  @is_stop_planned = reason is not :program_failed
+  @stop_reason = if reason is :program_failed { :used_up_and_frozen } else { :used_up }
 
   // With a steady queue, it would never run for long enough to be forgiven.
   if reason is :finished { @failures_in_a_row = 0 }
 }
 
 pub fn Program.stop(edit self, reason: StopReason, now: Uptime) {
-  @is_stop_planned = not reason.is_fault
+  @stop_reason = reason
   if reason is :routine { @restarting_since = now }
   @enter(:stopping, now)
 }
 
 pub fn Program.note_exit(edit self, now: Uptime) {
-  if @is_stop_planned { return @enter(:unloaded, now) }
+  if @is_exit_excused() { return @enter(:unloaded, now) }
   @enter(:resting, now)
   @failures_in_a_row += 1
 }
 
 pub fn Program.end_rest(edit self, now: Uptime) { @enter(:unloaded, now) }
+
+fn Program.is_exit_excused(self) -> Bool { @stop_reason is some(reason) and not reason.is_fault }
+
+// A program that's used up still runs until it's stopped, but can take no passenger.
+pub fn Program.is_ready(self) -> Bool { @stage is :running and @stop_reason is none }
 
 pub fn Program.is_late_to_start(self, timing: Timing, now: Uptime) -> Bool {
   @stage is :starting and now - @since >= timing.start

@@ -34,13 +34,7 @@ fn session_step(kiosk: Kiosk, now: Uptime) -> Step? {
       return :end(held, :abandoned, kiosk.paper.collectable())
     }
     :ended(at) => if program.stage is :running {
-      if program.airline.single_use {
-        return :stop(
-          held.slot,
-          if program.is_stop_planned { :used_up } else { :used_up_and_frozen },
-        )
-      }
-
+      if program.stop_reason is some(reason) { return :stop(held.slot, reason) }
       if now - at >= kiosk.timing.wipe { return :stop(held.slot, :never_wiped) }
     }
   }
