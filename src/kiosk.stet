@@ -4,7 +4,7 @@ import ./config { Config, Megabytes, Slot, Timing }
 import ./kiosk_terms {
   awaits_load, awaits_restart, can_fit_choice, can_offer, can_serve, follows_event, follows_step,
   has_missed_ping, is_board_loaded, is_called_for, is_excused, is_gap, is_settled,
-  is_time_for_routine_work, is_touch, is_true_reason, is_used_up, owes_load, owes_room,
+  is_time_for_routine_work, is_touch, is_true_reason, is_used_up, owes_board_load, owes_room,
   owes_routine_work, stays_excused,
 }
 import ./paper { Job, JobId, Paper, Word }
@@ -493,7 +493,9 @@ pub fn Kiosk.advance(edit self, now: Uptime) -> Step? {
   claim if result is none { is_settled(self, now) }
 
   // Nor do they while a load or routine work is owed.
-  claim if result is none { not owes_load(self) and not owes_routine_work(self, now) }
+  claim if result is none {
+    not owes_board_load(self) and not owes_routine_work(self, now)
+  }
 
   // A program that won't die shuts out no choice that fits beside it, and nothing is evicted for
   // one that doesn't.

@@ -161,17 +161,14 @@ pub spec fn is_settled(kiosk: Kiosk, now: Uptime) -> Bool {
     }
 }
 
-// Nothing is on its way out, and yet a program is missing for the passenger whose turn it is, or
-// for an airline with a place on the board once the last passenger's has no claim to the room.
-pub spec fn owes_load(kiosk: Kiosk) -> Bool {
+// No passenger has a claim to the room and nothing is on its way out, and yet a program with a
+// place on the board is missing.
+pub spec fn owes_board_load(kiosk: Kiosk) -> Bool {
   kiosk.session is none
+    and kiosk.choice is none
+    and kiosk.last_served is none
     and (every program in kiosk.programs { program.stage is not :stopping })
-    and any slot, program in kiosk.programs {
-      program.stage is :unloaded and match kiosk.choice {
-        some(choice) => choice.slot == slot
-        none => kiosk.last_served is none and has_place_on_board(kiosk, slot)
-      }
-    }
+    and not is_board_loaded(kiosk)
 }
 
 pub spec fn has_outstayed(program: Program, now: Uptime) -> Bool {

@@ -5,7 +5,7 @@ import ./config { Slot }
 import ./kiosk { Kiosk, Step }
 import ./kiosk_terms {
   awaits_load, can_fit_choice, has_outstayed, has_place_on_board, has_room_to_start, is_called_for,
-  lacks_room, may_evict, memory_of, memory_outstaying, owes_load, owes_room,
+  lacks_room, may_evict, memory_of, memory_outstaying, owes_board_load, owes_room,
 }
 import ./program { Program, Uptime }
 
@@ -24,45 +24,45 @@ fn priorities(kiosk: Kiosk) -> List<Slot> {
   slots + kiosk.ranking
 }
 
-// Returns the programs that should be loaded, most important first. One that doesn't fit is passed
-// over, and a smaller one may take the room. Those that are `immovable` have theirs first.
-pub fn wanted(kiosk: Kiosk, immovable: [Slot] = []) -> List<Slot> {
+// Returns the programs that should be loaded, most important first.
+pub fn wanted(kiosk: Kiosk) -> List<Slot> {
+  claim every slot in result { kiosk.session?.slot == slot or is_called_for(kiosk, slot) }
+  claim memory_kept(kiosk.programs, result, kiosk.programs.size) <= kiosk.memory_mb
+
+  // A passenger's program comes first.
   claim if kiosk.session is some(held) { result.has(held.slot) }
-  claim if immovable.is_empty()
-      and kiosk.choice is some(choice)
-      and kiosk.programs.get(choice.slot) is some(chosen) {
-    if chosen.stage is :starting | :running
-        or (chosen.stage is :unloaded and kiosk.session is none) {
-      result.has(choice.slot)
-    }
-  }
-
-  claim if kiosk.session is none and memory_of(kiosk.programs, immovable) <= kiosk.memory_mb {
-    every slot in immovable {
-      result.has(slot) or kiosk.programs.get(slot)?.stage is not some(:stopping)
-    }
-  }
-
-  claim if awaits_load(kiosk) and immovable.is_empty() { result.first() == kiosk.choice?.slot }
-  claim if awaits_load(kiosk) and kiosk.choice is some(choice) {
+  claim if awaits_load(kiosk) { result.first() == kiosk.choice?.slot }
+  claim if kiosk.choice is some(choice)
+      and kiosk.programs.get(choice.slot)?.stage is some(:starting | :running) {
     result.has(choice.slot)
-      or memory_of(kiosk.programs, immovable + [choice.slot]) > kiosk.memory_mb
   }
 
-  claim every slot in result {
-    kiosk.session?.slot == slot or immovable.has(slot) or is_called_for(kiosk, slot)
-  }
-
-  claim if immovable.is_empty()
-      and kiosk.session is none
-      and kiosk.choice is none
-      and kiosk.last_served is none {
+  // With no passenger, the board has all the room.
+  claim if kiosk.session is none and kiosk.choice is none and kiosk.last_served is none {
     every slot, program in kiosk.programs {
       if has_place_on_board(kiosk, slot) and program.stage is not :resting { result.has(slot) }
     }
   }
 
+  share_memory(kiosk, priorities(kiosk))
+}
+
+// Returns the programs that get room if it's given to the candidates in turn. One that doesn't fit
+// is passed over, and a smaller one may take the room.
+fn share_memory(kiosk: Kiosk, candidates: [Slot]) -> List<Slot> {
+  claim every slot in result { kiosk.session?.slot == slot or candidates.has(slot) }
+  claim if kiosk.session is some(held) { result.has(held.slot) }
   claim memory_kept(kiosk.programs, result, kiosk.programs.size) <= kiosk.memory_mb
+
+  // Outside a session, a candidate gets room if it fits together with all those before it.
+  claim every rank, slot in candidates {
+    if kiosk.session is none
+        and memory_of(kiosk.programs, candidates[..rank + 1]) <= kiosk.memory_mb
+        and kiosk.programs.get(slot) is some(program)
+        and program.stage is not :resting {
+      result.has(slot)
+    }
+  }
 
   var slots = List<Slot>(), room = Int(kiosk.memory_mb)
 
@@ -75,7 +75,6 @@ pub fn wanted(kiosk: Kiosk, immovable: [Slot] = []) -> List<Slot> {
     room -= kiosk.programs[held.slot].airline.memory_mb
   }
 
-  candidates = copy immovable + priorities(kiosk)
   spec first_room = room
 
   for at, slot in candidates {
@@ -111,30 +110,68 @@ pub fn next_step(kiosk: Kiosk, now: Uptime) -> Step? {
       and kiosk.session?.slot != slot
       and (can_fit_choice(kiosk, now) or not awaits_load(kiosk))
     some(_) => false
-    none => not owes_load(kiosk) and not owes_room(kiosk, now)
+    none => not owes_board_load(kiosk) and not owes_room(kiosk, now)
   }
 
-  missing = try wanted(kiosk).first_where(slot => kiosk.programs[slot].stage is :unloaded)
-  needed = Int(kiosk.programs[missing].airline.memory_mb)
-  free = kiosk.memory_mb - kiosk.programs.sum(program => Int(program.memory_in_use()))
-  if needed <= free { return :start(missing) }
+  keep = wanted(kiosk)
+  missing = try keep.first_where(slot => kiosk.programs[slot].stage is :unloaded)
+  if shortfall(kiosk, missing) <= 0 { return :start(missing) }
+  if kiosk.choice?.slot == missing { return evict_for_choice(kiosk, missing, now) }
 
-  // The board can wait for memory that may never be freed, but a passenger can't.
-  is_chosen = kiosk.choice?.slot == missing
-  leaving = kiosk.programs.filter(
-    program => program.stage is :stopping and not (is_chosen and program.is_late_to_die(now))
-  )
-  if needed <= free + leaving.sum(program => Int(program.memory_in_use())) { return none }
-  prove lacks_room(kiosk, missing, now) by { cases is_chosen }
-
-  keep = wanted(kiosk, if is_chosen { late_to_die(kiosk.programs, now) } else { [] })
-  if not keep.has(missing) { return none }
+  // Nobody is waiting for this one, so it can wait for memory that may never be freed.
+  leaving = kiosk.programs.filter(program => program.stage is :stopping)
+  if shortfall(kiosk, missing) <= memory_held(leaving) { return none }
+  prove lacks_room(kiosk, missing, now)
   proof others_hold_the_room(kiosk.programs, keep, missing, kiosk.programs.size)
-  proof fits_beside_outstayers(kiosk.programs, keep, missing, now, kiosk.programs.size)
   :stop(try least_needed(kiosk, keep), :evicted)
 }
 
-fn late_to_die(programs: [Program], now: Uptime) -> List<Slot> {
+// A passenger can't wait for programs that have outstayed their stop. So those keep their memory,
+// and room is made beside them, if it can be.
+fn evict_for_choice(kiosk: Kiosk, chosen: Slot, now: Uptime) -> Step? {
+  proved require kiosk.choice?.slot == chosen and kiosk.programs.get(chosen)?.stage == :unloaded
+  claim match result {
+    some(:stop(slot, :evicted)) => may_evict(kiosk, slot, now)
+      and kiosk.session?.slot != slot
+      and (can_fit_choice(kiosk, now) or not awaits_load(kiosk))
+    some(_) => false
+    none => has_room_to_start(kiosk, chosen) or not owes_room(kiosk, now)
+  }
+
+  leaving =
+    kiosk.programs.filter(program => program.stage is :stopping and not program.is_outstaying(now))
+  if shortfall(kiosk, chosen) <= memory_held(leaving) { return none }
+  prove lacks_room(kiosk, chosen, now)
+
+  candidates = outstayers(kiosk.programs, now) + priorities(kiosk)
+  spec ahead = outstayers(kiosk.programs, now)
+  prove candidates[..ahead.size + 1] == ahead + [chosen]
+  prove candidates[ahead.size] == chosen
+  keep = share_memory(kiosk, candidates)
+  prove memory_of(kiosk.programs, ahead) <= kiosk.memory_mb
+  prove every rank, slot in ahead {
+    candidates[rank] == slot
+      and memory_of(kiosk.programs, candidates[..rank + 1]) <= memory_of(kiosk.programs, ahead)
+  }
+
+  prove if kiosk.session is none {
+    every slot in ahead { keep.has(slot) }
+  }
+
+  if not keep.has(chosen) { return none }
+  proof others_hold_the_room(kiosk.programs, keep, chosen, kiosk.programs.size)
+  proof fits_beside_outstayers(kiosk.programs, keep, chosen, now, kiosk.programs.size)
+  :stop(try least_needed(kiosk, keep), :evicted)
+}
+
+// Returns how much memory has to be freed before this program can start.
+fn shortfall(kiosk: Kiosk, slot: Slot) -> Int {
+  memory_held(kiosk.programs) + kiosk.programs[slot].airline.memory_mb - kiosk.memory_mb
+}
+
+fn memory_held(programs: [Program]) -> Int { programs.sum(program => Int(program.memory_in_use())) }
+
+fn outstayers(programs: [Program], now: Uptime) -> List<Slot> {
   claim every slot: Slot {
     result.has(slot) == (programs.get(slot) is some(program) and has_outstayed(program, now))
   }
@@ -145,7 +182,7 @@ fn late_to_die(programs: [Program], now: Uptime) -> List<Slot> {
   for slot, program in programs {
     invariant memory_of(programs, slots) == memory_outstaying(programs[..slot], now)
 
-    if program.is_late_to_die(now) { slots.push(slot) }
+    if program.is_outstaying(now) { slots.push(slot) }
   }
 
   slots

@@ -18,7 +18,7 @@ const grace = 2s
 const time_to_relay = 1s
 
 // An orphan that's still alive this long after its program's exit is worth a line in the log.
-const time_to_die = 1s
+const wait_before_logging = 1s
 
 pub type Processes {
   launcher: cli.Setting,
@@ -210,7 +210,7 @@ fn Processes.take_dead(edit self) -> List<Slot> {
 }
 
 fn Exit.log_wait(edit self, pids: List<Int>?) {
-  if @is_wait_logged or Clock.monotonic() - @at < time_to_die { return }
+  if @is_wait_logged or Clock.monotonic() - @at < wait_before_logging { return }
   @is_wait_logged = true
   log(@code, match pids {
     some(left) => "waiting for processes that it may have left, and that can't be killed: {left}"

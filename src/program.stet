@@ -40,7 +40,8 @@ pub type Heartbeat = answered(Uptime) | asked(Uptime)
 // A program that has run for this long is forgiven its earlier failures.
 const steady_run = 5m
 
-// A program that has been stopping for this long has outlived SIGKILL, and may never die.
+// A program that has been stopping for this long has outstayed its stop. It has outlived SIGKILL,
+// and may never die.
 const longest_stop = 5s
 
 table rest_after(failures_in_a_row: Size) -> Duration {
@@ -123,7 +124,7 @@ pub fn Program.is_frozen(self, timing: Timing, now: Uptime) -> Bool {
   @stage is :running and @heartbeat is :asked(at) and now - at >= timing.pong
 }
 
-pub fn Program.is_late_to_die(self, now: Uptime) -> Bool {
+pub fn Program.is_outstaying(self, now: Uptime) -> Bool {
   @stage is :stopping and now - @since >= longest_stop
 }
 
