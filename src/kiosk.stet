@@ -2,10 +2,9 @@
 // `advance` takes a step that's due. Neither uses a port: they return what the host has to do.
 import ./config { Config, Megabytes, Slot, Timing }
 import ./kiosk_terms {
-  awaits_load, awaits_restart, can_fit_choice, can_offer, can_serve, follows_event, follows_step,
-  has_missed_ping, is_board_loaded, is_called_for, is_excused, is_gap, is_settled,
-  is_time_for_routine_work, is_touch, is_true_reason, is_used_up, owes_board_load, owes_room,
-  owes_routine_work, stays_excused,
+  awaits_load, awaits_restart, can_fit_choice, can_offer, follows_event, follows_step,
+  is_board_loaded, is_called_for, is_excused, is_gap, is_settled, is_time_for_routine_work,
+  is_true_reason, is_used_up, owes_board_load, owes_room, owes_routine_work, stays_excused,
 }
 import ./paper { Job, JobId, Paper, Word }
 import ./paper_terms {
@@ -13,6 +12,9 @@ import ./paper_terms {
   starts_collection,
 }
 import ./program { Program, StopReason, Uptime }
+import ./rules/choice_rules
+import ./rules/device_rules
+import ./rules/session_rules
 import ./schedule
 import ./services { Device, Printer, Service }
 import ./session { Choice, EndReason, Refusal, Session, SessionId }
@@ -189,25 +191,9 @@ pub fn Kiosk.unwritten(self) -> List<Timed> {
 
 // `output_waiting` is the number of bytes that the panel has yet to take.
 pub fn Kiosk.handle(edit self, event: Event, now: Uptime, output_waiting: Size) -> Reply? {
-  // A session is forgotten when its process is dead, or its program confirms the wipe that it was
-  // asked for, and at no other time. A single-use program is never asked for one.
-  claim if old @session is some(held) {
-    if event == :exited(held.slot)
-        or (held.phase is :ended(_)
-          and not (old @programs)[held.slot].airline.single_use
-          and event == :reported(held.slot, :wiped(held.id))) {
-      @session is none
-    } else if held.phase is :warned(_) and event is :continued {
-      @session == Session { ..held, phase: :active }
-    } else if held.phase is :warned(none) and event is :written(:warning) {
-      @session == Session { ..held, phase: :warned(now) }
-    } else {
-      @session == held
-        or (result is some(:end(_, _, _)) and @session == Session { ..held, phase: :ended(now) })
-    }
-  } else {
-    @session is none
-  }
+  claim session_rules.hold_for_event(old self, self, event, result, now)
+  claim choice_rules.hold_for_event(old self, self, event, result, now)
+  claim device_rules.hold_for_event(old self, self, event, result, output_waiting)
 
   // No session begins while one is held, so a single-use program never gets a second.
   claim if old @session is some(held) and (old @programs)[held.slot].airline.single_use {
@@ -225,83 +211,7 @@ pub fn Kiosk.handle(edit self, event: Event, now: Uptime, output_waiting: Size) 
   // A crash during a session is a failure, whatever the airline.
   claim if result is some(:end(live, :program_failed, _)) { @programs[live.slot].stage is :resting }
 
-  // A warned session resumes just when its passenger confirms that it's theirs.
-  claim (result is some(:resume(_)))
-    == (event is :continued and old @session is some(held) and held.phase is :warned(_))
-  claim if result is some(:resume(live)) { old @session == live }
-
-  // An event ends a live session just when its passenger cancels, or its own program finishes or
-  // dies. The reason says which it was, and the session is live no more.
-  claim (result is some(:end(_, _, _)))
-    == (old @session is some(held)
-      and held.phase is not :ended(_)
-      and (event is :canceled
-        or event == :reported(held.slot, :done(held.id))
-        or event == :exited(held.slot)))
-  claim if result is some(:end(live, reason, _)) {
-    old @session == live and @session != live and match reason {
-      :canceled => event is :canceled
-      :finished => event == :reported(live.slot, :done(live.id))
-      :program_failed => event == :exited(live.slot)
-      :abandoned => false
-    }
-  }
-
-  // No event takes a session's number back, to be given again, or changes who was served last.
-  claim @sessions_begun == old @sessions_begun and @last_served == old @last_served
-
-  // A choice is accepted unless another passenger has the kiosk or the airline can't serve, and it
-  // then stands until it's canceled.
-  claim if event is :chosen(slot) {
-    if old @choice is not none or (old @session is some(held) and held.phase is not :ended(_)) {
-      result == :refuse(slot, :busy) and @choice == old @choice
-    } else if can_serve(self, slot) {
-      result == :wait(slot) and @choice == Choice { slot, made_at: now }
-    } else {
-      result == :refuse(slot, :unavailable) and @choice is none
-    }
-  } else if event is :canceled and old @choice is some(choice) {
-    result == :refuse(choice.slot, :canceled) and @choice is none
-  } else {
-    result is not some(:wait(_) | :refuse(_, _)) and @choice == old @choice
-  }
-
-  // Only the passenger's program gets scans and can print, and only on a printer that works. It
-  // gets none during a warning, when they may be a stranger's.
-  claim if result is some(:pass_scan(live, document)) {
-    @session == live and live.phase is :active and event == :scanned(document)
-  }
-
-  claim if result is some(:print(live, printer, document, _)) {
-    @session == live
-      and live.phase is not :ended(_)
-      and @working.has(printer)
-      and event == :reported(live.slot, :print(live.id, printer, document))
-  }
-
-  // That program does get every other scan and its turn at a printer, unless 4 MiB of output is
-  // waiting or a watched job would be the 21st that's open, and hears when a device changes.
-  claim if old @session is some(held) and held.phase is not :ended(_) {
-    match event {
-      :scanned(document) => held.phase is not :active or result == :pass_scan(held, document)
-      :reported(slot, :print(id, printer, document)) => {
-        is_watched = @watched_printers.has(printer)
-        if slot == held.slot
-            and id == held.id
-            and @working.has(printer)
-            and output_waiting < 4 * 1024 * 1024
-            and not (is_watched and (old @paper).open.size >= 20) {
-          result
-            == :print(held, printer, document, if is_watched { @paper.jobs_accepted } else { none })
-        } else {
-          result == :refuse_print(slot, id, printer)
-        }
-      }
-      :device_up(device) => (old @working).has(device) or result == :update_services(held)
-      :device_down(device) => not (old @working).has(device) or result == :update_services(held)
-      else => true
-    }
-  }
+  claim @last_served == old @last_served
 
   // Nothing closes a job but the panel's report that it's taken, failed or retracted.
   claim every job in (old @paper).open {
@@ -339,25 +249,6 @@ pub fn Kiosk.handle(edit self, event: Event, now: Uptime, output_waiting: Size) 
 
   // The ranking is the board's latest.
   claim @ranking == if event is :ranked(ranking) { ranking } else { old @ranking }
-
-  // A device is working if its last report said so.
-  claim every device: Device {
-    @working.has(device)
-      == (event == :device_up(device)
-        or ((old @working).has(device) and event != :device_down(device)))
-  }
-
-  // Only a passenger puts off the warning. A hold-up doesn't, since a program can cause one.
-  claim @passenger_seen_at
-    == if is_touch(old self, event) and (old @session)?.phase is not some(:warned(_)) {
-      now
-    } else if event is :chosen(_) | :canceled | :continued | :scanned(_) {
-      now
-    } else if event is :held_up(time) and @session is some(held) and held.phase is :active {
-      old @passenger_seen_at - time
-    } else {
-      old @passenger_seen_at
-    }
 
   // A program's memory is counted until its process has exited.
   claim @programs.size == old @programs.size
@@ -489,6 +380,10 @@ fn Kiosk.note_exit(edit self, slot: Slot, now: Uptime) -> Reply? {
 
 // Call this until it returns none.
 pub fn Kiosk.advance(edit self, now: Uptime) -> Step? {
+  claim session_rules.hold_for_step(old self, self, result, now)
+  claim choice_rules.hold_for_step(old self, self, result, now)
+  claim device_rules.hold_for_step(old self, self)
+
   // The steps don't run out while a program, a job or a passenger is overdue for one.
   claim if result is none { is_settled(self, now) }
 
@@ -514,14 +409,6 @@ pub fn Kiosk.advance(edit self, now: Uptime) -> Step? {
       old @last_served
     }
 
-  // A passenger's program is only stopped after the session's end, and then for a fault of its own
-  // or for being single use.
-  claim if result is some(:stop(slot, reason))
-      and old @session is some(held)
-      and held.slot == slot {
-    held.phase is :ended(_) and reason is :frozen | :never_wiped | :used_up | :used_up_and_frozen
-  }
-
   // Walking away doesn't make a single-use program rest, though freezing does. No step then finds
   // fault with it, until a fresh one is started.
   claim if result is some(:end(live, reason, _)) {
@@ -536,31 +423,7 @@ pub fn Kiosk.advance(edit self, now: Uptime) -> Step? {
   // The reason that's given for a stop is true.
   claim if result is some(:stop(slot, reason)) { is_true_reason(old self, slot, reason, now) }
 
-  // A step ends a live session only as abandoned, or else just when its program is frozen.
-  claim if old @session is some(held) {
-    (result is some(:end(live, :program_failed, _)) and live == held)
-      == (held.phase is not :ended(_) and has_missed_ping((old @programs)[held.slot], @timing, now))
-  }
-
-  claim if result is some(:end(live, reason, _)) {
-    live.phase is not :ended(_) and reason is :abandoned | :program_failed
-  }
-
-  // A session begins only when the last is forgotten, and no step forgets one.
-  claim match result {
-    some(:begin(fresh)) => old @session is none
-      and @session == fresh
-      and (old @choice)?.slot == fresh.slot
-      and fresh.phase is :active
-    some(:warn(live)) => old @session == live
-      and live.phase is :active
-      and @session == Session { ..live, phase: :warned(none) }
-    some(:end(live, _, _)) => old @session == live
-      and @session == Session { ..live, phase: :ended(now) }
-    else => @session == old @session
-  }
-
-  // Nor does one begin while a job is open, and no step closes a job.
+  // No session begins while a job is open, and no step closes a job.
   claim if result is some(:begin(_)) { (old @paper).open.is_empty() }
   claim paper_follows_step(old @paper, @paper, result)
 
@@ -571,39 +434,6 @@ pub fn Kiosk.advance(edit self, now: Uptime) -> Step? {
 
   claim if result is some(:call_staff(job)) {
     (old @paper).open.has(job) and has_missed_retract(job, @timing, now)
-  }
-
-  // No step reopens a session that has been warned, whoever has been at the kiosk since.
-  claim if old @session is some(held) and held.phase is not :active {
-    @session is some(kept) and kept.phase is not :active
-  }
-
-  // A session's number is above all the earlier ones, so a late `wiped` can't be taken for its own.
-  claim if result is some(:begin(fresh)) {
-    fresh.id == old @sessions_begun + 1 and @sessions_begun == fresh.id
-  } else {
-    @sessions_begun == old @sessions_begun
-  }
-
-  // Unless its program is frozen, a quiet session is warned. It's ended just when the warning has
-  // gone unanswered for its full time since it was written.
-  claim if old @session is some(held)
-      and not has_missed_ping((old @programs)[held.slot], @timing, now) {
-    seen_at = old @passenger_seen_at
-    (result is some(:warn(_))) == (held.phase is :active and now - seen_at >= @timing.idle)
-      and (result is some(:end(_, _, _)))
-        == (held.phase is :warned(some(at)) and now - at >= @timing.warning)
-  }
-
-  // A passenger waits until their session begins, unless the airline can't serve them or their
-  // time runs out, and then they're told so.
-  claim @choice == if result is some(:begin(_) | :refuse(_, _)) { none } else { old @choice }
-  claim if result is some(:refuse(slot, reason)) {
-    old @choice is some(choice) and choice.slot == slot and match reason {
-      :unavailable => not can_serve(self, slot)
-      :timed_out => now - choice.made_at >= @timing.wait
-      :busy | :canceled => false
-    }
   }
 
   // A program is only started for a passenger or for the board.
@@ -637,9 +467,7 @@ pub fn Kiosk.advance(edit self, now: Uptime) -> Step? {
     follows_step((old @programs)[slot], @programs[slot], slot, result, now)
   }
 
-  // No step changes a device or the ranking, or puts off a warning.
-  claim identical(@working, old @working) and @ranking == old @ranking
-  claim @passenger_seen_at == if result is some(:begin(_)) { now } else { old @passenger_seen_at }
+  claim @ranking == old @ranking
 
   if @is_in_gap(now) { @last_served = none }
   step = try schedule.next_step(self, now)
