@@ -1,20 +1,17 @@
 // The kiosk's state, and the two ways that it changes. `handle` takes in an event from outside, and
 // `advance` takes a step that's due. Neither uses a port: they return what the host has to do.
+// What they claim is in src/rules/, which has a file for each subject.
 import ./config { Config, Megabytes, Slot, Timing }
-import ./kiosk_terms {
-  awaits_load, awaits_restart, can_fit_choice, can_offer, follows_event, follows_step,
-  is_board_loaded, is_called_for, is_excused, is_gap, is_settled, is_time_for_routine_work,
-  is_true_reason, is_used_up, owes_board_load, owes_room, owes_routine_work, stays_excused,
-}
+import ./kiosk_terms { can_offer, is_excused, is_settled, is_used_up }
 import ./paper { Job, JobId, Paper, Word }
-import ./paper_terms {
-  counts, has_missed_collection, has_missed_retract, is_open, jobs_follow_event, paper_follows_step,
-  starts_collection,
-}
 import ./program { Program, StopReason, Uptime }
 import ./rules/choice_rules
 import ./rules/device_rules
+import ./rules/loading_rules
+import ./rules/paper_rules
+import ./rules/program_rules
 import ./rules/session_rules
+import ./rules/single_use_rules
 import ./schedule
 import ./services { Device, Printer, Service }
 import ./session { Choice, EndReason, Refusal, Session, SessionId }
@@ -194,79 +191,10 @@ pub fn Kiosk.handle(edit self, event: Event, now: Uptime, output_waiting: Size) 
   claim session_rules.hold_for_event(old self, self, event, result, now)
   claim choice_rules.hold_for_event(old self, self, event, result, now)
   claim device_rules.hold_for_event(old self, self, event, result, output_waiting)
-
-  // No session begins while one is held, so a single-use program never gets a second.
-  claim if old @session is some(held) and (old @programs)[held.slot].airline.single_use {
-    @session?.id == held.id
-      or (event == :exited(held.slot) and @programs[held.slot].stage is :unloaded | :resting)
-  }
-
-  // Once its passenger has finished or canceled, no event makes a single-use program rest.
-  claim if result is some(:end(live, :finished | :canceled, _)) {
-    is_excused(@programs[live.slot]) == @programs[live.slot].airline.single_use
-  }
-
-  claim every slot, was in old @programs { stays_excused(was, @programs[slot]) }
-
-  // A crash during a session is a failure, whatever the airline.
-  claim if result is some(:end(live, :program_failed, _)) { @programs[live.slot].stage is :resting }
-
-  claim @last_served == old @last_served
-
-  // Nothing closes a job but the panel's report that it's taken, failed or retracted.
-  claim every job in (old @paper).open {
-    is_open(@paper, job.id)
-      == not (event is :sensed(id, :taken | :failed | :retracted) and id == job.id)
-  }
-
-  claim jobs_follow_event(old @paper, @paper, event, result, now)
-
-  // Each report that counts is passed on during the session that printed the job, and in no other.
-  claim (result is some(:pass_report(_, _, _)))
-    == (event is :sensed(id, word)
-      and counts(old @paper, id, word)
-      and old @session is some(held)
-      and held.phase is not :ended(_))
-  claim if result is some(:pass_report(live, id, word)) {
-    @session == live
-      and event == :sensed(id, word)
-      and any job in (old @paper).open { job.id == id and job.session == live.id }
-  }
-
-  // A passenger who finishes may collect until a step or a shutdown says otherwise. The time runs
-  // from the writing of `ended`, and then from each `printed` or `taken` that counts.
-  claim (result is some(:retract(_))) == (event is :shutting_down)
-  claim @paper.collection
-    == if event is :shutting_down or @paper.open.is_empty() {
-      :closed
-    } else if result is some(:end(_, :finished, _)) {
-      :allowed(none)
-    } else if starts_collection(old @paper, event) {
-      :allowed(now)
-    } else {
-      (old @paper).collection
-    }
-
-  // The ranking is the board's latest.
-  claim @ranking == if event is :ranked(ranking) { ranking } else { old @ranking }
-
-  // A program's memory is counted until its process has exited.
-  claim @programs.size == old @programs.size
-  claim every slot in 0..@programs.size {
-    event == :exited(slot)
-      or @programs[slot].memory_in_use() == (old @programs)[slot].memory_in_use()
-  }
-
-  // A routine restart is over when its airline is ready again, and no failure on the way ends it.
-  claim every slot, was in old @programs {
-    is_ready = event == :reported(slot, :ready) and was.stage is :starting
-    @programs[slot].restarting_since == if is_ready { none } else { was.restarting_since }
-  }
-
-  // What's known of a program is what it has really done.
-  claim every slot in 0..@programs.size {
-    follows_event((old @programs)[slot], @programs[slot], slot, event, result, now)
-  }
+  claim paper_rules.hold_for_event(old self, self, event, result, now)
+  claim program_rules.hold_for_event(old self, self, event, result, now)
+  claim single_use_rules.hold_for_event(old self, self, event, result)
+  claim loading_rules.hold_for_event(old self, self, event)
 
   if event is :chosen(_) | :canceled | :continued | :scanned(_) { @passenger_seen_at = now }
   match event {
@@ -383,91 +311,13 @@ pub fn Kiosk.advance(edit self, now: Uptime) -> Step? {
   claim session_rules.hold_for_step(old self, self, result, now)
   claim choice_rules.hold_for_step(old self, self, result, now)
   claim device_rules.hold_for_step(old self, self)
+  claim paper_rules.hold_for_step(old self, self, result, now)
+  claim program_rules.hold_for_step(old self, self, result, now)
+  claim single_use_rules.hold_for_step(old self, self, result)
+  claim loading_rules.hold_for_step(old self, self, result, now)
 
   // The steps don't run out while a program, a job or a passenger is overdue for one.
   claim if result is none { is_settled(self, now) }
-
-  // Nor do they while a load or routine work is owed.
-  claim if result is none {
-    not owes_board_load(self) and not owes_routine_work(self, now)
-  }
-
-  // A program that won't die shuts out no choice that fits beside it, and nothing is evicted for
-  // one that doesn't.
-  claim if result is none { not owes_room(self, now) }
-  claim if result is some(:stop(_, :evicted)) and awaits_load(old self) {
-    can_fit_choice(old self, now)
-  }
-
-  // The last passenger's program is remembered until a gap, which gives the board all the room.
-  claim @last_served
-    == if result is some(:begin(fresh)) {
-      fresh.slot
-    } else if is_gap(old self, now) {
-      none
-    } else {
-      old @last_served
-    }
-
-  // Walking away doesn't make a single-use program rest, though freezing does. No step then finds
-  // fault with it, until a fresh one is started.
-  claim if result is some(:end(live, reason, _)) {
-    is_excused(@programs[live.slot])
-      == (@programs[live.slot].airline.single_use and reason is :abandoned)
-  }
-
-  claim every slot, was in old @programs {
-    result == :start(slot) or stays_excused(was, @programs[slot])
-  }
-
-  // The reason that's given for a stop is true.
-  claim if result is some(:stop(slot, reason)) { is_true_reason(old self, slot, reason, now) }
-
-  // No session begins while a job is open, and no step closes a job.
-  claim if result is some(:begin(_)) { (old @paper).open.is_empty() }
-  claim paper_follows_step(old @paper, @paper, result)
-
-  // Paper that may be collected is left alone for its full time, and so is a retract.
-  claim if result is some(:retract(_)) or @paper.collection != (old @paper).collection {
-    has_missed_collection(old @paper, @timing, now)
-  }
-
-  claim if result is some(:call_staff(job)) {
-    (old @paper).open.has(job) and has_missed_retract(job, @timing, now)
-  }
-
-  // A program is only started for a passenger or for the board.
-  claim if result is some(:start(slot)) { is_called_for(self, slot) }
-
-  // Routine work waits until nobody has been at the kiosk for a while, and for the last to be done.
-  claim if result is some(:stop(_, :routine | :not_needed)) {
-    is_time_for_routine_work(old self, now) and is_board_loaded(old self)
-  }
-
-  // No routine restart takes down a second airline while the last one's is still awaited.
-  claim if result is some(:stop(_, :routine)) { not awaits_restart(old self, now) }
-  claim every slot, was in old @programs {
-    @programs[slot].restarting_since
-      == if result == :stop(slot, :routine) { now } else { was.restarting_since }
-  }
-
-  // A program's memory is counted from its start, and no step frees any.
-  claim @programs.size == old @programs.size
-  claim every slot in 0..@programs.size {
-    was = (old @programs)[slot]
-    if result == :start(slot) {
-      was.stage is :unloaded and @programs[slot].memory_in_use() == was.airline.memory_mb
-    } else {
-      @programs[slot].memory_in_use() == was.memory_in_use()
-    }
-  }
-
-  // A program's deadlines run from the steps that were really taken.
-  claim every slot in 0..@programs.size {
-    follows_step((old @programs)[slot], @programs[slot], slot, result, now)
-  }
-
-  claim @ranking == old @ranking
 
   if @is_in_gap(now) { @last_served = none }
   step = try schedule.next_step(self, now)

@@ -1,11 +1,10 @@
-// The terms that the Kiosk's claims are written in. They read only fields, and call none of the
-// code that they judge, so that one slip can't change both.
+// The terms that the Kiosk's claims are written in. Like the rules in src/rules/, they call none of
+// the code that they judge, so that one slip can't change both.
 import ./config { Slot, Timing }
-import ./kiosk { Event, Kiosk, Reply, Step }
-import ./paper_terms { has_missed_collection, has_missed_retract, is_open }
+import ./kiosk { Event, Kiosk }
+import ./paper { Job, JobId, Paper }
 import ./program { Program, StopReason, Uptime }
 import ./services { Service }
-import ./session { EndReason }
 
 pub spec fn has_missed_ping(program: Program, timing: Timing, now: Uptime) -> Bool {
   program.stage is :running and program.heartbeat is :asked(at) and now - at >= timing.pong
@@ -213,6 +212,18 @@ pub spec fn is_board_loaded(kiosk: Kiosk) -> Bool {
   }
 }
 
+pub spec fn is_open(paper: Paper, id: JobId) -> Bool {
+  any job in paper.open { job.id == id }
+}
+
+pub spec fn has_missed_collection(paper: Paper, timing: Timing, now: Uptime) -> Bool {
+  paper.collection is :allowed(some(since)) and now - since >= timing.collect
+}
+
+pub spec fn has_missed_retract(job: Job, timing: Timing, now: Uptime) -> Bool {
+  job.stage is :retracting(some(at)) and now - at >= timing.retract
+}
+
 pub spec fn is_touch(kiosk: Kiosk, event: Event) -> Bool {
   event is :touched or (event is :sensed(id, :taken) and is_open(kiosk.paper, id))
 }
@@ -248,112 +259,4 @@ pub spec fn owes_routine_work(kiosk: Kiosk, now: Uptime) -> Bool {
 // The host has decided to stop the program, for no fault of its own.
 pub spec fn is_excused(program: Program) -> Bool {
   program.stop_reason is some(:evicted | :not_needed | :routine | :used_up)
-}
-
-// A program that's excused doesn't rest, and its count of failures doesn't rise.
-pub spec fn stays_excused(was: Program, program: Program) -> Bool {
-  not is_excused(was)
-    or (is_excused(program)
-      and program.stage is not :resting
-      and program.failures_in_a_row <= was.failures_in_a_row)
-}
-
-// The failures that still count as a program ends. Running for 5 minutes clears them.
-spec fn unforgiven(program: Program, now: Uptime) -> Int {
-  if program.stage is :running and now - program.since >= 5m {
-    0
-  } else {
-    program.failures_in_a_row
-  }
-}
-
-// A session's end uses up a single-use program, and if it was finished, clears that one's count of
-// failures. It does no more.
-spec fn follows_end(was: Program, program: Program, reason: EndReason) -> Bool {
-  program.stage == was.stage
-    and program.since == was.since
-    and program.heartbeat == was.heartbeat
-    and program.failures_in_a_row
-      == (if was.airline.single_use and reason is :finished { 0 } else { was.failures_in_a_row })
-    and program.stop_reason
-      == if not was.airline.single_use {
-        was.stop_reason
-      } else if reason is :finished | :canceled | :abandoned {
-        :used_up
-      } else {
-        :used_up_and_frozen
-      }
-}
-
-// Only a program's own `ready`, `pong` or exit changes it, or the end of its session, and each of
-// those is noted. It rests after any exit that isn't excused.
-pub spec fn follows_event(
-  was: Program,
-  program: Program,
-  slot: Slot,
-  event: Event,
-  reply: Reply?,
-  now: Uptime,
-) -> Bool {
-  if reply is some(:end(live, reason, _)) and live.slot == slot and event != :exited(slot) {
-    return program.airline == was.airline and follows_end(was, program, reason)
-  }
-
-  program.airline == was.airline
-    and program.stop_reason == was.stop_reason
-    and if event == :exited(slot) {
-      program.stage == (if is_excused(was) { :unloaded } else { :resting })
-        and program.failures_in_a_row
-          == unforgiven(was, now) + (if is_excused(was) { 0 } else { 1 })
-        and program.since == now
-    } else if event == :reported(slot, :ready) and was.stage is :starting {
-      program.stage is :running
-        and program.since == now
-        and program.heartbeat == :answered(now)
-        and program.failures_in_a_row == was.failures_in_a_row
-    } else if event == :reported(slot, :pong) and was.heartbeat is :asked(_) {
-      program.stage == was.stage
-        and program.since == was.since
-        and program.heartbeat == :answered(now)
-        and program.failures_in_a_row == was.failures_in_a_row
-    } else {
-      program == was
-    }
-}
-
-// Only a step that names a program changes it.
-pub spec fn follows_step(
-  was: Program,
-  program: Program,
-  slot: Slot,
-  step: Step?,
-  now: Uptime,
-) -> Bool {
-  program.airline == was.airline
-    and if step == :start(slot) {
-      program.stage is :starting
-        and program.since == now
-        and program.stop_reason is none
-        and program.failures_in_a_row == was.failures_in_a_row
-    } else if step == :ping(slot) {
-      was.heartbeat is :answered(_)
-        and program.heartbeat == :asked(now)
-        and program.failures_in_a_row == was.failures_in_a_row
-        and program.stage is :running
-        and was.stage is :running
-        and program.since == was.since
-        and program.stop_reason == was.stop_reason
-    } else if step is some(:stop(stopped, reason)) and stopped == slot {
-      program.stage is :stopping
-        and program.failures_in_a_row == unforgiven(was, now)
-        and program.stop_reason == reason
-    } else if step is some(:end(live, reason, _)) and live.slot == slot {
-      follows_end(was, program, reason)
-    } else if step == :end_rest(slot) {
-      was.stage is :resting
-        and program.stage is :unloaded
-        and program.failures_in_a_row == was.failures_in_a_row
-    } else {
-      program == was
-    }
 }
