@@ -143,21 +143,8 @@ fn evict_for_choice(kiosk: Kiosk, chosen: Slot, now: Uptime) -> Step? {
   if shortfall(kiosk, chosen) <= memory_held(leaving) { return none }
   prove lacks_room(kiosk, chosen, now)
 
-  candidates = outstayers(kiosk.programs, now) + priorities(kiosk)
-  spec ahead = outstayers(kiosk.programs, now)
-  prove candidates[..ahead.size + 1] == ahead + [chosen]
-  prove candidates[ahead.size] == chosen
-  keep = share_memory(kiosk, candidates)
-  prove memory_of(kiosk.programs, ahead) <= kiosk.memory_mb
-  prove every rank, slot in ahead {
-    candidates[rank] == slot
-      and memory_of(kiosk.programs, candidates[..rank + 1]) <= memory_of(kiosk.programs, ahead)
-  }
-
-  prove if kiosk.session is none {
-    every slot in ahead { keep.has(slot) }
-  }
-
+  keep = share_memory(kiosk, outstayers(kiosk.programs, now) + priorities(kiosk))
+  proof front_fits(kiosk.programs, outstayers(kiosk.programs, now), priorities(kiosk))
   if not keep.has(chosen) { return none }
   proof others_hold_the_room(kiosk.programs, keep, chosen, kiosk.programs.size)
   proof fits_beside_outstayers(kiosk.programs, keep, chosen, now, kiosk.programs.size)

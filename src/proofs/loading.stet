@@ -67,3 +67,16 @@ proof fn fits_beside_outstayers(
     fits_beside_outstayers(programs, keep, missing, now, count - 1)
   }
 }
+
+// Candidates that are put in front need no more than their own memory, and the next comes right
+// behind them.
+proof fn front_fits(programs: [Program], front: [Slot], rest: [Slot]) {
+  require rest.size > 0
+  claim every rank, slot in front {
+    (front + rest)[rank] == slot
+      and memory_of(programs, (front + rest)[..rank + 1]) <= memory_of(programs, front)
+  }
+
+  claim (front + rest)[front.size] == rest[0]
+  claim (front + rest)[..front.size + 1] == front + [rest[0]]
+}
