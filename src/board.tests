@@ -1,4 +1,4 @@
-import ./samples { af, ba, lh, sample_config }
+import ./rig/samples { af, ba, lh, sample_config }
 
 const noon = Moment.epoch() + 12h
 

@@ -3,55 +3,13 @@ import json
 import sim
 import tasks
 import unix
-import server/scenarios { HostProcess, move_clock, start_command, wait, write_file }
-import ./cast { Actors, Cast, Fault, cue, living, perform, running }
-import ./config { Config, Slot, Timing }
-import ./main as command
-import ./samples { ba, lh, sample_config }
-import ./scenes { arguments, post_board }
-import ./services { Printer }
-
-pub const timing = Timing {
-  idle: 8s,
-  warning: 4s,
-  wipe: 3s,
-  collect: 5s,
-  retract: 4s,
-  ping: 2s,
-  pong: 3s,
-  gap: 6s,
-  routine_restart: 40s,
-}
+import server/scenarios { HostProcess, move_clock, wait }
+import ./config { Timing }
+import ./rig/cast { Actors, Cast, Fault, cue, living, running }
+import ./rig/machine { timing, with_cast }
+import ./rig/samples { ba, lh }
 
 with Cast = Actors {}
-
-// The scene starts with BA and LH loaded.
-pub fn with_cast(
-  seconds: Timing = timing,
-  watched_printers: [Printer] = [],
-  single_use: [Slot] = [],
-  scene: fn(HostProcess),
-) {
-  with_cast_of(command.main, seconds, watched_printers, single_use, scene)
-}
-
-// `host_main` runs the real main, perhaps on a machine that differs in some way.
-pub fn with_cast_of(
-  host_main: concurrent fn() -> u8,
-  seconds: Timing,
-  watched_printers: [Printer] = [],
-  single_use: [Slot] = [],
-  scene: fn(HostProcess),
-) {
-  scenarios.run(host_main, autostart: false, other_programs: _ => perform(), () => {
-    setup = Config { ..sample_config(single_use), watched_printers, seconds }
-    write_file("kiosk.json", json.encode(setup))
-    post_board([("BA", 1h), ("LH", 2h)])
-    host = start_command(arguments)
-    wait(1s)
-    scene(host)
-  })
-}
 
 test "an abandoned session is wiped, and its program carries on" with scenarios {
   with_cast(host => {

@@ -1,5 +1,5 @@
-import ./bench { Bench }
-import ./samples { af, ba, lh, qf }
+import ./rig/bench { Bench }
+import ./rig/samples { af, ba, lh, qf }
 
 test "the next session waits until the last is confirmed wiped" {
   var bench = Bench([ba, lh])

@@ -1,6 +1,6 @@
-import ./bench { Bench }
 import ./config { Airline, Config }
-import ./samples { af, ba, lh, qf }
+import ./rig/bench { Bench }
+import ./rig/samples { af, ba, lh, qf }
 
 test "the busiest airlines that fit are loaded" {
   var bench = Bench([])

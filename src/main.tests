@@ -1,47 +1,16 @@
-// These tests run the real main on a simulated machine. They play the panel, and `airline_program`
-// plays each airline.
+// These tests run the real main on a simulated machine. They play the panel, and
+// `scan_driven_program` plays each airline.
 import json
-import tasks
-import server/scenarios { HostProcess, run_command, start_command, wait, write_file }
+import server/scenarios { HostProcess, run_command, wait, write_file }
 import ./config { Airline, Timing }
-import ./samples { both_printers, sample_config }
-import ./scenes { arguments, post_board, say }
+import ./rig/machine { arguments, on_machine, post_board, start_host }
+import ./rig/samples { both_printers, sample_config }
+import ./rig/simple_programs { scan_driven_program, silent_program }
 import ./services { Printer }
-
-// Prints a bag tag for each scan, apart from a few scans that tell it how to behave.
-fn airline_program() -> u8 {
-  var input = io.stdin(), wipes = true
-  say("ready")
-  while (input.read_line() catch _ { return 1 }) is some(line) {
-    match line.utf8_lossy().words().list() {
-      ["ping"] => say("pong")
-      ["scan", _, "crash"] => return 3
-      ["scan", _, "freeze"] => _ = tasks.sleep(24h)
-      ["scan", _, "hoard"] => wipes = false
-      ["scan", id, "finish"] => say("done {id}")
-      ["scan", id, document] => say("print {id} tag_printer {document}")
-      ["wipe", id] => if wipes { say("wiped {id}") }
-      else => Log.line("heard {line.utf8_lossy()}")
-    }
-  }
-
-  0
-}
-
-fn on_machine(scene: fn()) {
-  scenarios.run(main, autostart: false, other_programs: _ => airline_program(), () => {
-    write_file("kiosk.json", json.encode(sample_config()))
-    scene()
-  })
-}
 
 type Panel { host: HostProcess, lines_read: Size = 0 }
 
-fn Panel.new() -> Panel {
-  host = start_command(arguments)
-  wait(1s)
-  Panel { host }
-}
+fn Panel.new() -> Panel { Panel { host: start_host() } }
 
 // Returns the notices that come in that time, apart from menus, and without JSON's punctuation.
 fn Panel.watch(edit self, time: Duration) -> List<Text> {
@@ -267,14 +236,13 @@ test "a session carries on while the board, a device and a second choice all com
 }
 
 fn updated_program() -> u8 {
-  if (io.read_text("update") catch _ { return 2 }) == "bad" { 1 } else { airline_program() }
+  if (io.read_text("update") catch _ { return 2 }) == "bad" { 1 } else { scan_driven_program() }
 }
 
 test "after a bad update, routine restarts take down one airline at a time" with scenarios {
   is_mended = each(false, true)
-  scenarios.run(main, autostart: false, other_programs: _ => updated_program(), () => {
-    seconds = Timing { routine_restart: 60s, gap: 1s }
-    write_file("kiosk.json", json.encode(Config { ..sample_config(), memory_mb: 900, seconds }))
+  seconds = Timing { routine_restart: 60s, gap: 1s }
+  on_machine(Config { ..sample_config(), memory_mb: 900, seconds }, updated_program, () => {
     post_board([("BA", 1h), ("LH", 1h), ("QF", 1h)])
     write_file("update", "good")
     panel = Panel()
@@ -312,20 +280,14 @@ fn output_for(input: Str, watched_printers: [Printer] = []) -> Text {
 
 fn output_with(setup: Config, input: Str) -> Text {
   var output = ""
-  scenarios.run(main, autostart: false, other_programs: _ => silent_program(), () => {
+  on_machine(setup, silent_program, () => {
     write_file("board.json", "[]")
-    write_file("kiosk.json", json.encode(setup))
     ended = run_command(arguments, input)
     expect ended.exit_code == 0
     output = ended.stdout
   })
 
   output
-}
-
-fn silent_program() -> u8 {
-  _ = tasks.sleep(24h)
-  0
 }
 
 fn menu_with(services: [Text]) -> Text {

@@ -1,5 +1,5 @@
-import ./bench { Bench }
-import ./samples { af, ba, lh }
+import ./rig/bench { Bench }
+import ./rig/samples { af, ba, lh }
 
 test "bag tags come and go with their printer" {
   var bench = Bench([ba, af])

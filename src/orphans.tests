@@ -1,16 +1,17 @@
 // These tests run the whole host on a machine where it has no right to kill an orphan.
 import server/scenarios { HostProcess, wait }
-import ./cast { Actors, Cast, running }
 import ./config { Slot, Timing }
-import ./host { events, with_cast_of }
-import ./machine { Pids, Strays, powerless_main }
-import ./samples { af, ba, lh, qf }
+import ./host { events }
+import ./rig/cast { Actors, Cast, running }
+import ./rig/machine { with_cast }
+import ./rig/samples { af, ba, lh, qf }
+import ./rig/troubles { Pids, Strays, main_with_strays_and_stalls }
 
 with Cast = Actors {}, Strays = Pids {}
 
 // The scene starts a second into BA's session.
 fn in_session(scene: fn(HostProcess)) {
-  with_cast_of(powerless_main, Timing {}, host => {
+  with_cast(Timing {}, host_main: main_with_strays_and_stalls, host => {
     host.type_text("choose BA\n")
     wait(1s)
     scene(host)
@@ -134,7 +135,7 @@ test "one that's known to be another's doesn't hold up a program, or its session
 
 // The scene starts 30 seconds after LH has crashed and left a stray. There has been no session.
 fn beside_stray(scene: fn(HostProcess)) {
-  with_cast_of(powerless_main, Timing {}, host => {
+  with_cast(Timing {}, host_main: main_with_strays_and_stalls, host => {
     Strays.add(7001)
     crash(lh)
     wait(30s)

@@ -1,4 +1,4 @@
-import ./samples { lh, sample_config }
+import ./rig/samples { lh, sample_config }
 
 fn parsed(line: Str) -> Event? { parse_event(line, sample_config()) }
 

@@ -4,11 +4,11 @@ import sim
 import tasks
 import unix
 import server/scenarios { HostProcess, wait }
-import ./bench { Bench }
-import ./cast { Actors, Cast, cue, running }
 import ./config { Slot, Timing }
-import ./host { with_cast }
-import ./samples { ba, both_printers, lh, qf }
+import ./rig/bench { Bench }
+import ./rig/cast { Actors, Cast, cue, running }
+import ./rig/machine { with_cast }
+import ./rig/samples { ba, both_printers, lh, qf }
 
 with Cast = Actors {}
 

@@ -1,5 +1,4 @@
 import exec { FakeExec, FakeStreams, Script, Scripts }
-import net
 import queue
 import sim
 import system { FakeEnv }

@@ -1,4 +1,4 @@
-import ./samples { ba, sample_config }
+import ./rig/samples { ba, sample_config }
 
 const timing = Timing {}
 

@@ -1,10 +1,10 @@
 // Checks the rules in NOTES.md from outside. Passengers, programs, devices and the board act in any
 // order, and a World follows what they'd see, without looking into the Kiosk.
 import ./config { Config, Slot }
-import ./kiosk { Event, Kiosk, Reply, Step }
+import ./kiosk { Event, Kiosk, Step }
 import ./menu
 import ./paper { Job, Word }
-import ./samples { both_printers, sample_config }
+import ./rig/samples { both_printers, sample_config }
 import ./services { Device, Printer }
 import ./session { EndReason }
 

@@ -2,14 +2,13 @@
 // panel is told and what becomes of the programs' processes. The Cast checks rules 2 and 6 itself.
 import json
 import server/scenarios { HostProcess, move_clock, wait }
-import ./cast { Actors, Cast, Fault, cue, living, running }
 import ./config { Slot }
-import ./host { timing, with_cast_of }
-import ./machine { Pids, Strays, powerless_main }
 import ./main as command
 import ./paper { Word }
-import ./samples { ba, both_printers, lh, sample_config }
-import ./scenes { post_board }
+import ./rig/cast { Actors, Cast, Fault, cue, living, running }
+import ./rig/machine { post_board, timing, with_cast }
+import ./rig/samples { ba, both_printers, lh, sample_config }
+import ./rig/troubles { Pids, Strays, main_with_strays_and_stalls }
 import ./services { Device, Printer, Service }
 
 with Cast = Actors {}, Strays = Pids {}
@@ -413,7 +412,7 @@ fn check_run(
   next: Airline,
   launcher_hangs: Bool = false,
 ) {
-  with_cast_of(host_main, timing, watched_printers, single_use, host => {
+  with_cast(timing, watched_printers, single_use, host_main, host => {
     var onlooker = Onlooker(host, single_use)
     for move in [Move.device(:tag_printer, true), Move.choose(ba)] { onlooker.play(move) }
     Cast.stall_launcher(launcher_hangs)
@@ -466,5 +465,5 @@ test "so it does with paper in the slot" (moves: Moves, next: Airline) with scen
 test "so it does while the launcher hangs" (moves: Moves, single_use: Airline, next: Airline)
     with scenarios {
   all_moves = [Move.crash(:other(lh)), Move.wait(2)] + moves
-  check_run(powerless_main, [], [single_use], all_moves, next, launcher_hangs: true)
+  check_run(main_with_strays_and_stalls, [], [single_use], all_moves, next, launcher_hangs: true)
 }

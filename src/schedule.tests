@@ -1,5 +1,5 @@
-import ./bench { Bench }
-import ./samples { ba, lh }
+import ./rig/bench { Bench }
+import ./rig/samples { ba, lh }
 
 test "a frozen program is restarted" {
   var bench = Bench([ba, lh])

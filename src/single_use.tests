@@ -2,15 +2,14 @@
 import json
 import sim
 import tasks
-import server/scenarios { HostProcess, start_command, wait, write_file }
-import ./bench { Bench }
-import ./cast { Actors, Cast, cue, living, perform, running }
+import server/scenarios { HostProcess, wait }
 import ./host { events }
 import ./kiosk { Event }
-import ./main as command
 import ./menu
-import ./samples { af, ba, both_printers, lh, qf, sample_config }
-import ./scenes { arguments, post_board }
+import ./rig/bench { Bench }
+import ./rig/cast { Actors, Cast, cue, living, perform, running }
+import ./rig/machine { on_machine, post_board, start_host }
+import ./rig/samples { af, ba, both_printers, lh, qf, sample_config }
 import ./session { EndReason, Session }
 
 with Cast = Actors {}
@@ -164,12 +163,11 @@ fn slow_program() -> u8 {
 }
 
 // The scene starts with BA and LH ready.
-fn on_machine(scene: fn(HostProcess)) {
-  scenarios.run(command.main, autostart: false, other_programs: _ => slow_program(), () => {
-    write_file("kiosk.json", json.encode(sample_config([ba])))
+fn with_slow_programs(scene: fn(HostProcess)) {
+  on_machine(sample_config([ba]), slow_program, () => {
     post_board([("BA", 1h), ("LH", 2h)])
-    host = start_command(arguments)
-    wait(2s)
+    host = start_host()
+    wait(1s)
     scene(host)
   })
 }
@@ -196,7 +194,7 @@ fn unwiped_sessions() -> List<Int> {
 test "five passengers get a process each, and never see the airline unavailable" with scenarios {
   exits_by_itself = each(false, true)
   is_held_up = each(false, true)  // If so, the host hears of the exit before it can ask for one.
-  on_machine(host => {
+  with_slow_programs(host => {
     for id in 1..=5 {
       choose(host, "BA")
       if is_held_up { host.signal(:stop) }
@@ -217,7 +215,7 @@ test "five passengers get a process each, and never see the airline unavailable"
 }
 
 test "an exit without `done` earns a rest, and the next session doesn't" with scenarios {
-  on_machine(host => {
+  with_slow_programs(host => {
     choose(host, "BA")
     cue(ba, "exit")
     wait(0.9s)
@@ -232,7 +230,7 @@ test "an exit without `done` earns a rest, and the next session doesn't" with sc
 }
 
 test "another airline's session is wiped, and both programs keep running" with scenarios {
-  on_machine(host => {
+  with_slow_programs(host => {
     choose(host, "LH")
     host.type_text("cancel\n")
     wait(30s)
@@ -243,7 +241,7 @@ test "another airline's session is wiped, and both programs keep running" with s
 
 test "a session that's finished, canceled and exited at once leaves the next a fresh program"
     with scenarios {
-  on_machine(host => {
+  with_slow_programs(host => {
     choose(host, "BA")
     Cast.afflict(ba, :lingers)
     simulate(only: [], () => {

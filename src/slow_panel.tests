@@ -1,13 +1,13 @@
 // These tests run the whole host behind a panel that only reads when the test lets it.
 import json
-import system
 import tasks
 import server/scenarios { HostProcess, wait }
-import ./cast { Actors, Cast, cue, living, running }
-import ./host { events, with_cast_of }
 import ./config { Timing }
+import ./host { events }
 import ./main as command
-import ./samples { ba }
+import ./rig/cast { Actors, Cast, cue, living, running }
+import ./rig/machine { with_cast }
+import ./rig/samples { ba }
 import ./services { Printer }
 
 // A pipe takes a page at a time.
@@ -63,7 +63,7 @@ fn piped_main() -> u8 {
 
 // The scene starts a second into BA's session, as the panel stops reading.
 fn with_stalled_panel(seconds: Timing, watched_printers: [Printer] = [], scene: fn(HostProcess)) {
-  with_cast_of(piped_main, seconds, watched_printers, host => {
+  with_cast(seconds, watched_printers, host_main: piped_main, host => {
     host.type_text("up tag_printer\nchoose BA\n")
     wait(1s)
     stop_reading()

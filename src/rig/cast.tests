@@ -5,9 +5,9 @@ import sockets
 import tasks
 import unix { Process }
 import server/scenarios { HostProcess, process_with_pid }
-import ./config { Slot }
+import ../config { Slot }
 import ./samples { sample_config }
-import ./scenes { say }
+import ./simple_programs { say }
 
 pub type Fault =
   | hoards   // It never wipes.

@@ -1,9 +1,9 @@
 // Drives a Kiosk by hand, with a clock that a test moves.
-import ./config { Config, Slot }
-import ./kiosk { Event, Kiosk, Reply, Step }
+import ../config { Config, Slot }
+import ../kiosk { Event, Kiosk, Reply, Step }
+import ../services { Printer }
+import ../session { Session }
 import ./samples { sample_config }
-import ./services { Printer }
-import ./session { Session }
 
 pub data Bench { kiosk: Kiosk, now: Duration = 0s, frozen: Set<Slot> = Set() }
 

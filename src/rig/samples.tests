@@ -1,6 +1,6 @@
 // A kiosk for the other tests. It has room for two of BA, LH and AF, or for QF alone.
-import ./config { Airline, Config, Slot }
-import ./services { Printer, Service }
+import ../config { Airline, Config, Slot }
+import ../services { Printer, Service }
 
 pub const ba = 0
 pub const lh = 1

@@ -2,8 +2,8 @@
 // orphan, and a start waits until the program's file has opened.
 import exec { Exec }
 import unix
+import ../main as command
 import ./cast { open_launcher }
-import ./main as command
 
 pub shared port Strays = Pids { living, add, end, set_hidden }
 
@@ -19,10 +19,11 @@ pub fn Pids.add(edit self, pid: Int) { @pids.push(pid) }
 
 pub fn Pids.end(edit self, pid: Int) { @pids.retain(other => other != pid) }
 
-// The host has adopted the Strays, and may signal none of them.
-data Powerless {}
+// The host has adopted the Strays, and may signal none of them. If it opens the launcher itself, it
+// waits for as long as the Cast has that stalled.
+data TroubledExec {}
 
-Powerless is Exec {
+TroubledExec is Exec {
   forward stream, wait, wait_without_reaping, defer_reaping
   forward killed_leftovers, wait_for_any, has_ended, resource_usage, signal, attach_to_task, pid
   forward standard_stream, inherited, open_stream, adopt_orphans, unreaped, take_adopted, reap
@@ -61,6 +62,6 @@ Powerless is Exec {
   }
 }
 
-pub fn powerless_main() -> u8 {
-  with Exec = Powerless {} { command.main() }
+pub fn main_with_strays_and_stalls() -> u8 {
+  with Exec = TroubledExec {} { command.main() }
 }
