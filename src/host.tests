@@ -1,11 +1,11 @@
 // These tests run the real main with a Cast of programs, and look at what happens to the processes.
-import json
 import sim
 import tasks
 import unix
-import server/scenarios { HostProcess, move_clock, wait }
+import server/scenarios { move_clock, wait }
 import ./config { Timing }
-import ./rig/cast { Actors, Cast, Fault, cue, living, running }
+import ./rig/cast { Actors, Cast, Fault, cue, heard, living, running }
+import ./rig/fake_panel { notices }
 import ./rig/machine { timing, with_cast }
 import ./rig/samples { ba, lh }
 
@@ -23,28 +23,16 @@ test "an abandoned session is wiped, and its program carries on" with scenarios 
   })
 }
 
-// Returns the host's notices so far, apart from menus, each as its event and any reason.
-pub fn events(host: HostProcess) -> List<Text> {
-  output = host.stdout()
-  output.lines()
-    .map(line => {
-      notice = json.parse(line)
-      notice.at("event").text()
-        + (notice.at("reason").opt_text().map(reason => " {reason}") else "")
-    })
-    .filter(event => event != "menu")
-}
-
 test "a touch, a scan and a choice leave a warned session to end on time" with scenarios {
   with_cast(Timing { idle: 2s, warning: 3s }, host => {
     host.type_text("choose BA\n")
     wait(3s)
     host.type_text("touch\nscan STRANGER\nchoose LH\n")
     wait(1.9s)
-    expect events(host) == ["waiting", "began", "warning", "refused busy"]
+    expect notices(host) == ["waiting BA", "began 1 BA", "warning 1 3", "refused LH busy"]
     wait(0.6s)
-    expect events(host)[4..] == ["ended abandoned"]
-    expect running(ba) is some(actor) and actor.heard == []
+    expect notices(host)[4..] == ["ended 1 abandoned"]
+    expect heard(ba) == []
   })
 }
 
@@ -54,10 +42,10 @@ test "a scan that's right behind `continue` reaches the session" with scenarios 
     wait(3s)
     host.type_text("continue\nscan DOE\n")
     wait(1.9s)
-    expect events(host) == ["waiting", "began", "warning", "resumed"]
-    expect running(ba) is some(actor) and actor.heard == ["scan 1 DOE"]
+    expect notices(host) == ["waiting BA", "began 1 BA", "warning 1 3", "resumed 1"]
+    expect heard(ba) == ["scan 1 DOE"]
     wait(0.4s)
-    expect events(host)[4..] == ["warning"]
+    expect notices(host)[4..] == ["warning 1 3"]
   })
 }
 
@@ -133,7 +121,7 @@ test "a hold-up costs nobody their session, and it's still cleared afterward" (h
 
     wait(timing.idle + timing.warning - 1s)
     expect not host.stdout().contains("ended")
-    expect running(ba) is some(actor) and actor.heard == ["scan 1 {scan}"]
+    expect heard(ba) == ["scan 1 {scan}"]
     wait(2s)
     expect host.stdout().contains("abandoned") and not living().any(each => each.has_data)
   })
@@ -168,7 +156,7 @@ test "a tag isn't accepted when the news that its printer failed is already wait
     wait(1s)
     host.signal(:cont)
     wait(1s)
-    expect running(ba) is some(actor) and actor.heard == ["refused 1 tag_printer"]
+    expect heard(ba) == ["refused 1 tag_printer"]
   })
 }
 
@@ -270,6 +258,6 @@ test "a scan that's right behind a choice reaches its session" with scenarios {
   with_cast(host => {
     host.type_text("choose BA\nscan DOE\n")
     wait(1s)
-    expect running(ba) is some(actor) and actor.heard == ["scan 1 DOE"]
+    expect heard(ba) == ["scan 1 DOE"]
   })
 }

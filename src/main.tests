@@ -1,59 +1,23 @@
 // These tests run the real main on a simulated machine. They play the panel, and
 // `scan_driven_program` plays each airline.
 import json
-import server/scenarios { HostProcess, run_command, wait, write_file }
+import server/scenarios { run_command, wait, write_file }
 import ./config { Airline, Timing }
+import ./rig/fake_panel { Panel }
 import ./rig/machine { arguments, on_machine, post_board, start_host }
 import ./rig/samples { both_printers, sample_config }
 import ./rig/simple_programs { scan_driven_program, silent_program }
 import ./services { Printer }
 
-type Panel { host: HostProcess, lines_read: Size = 0 }
-
-fn Panel.new() -> Panel { Panel { host: start_host() } }
-
-// Returns the notices that come in that time, apart from menus, and without JSON's punctuation.
-fn Panel.watch(edit self, time: Duration) -> List<Text> {
-  wait(time)
-  output = @host.stdout()
-  fresh = output.lines()[@lines_read..]
-  @lines_read += fresh.size
-  fresh
-    .filter(line => not is_menu(line))
-    .map(line => line.replace(`"`, "").trim_prefix("\{event:").trim_suffix("}"))
-}
-
-fn is_menu(line: Str) -> Bool { line.starts_with(`{"event":"menu"`) }
-
-fn Panel.send(edit self, line: Str) -> List<Text> {
-  @host.type_text("{line}\n")
-  @watch(1s)
-}
-
-fn Panel.menu(self) -> Text {
-  @host.stdout().lines().last_where(is_menu) else panic("no menu was published")
-}
-
-fn Panel.ready_airlines(self) -> Text {
-  airlines = json.parse(@menu()).at("airlines").items().list()
-  airlines
-    .filter(entry => entry.at("status").text() == "ready")
-    .map(entry => copy entry.at("code").text())
-    .join(" ")
-}
-
-fn Panel.has_logged(self, text: Str) -> Bool { @host.stderr().contains(text) }
-
 fn Panel.routine_restarts(self) -> Int { @host.stderr().count("due for a routine restart") }
 
 test "a passenger chooses an airline, scans, gets a tag and finishes" with scenarios {
   on_machine(() => {
-    var panel = Panel()
-    expect panel.send("up tag_printer\nchoose QF")
-      == ["waiting,airline:QF", "began,session:1,airline:QF"]
-    expect panel.send("scan DOE") == ["print,session:1,printer:tag_printer,document:DOE"]
-    expect panel.send("scan finish") == ["ended,session:1,reason:finished"]
-    expect panel.send("scan DOE\nscna DOE") == []
+    var panel = Panel { host: start_host() }
+    expect panel.send("up tag_printer\nchoose QF", then: 1s) == ["waiting QF", "began 1 QF"]
+    expect panel.send("scan DOE", then: 1s) == ["print 1 tag_printer DOE"]
+    expect panel.send("scan finish", then: 1s) == ["ended 1 finished"]
+    expect panel.send("scan DOE\nscna DOE", then: 1s) == []
     expect panel.has_logged("begin 1 check_in bag_tags") and panel.has_logged("accepted 1")
     expect panel.has_logged("panel: ignoring a line") and not panel.has_logged("DOE")
   })
@@ -61,11 +25,11 @@ test "a passenger chooses an airline, scans, gets a tag and finishes" with scena
 
 test "a printer that fails leaves the menu and the session" with scenarios {
   on_machine(() => {
-    var panel = Panel()
+    var panel = Panel { host: start_host() }
     expect not panel.menu().contains("bag_tags")
-    _ = panel.send("up tag_printer\nchoose QF")
+    _ = panel.send("up tag_printer\nchoose QF", then: 1s)
     expect panel.menu().contains("bag_tags")
-    expect panel.send("down tag_printer\nscan DOE") == []
+    expect panel.send("down tag_printer\nscan DOE", then: 1s) == []
     expect not panel.menu().contains("bag_tags")
     expect panel.has_logged(`"services 1 check_in"`) and panel.has_logged("refused 1 tag_printer")
   })
@@ -73,34 +37,34 @@ test "a printer that fails leaves the menu and the session" with scenarios {
 
 test "an abandoned session is warned and then ended" with scenarios {
   on_machine(() => {
-    var panel = Panel()
-    _ = panel.send("choose BA")
-    expect panel.watch(45s) == ["warning,session:1,seconds_left:15"]
-    expect panel.send("continue") == ["resumed,session:1"]
-    expect panel.watch(58s) == ["warning,session:1,seconds_left:15"]
-    expect panel.watch(2s) == ["ended,session:1,reason:abandoned"]
+    var panel = Panel { host: start_host() }
+    _ = panel.send("choose BA", then: 1s)
+    expect panel.watch(45s) == ["warning 1 15"]
+    expect panel.send("continue", then: 1s) == ["resumed 1"]
+    expect panel.watch(58s) == ["warning 1 15"]
+    expect panel.watch(2s) == ["ended 1 abandoned"]
   })
 }
 
 test "a stranger can't take over a session during its warning" with scenarios {
   on_machine(() => {
-    var panel = Panel()
-    _ = panel.send("up tag_printer\nchoose BA")
-    expect panel.watch(45s) == ["warning,session:1,seconds_left:15"]
-    expect panel.send("touch\nscan STRANGER\nchoose LH") == ["refused,airline:LH,reason:busy"]
+    var panel = Panel { host: start_host() }
+    _ = panel.send("up tag_printer\nchoose BA", then: 1s)
+    expect panel.watch(45s) == ["warning 1 15"]
+    expect panel.send("touch\nscan STRANGER\nchoose LH", then: 1s) == ["refused LH busy"]
     expect panel.watch(12.5s) == []
-    expect panel.watch(1.5s) == ["ended,session:1,reason:abandoned"]
+    expect panel.watch(1.5s) == ["ended 1 abandoned"]
   })
 }
 
 test "a program that won't wipe is dead before the next session" with scenarios {
   on_machine(() => {
-    var panel = Panel()
-    _ = panel.send("choose BA")
-    expect panel.send("scan hoard\ncancel\nchoose LH")
-      == ["ended,session:1,reason:canceled", "waiting,airline:LH"]
+    var panel = Panel { host: start_host() }
+    _ = panel.send("choose BA", then: 1s)
+    expect panel.send("scan hoard\ncancel\nchoose LH", then: 1s)
+      == ["ended 1 canceled", "waiting LH"]
     expect panel.watch(3s) == []
-    expect panel.watch(2s) == ["began,session:2,airline:LH"]
+    expect panel.watch(2s) == ["began 2 LH"]
     expect panel.has_logged("BA: stopped\nLH: session 2 began")
   })
 }
@@ -108,18 +72,17 @@ test "a program that won't wipe is dead before the next session" with scenarios 
 test "a program that crashes or freezes loses its session, and comes back" with scenarios {
   fault = each("crash", "freeze")
   on_machine(() => {
-    var panel = Panel()
-    _ = panel.send("choose BA")
-    expect panel.send("scan {fault}") + panel.watch(20s)
-      == ["ended,session:1,reason:program_failed"]
-    expect panel.send("choose BA") == ["waiting,airline:BA", "began,session:2,airline:BA"]
+    var panel = Panel { host: start_host() }
+    _ = panel.send("choose BA", then: 1s)
+    expect panel.send("scan {fault}", then: 1s) + panel.watch(20s) == ["ended 1 program_failed"]
+    expect panel.send("choose BA", then: 1s) == ["waiting BA", "began 2 BA"]
   })
 }
 
 test "the host ends when the panel goes away, or at a signal" with scenarios {
   on_machine(() => {
-    var panels = [Panel(), Panel(), Panel()]
-    for edit panel in panels { _ = panel.send("choose BA") }
+    var panels = List.filled_by(3, _ => Panel { host: start_host() })
+    for edit panel in panels { _ = panel.send("choose BA", then: 1s) }
     panels[0].host.close_input()
     panels[1].host.close_output()
     panels[1].host.type_text("cancel\n")
@@ -163,7 +126,7 @@ test "so does a `single_use` that isn't true or false" with scenarios {
 test "the loaded programs follow the board and the clock" with scenarios {
   on_machine(() => {
     post_board([("BA", 1h), ("LH", 2h)])
-    panel = Panel()
+    panel = Panel { host: start_host() }
     expect panel.ready_airlines() == "BA LH"
     post_board([("QF", 31m), ("LH", 2h)])
     wait(6s)
@@ -176,7 +139,7 @@ test "the loaded programs follow the board and the clock" with scenarios {
 test "a damaged board leaves the last good one in use" with scenarios {
   on_machine(() => {
     post_board([("BA", 1h), ("LH", 3h + 1m)])
-    panel = Panel()
+    panel = Panel { host: start_host() }
     write_file("board.json", `[{"airline": "QF", "depa`)
     wait(70s)
     expect panel.ready_airlines() == "BA LH" and panel.host.stderr().count("board: ") == 1
@@ -191,7 +154,7 @@ test "bad rows are skipped, unless the board has no others" with scenarios {
     flight = `{"airline":"QF","canceled":null,"departs":"` + "{Clock.now() + 2h}" + `"}`
     bad_rows = `{"airline":"ZZ","departs":"TBA"},{"airline":"BA"},7`
     write_file("board.json", "[{flight},{bad_rows}]")
-    panel = Panel()
+    panel = Panel { host: start_host() }
     wait(20s)
     expect panel.ready_airlines() == "QF" and panel.has_logged("board: skipped 3 rows")
     expect panel.host.stderr().count("board: ") == 1
@@ -210,10 +173,10 @@ test "bad rows are skipped, unless the board has no others" with scenarios {
 test "a board whose disk has hung doesn't hold up a passenger" with scenarios {
   on_machine(() => {
     post_board([("BA", 1h)])
-    var panel = Panel()
+    var panel = Panel { host: start_host() }
     scenarios.set_disk_fault(:stalled("board.json"))
     wait(6s)
-    expect panel.send("choose BA") == ["waiting,airline:BA", "began,session:1,airline:BA"]
+    expect panel.send("choose BA", then: 1s) == ["waiting BA", "began 1 BA"]
     scenarios.set_disk_fault(:ok)
   })
 }
@@ -222,14 +185,14 @@ test "a session carries on while the board, a device and a second choice all com
     with scenarios {
   on_machine(() => {
     post_board([("BA", 1h), ("LH", 1h)])
-    var panel = Panel()
-    _ = panel.send("choose BA")
+    var panel = Panel { host: start_host() }
+    _ = panel.send("choose BA", then: 1s)
     post_board([("QF", 1h)])
     wait(3s)  // The panel's lines now arrive with the next poll, and with both programs' pings.
-    expect panel.send("up tag_printer\nchoose QF\nscan DOE") + panel.watch(30s)
-      == ["refused,airline:QF,reason:busy", "print,session:1,printer:tag_printer,document:DOE"]
+    expect panel.send("up tag_printer\nchoose QF\nscan DOE", then: 1s) + panel.watch(30s)
+      == ["refused QF busy", "print 1 tag_printer DOE"]
     expect panel.ready_airlines() == "BA LH"
-    _ = panel.send("scan finish")
+    _ = panel.send("scan finish", then: 1s)
     wait(61s)
     expect panel.ready_airlines() == "QF"
   })
@@ -245,7 +208,7 @@ test "after a bad update, routine restarts take down one airline at a time" with
   on_machine(Config { ..sample_config(), memory_mb: 900, seconds }, updated_program, () => {
     post_board([("BA", 1h), ("LH", 1h), ("QF", 1h)])
     write_file("update", "good")
-    panel = Panel()
+    panel = Panel { host: start_host() }
     wait(29s)
     write_file("update", "bad")
     wait(33s)
@@ -363,10 +326,10 @@ test "so is one behind a thousand others" with scenarios {
 test "bag tags leave the menu, whatever comes before `down tag_printer`" with scenarios {
   (line, count) = each(("", 1), ("touch", 1000), ("", 130_000), ("nonsense", 1), ("a\rb", 1))
   on_machine(() => {
-    var panel = Panel()
+    var panel = Panel { host: start_host() }
     between = "{line}\n".repeat(count)
-    expect panel.send("up tag_printer\n{between}down tag_printer\nchoose AF\nchoose AF")
-      == List.filled(2, "refused,airline:AF,reason:unavailable")
+    expect panel.send("up tag_printer\n{between}down tag_printer\nchoose AF\nchoose AF", then: 1s)
+      == List.filled(2, "refused AF unavailable")
     expect not panel.menu().contains("bag_tags")
   })
 }

@@ -1,8 +1,8 @@
 // These tests run the whole host on a machine where it has no right to kill an orphan.
 import server/scenarios { HostProcess, wait }
-import ./config { Slot, Timing }
-import ./host { events }
-import ./rig/cast { Actors, Cast, running }
+import ./config { Timing }
+import ./rig/cast { Actors, Cast, crash, running }
+import ./rig/fake_panel { notices }
 import ./rig/machine { with_cast }
 import ./rig/samples { af, ba, lh, qf }
 import ./rig/troubles { Pids, Strays, main_with_strays_and_stalls }
@@ -18,24 +18,20 @@ fn in_session(scene: fn(HostProcess)) {
   })
 }
 
-fn crash(slot: Slot) {
-  (running(slot) else panic("it's loaded")).process.signal(:kill)
-}
-
 test "choices wait behind a process that the host may not kill, until it ends" with scenarios {
   in_session(host => {
     Cast.afflict(ba, :hoards)
     Strays.add(7001)
     host.type_text("cancel\nchoose LH\n")
     wait(59.9s)
-    expect events(host)[2..] == ["ended canceled", "waiting"]
+    expect notices(host)[2..] == ["ended 1 canceled", "waiting LH"]
     wait(0.5s)
-    expect events(host)[4..] == ["refused timed_out"]
+    expect notices(host)[4..] == ["refused LH timed_out"]
 
     Strays.end(7001)
     host.type_text("choose LH\n")
     wait(1s)
-    expect host.stdout().contains(`"began","session":2,"airline":"LH"`)
+    expect notices(host).has("began 2 LH")
     expect host.stderr().count("waiting for") == 1 and host.stderr().contains("7001")
   })
 }
@@ -68,12 +64,12 @@ test "however a program ends, no session follows its own until all that it left 
       wait(1s * seconds)
     }
 
-    expect events(host).count(event => event == "began") == 1
+    expect notices(host).count(notice => notice.starts_with("began")) == 1
     Strays.end(7000 + lives.size)
     wait(0.5s)
     host.type_text("choose LH\n")
     wait(0.5s)
-    expect events(host).count(event => event == "began") == 2
+    expect notices(host).count(notice => notice.starts_with("began")) == 2
     expect host.stderr().count("waiting for") == 1
   })
 }
@@ -95,10 +91,10 @@ test "the host waits while the system won't list its orphans" with scenarios {
     crash(ba)
     host.type_text("cancel\nchoose LH\n")
     wait(30s)
-    expect events(host).last() == "waiting" and host.stderr().count("waiting for") == 1
+    expect notices(host).last() == "waiting LH" and host.stderr().count("waiting for") == 1
     Strays.set_hidden(false)
     wait(0.5s)
-    expect events(host).last() == "began"
+    expect notices(host).last() == "began 2 LH"
   })
 }
 
@@ -129,7 +125,7 @@ test "one that's known to be another's doesn't hold up a program, or its session
     expect running(lh) is none and (running(ba) is none) == has_its_own
     host.type_text("choose BA\n")
     wait(1s)
-    expect events(host).last() == if has_its_own { "waiting" } else { "began" }
+    expect notices(host).last() == if has_its_own { "waiting BA" } else { "began 2 BA" }
   })
 }
 
@@ -147,7 +143,7 @@ test "room is made for a choice that fits beside a stray" with scenarios {
   beside_stray(host => {
     host.type_text("up tag_printer\nchoose AF\n")
     wait(0.5s)
-    expect events(host) == ["waiting", "began"]
+    expect notices(host) == ["waiting AF", "began 1 AF"]
     expect running(ba) is none and running(af)?.session == 1
   })
 }
@@ -156,16 +152,16 @@ test "nothing is evicted for one that doesn't, until the stray ends" with scenar
   beside_stray(host => {
     host.type_text("choose QF\n")
     wait(10s)
-    expect events(host) == ["waiting"] and running(ba) is not none
+    expect notices(host) == ["waiting QF"] and running(ba) is not none
     if each(false, true) {
       Strays.end(7001)
       wait(0.5s)
       expect running(ba) is none and running(qf)?.session == 1
     } else {
       wait(49.9s)
-      expect events(host) == ["waiting"]
+      expect notices(host) == ["waiting QF"]
       wait(0.5s)
-      expect events(host) == ["waiting", "refused timed_out"]
+      expect notices(host) == ["waiting QF", "refused QF timed_out"]
       expect running(ba) is not none and Cast.everyone().size == 2
     }
   })

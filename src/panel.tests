@@ -13,6 +13,34 @@ test "other lines aren't events" {
 }
 
 test "a notice is one line of JSON" {
-  expect Notice.warning(Warning { session: 3, seconds_left: 15s }).line()
-    == `{"event":"warning","session":3,"seconds_left":15}` + "\n"
+  printer = Device.tag_printer
+  (notice, line) = each(
+    (Notice.waiting(Waiting { airline: "BA" }), `{"event":"waiting","airline":"BA"}`),
+    (
+      Notice.refused(Refused { airline: "BA", reason: :busy }),
+      `{"event":"refused","airline":"BA","reason":"busy"}`,
+    ),
+    (
+      Notice.began(Began { session: 3, airline: "BA" }),
+      `{"event":"began","session":3,"airline":"BA"}`,
+    ),
+    (
+      Notice.warning(Warning { session: 3, seconds_left: 15s }),
+      `{"event":"warning","session":3,"seconds_left":15}`,
+    ),
+    (Notice.resumed(Resumed { session: 3 }), `{"event":"resumed","session":3}`),
+    (
+      Notice.print(Print { session: 3, printer, document: "LHR", job: none }),
+      `{"event":"print","session":3,"printer":"tag_printer","document":"LHR"}`,
+    ),
+    (
+      Notice.ended(Ended { session: 3, reason: :finished }),
+      `{"event":"ended","session":3,"reason":"finished"}`,
+    ),
+    (
+      Notice.retract(Sheet { job: 2, printer }),
+      `{"event":"retract","job":2,"printer":"tag_printer"}`,
+    ),
+  )
+  expect notice.line() == line + "\n"
 }

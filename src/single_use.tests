@@ -3,11 +3,11 @@ import json
 import sim
 import tasks
 import server/scenarios { HostProcess, wait }
-import ./host { events }
 import ./kiosk { Event }
 import ./menu
 import ./rig/bench { Bench }
 import ./rig/cast { Actors, Cast, cue, living, perform, running }
+import ./rig/fake_panel { is_menu, notices }
 import ./rig/machine { on_machine, post_board, start_host }
 import ./rig/samples { af, ba, both_printers, lh, qf, sample_config }
 import ./session { EndReason, Session }
@@ -182,7 +182,7 @@ fn statuses(host: HostProcess) -> List<Text> {
   output = host.stdout()
   (_, some(since)) = output.cut_text("began") else panic("no session has begun")
   since.lines()
-    .filter(line => line.contains(`"menu"`))
+    .filter(is_menu)
     .map(line => copy json.parse(line).at("airlines").items().list()[ba].at("status").text())
 }
 
@@ -203,7 +203,7 @@ test "five passengers get a process each, and never see the airline unavailable"
       wait(0.1s)
       host.signal(:cont)
       wait(0.8s)
-      expect events(host).last_items(3) == ["waiting", "began", "ended finished"]
+      expect notices(host).last_items(3) == ["waiting BA", "began {id} BA", "ended {id} finished"]
       expect statuses(host)[2 * (id - 1)..] == ["on_request"]
       wait(0.3s)
       expect statuses(host)[2 * (id - 1)..] == ["on_request", "ready"]
@@ -219,13 +219,13 @@ test "an exit without `done` earns a rest, and the next session doesn't" with sc
     choose(host, "BA")
     cue(ba, "exit")
     wait(0.9s)
-    expect events(host).last() == "ended program_failed" and statuses(host) == ["unavailable"]
+    expect notices(host).last() == "ended 1 program_failed" and statuses(host) == ["unavailable"]
     wait(1.5s)
     choose(host, "BA")
     cue(ba, "done 2")
     wait(1.1s)
     expect statuses(host) == ["unavailable", "on_request", "ready", "on_request", "ready"]
-    expect events(host).last() == "ended finished" and unwiped_sessions() == [1, 2, 0]
+    expect notices(host).last() == "ended 2 finished" and unwiped_sessions() == [1, 2, 0]
   })
 }
 

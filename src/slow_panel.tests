@@ -3,9 +3,9 @@ import json
 import tasks
 import server/scenarios { HostProcess, wait }
 import ./config { Timing }
-import ./host { events }
 import ./main as command
-import ./rig/cast { Actors, Cast, cue, living, running }
+import ./rig/cast { Actors, Cast, cue, heard, living, running }
+import ./rig/fake_panel { notices }
 import ./rig/machine { with_cast }
 import ./rig/samples { ba }
 import ./services { Printer }
@@ -71,8 +71,6 @@ fn with_stalled_panel(seconds: Timing, watched_printers: [Printer] = [], scene: 
   })
 }
 
-fn heard() -> List<Text> { (running(ba) else panic("BA is running")).heard }
-
 fn printed(host: HostProcess) -> List<Text> {
   output = host.stdout()
   output.lines().filter_map(line => json.parse(line).at("document").opt_text())
@@ -99,7 +97,7 @@ test "however the panel reads, the host carries on, and its lines arrive in orde
       host.type_text("scan {number}\n")
       wait(0.5s)
       orders += ["accepted 1 tag_printer", "scan 1 {number}"]
-      expect heard() == orders
+      expect heard(ba) == orders
 
       Pipe.make_room(page * round.pages_read)
       wait(1s * round.then)
@@ -143,15 +141,16 @@ test "an earlier warning doesn't start the time of one that's still waiting" wit
   with_stalled_panel(hasty, host => {
     wait(2s)
     host.type_text("scan STRANGER\ncontinue\n")
-    cue(ba, "print 1 tag_printer {"x".repeat(5 * page)}")
+    tag = "print 1 tag_printer {"x".repeat(5 * page)}"
+    cue(ba, tag)
     wait(3s)
     Pipe.make_room(page)
     wait(30s)
     read_on()
     wait(2.9s)
-    expect events(host)[2..] == ["warning", "resumed", "print", "warning"]
+    expect notices(host)[2..] == ["warning 1 3", "resumed 1", tag, "warning 1 3"]
     wait(0.5s)
-    expect events(host).last() == "ended abandoned" and heard() == ["accepted 1 tag_printer"]
+    expect notices(host).last() == "ended 1 abandoned" and heard(ba) == ["accepted 1 tag_printer"]
   })
 }
 
@@ -169,9 +168,9 @@ test "a passenger has the full time to collect once the panel has taken `ended`"
 
     read_on()
     wait(2.9s)
-    expect events(host).last() == "ended finished"
+    expect notices(host).last() == "ended 1 finished"
     wait(0.5s)
-    expect events(host).last() == "retract"
+    expect notices(host).last() == "retract job 1 tag_printer"
   })
 }
 
@@ -200,13 +199,14 @@ test "each retract has its full time once the panel has taken it" with scenarios
 test "the last retracts wait their turn for a slow panel" with scenarios {
   is_signaled = each(false, true)
   with_stalled_panel(Timing {}, [:tag_printer], host => {
-    cue(ba, "print 1 tag_printer {"x".repeat(5 * page)}")
+    tag = "print 1 tag_printer {"x".repeat(5 * page)}"
+    cue(ba, tag)
     wait(1s)
     if is_signaled { host.signal(:term) } else { host.close_input() }
     wait(if is_signaled { 1.5s } else { 30s })
     read_on()
     expect host.wait_for_exit(1s) == if is_signaled { 143 } else { 0 }
-    expect events(host)[2..] == ["print", "retract"]
+    expect notices(host)[2..] == ["{tag} job 1", "retract job 1 tag_printer"]
   })
 }
 
@@ -245,7 +245,7 @@ test "the time that the host is held up doesn't count against the panel" with sc
     host.signal(:cont)
     wait(1s)
     read_on()
-    expect host.wait_for_exit(5s) is none and events(host).last() == "ended canceled"
+    expect host.wait_for_exit(5s) is none and notices(host).last() == "ended 1 canceled"
   })
 }
 

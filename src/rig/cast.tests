@@ -112,6 +112,12 @@ pub fn living() -> List<Actor> { Cast.everyone().filter(actor => actor.is_alive(
 
 pub fn running(slot: Slot) -> Actor? { living().first_where(actor => actor.slot == slot) }
 
+pub fn heard(slot: Slot) -> List<Text> { (running(slot) else panic("it isn't running")).heard }
+
+pub fn crash(slot: Slot) {
+  (running(slot) else panic("it isn't running")).process.signal(:kill)
+}
+
 // Has an airline's program say this, if it has a process and isn't frozen. At "exit", it exits.
 pub fn cue(slot: Slot, line: Str) {
   actor = running(slot) else return
