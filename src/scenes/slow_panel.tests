@@ -2,13 +2,13 @@
 import json
 import tasks
 import server/scenarios { HostProcess, wait }
-import ./config { Timing }
-import ./main as command
-import ./rig/cast { Actors, Cast, cue, heard, living, running }
-import ./rig/fake_panel { notices }
-import ./rig/machine { with_cast }
-import ./rig/samples { ba }
-import ./services { Printer }
+import ../config { Timing }
+import ../main as command
+import ../rig/cast { Actors, Cast, cue, heard, living, running }
+import ../rig/fake_panel { notices }
+import ../rig/machine { with_cast }
+import ../rig/samples { ba }
+import ../services { Printer }
 
 // A pipe takes a page at a time.
 const page = 4096

@@ -1,11 +1,11 @@
 // These tests run the whole host on a machine where it has no right to kill an orphan.
 import server/scenarios { HostProcess, wait }
-import ./config { Timing }
-import ./rig/cast { Actors, Cast, crash, running }
-import ./rig/fake_panel { notices }
-import ./rig/machine { with_cast }
-import ./rig/samples { af, ba, lh, qf }
-import ./rig/troubles { Pids, Strays, main_with_strays_and_stalls }
+import ../config { Timing }
+import ../rig/cast { Actors, Cast, crash, running }
+import ../rig/fake_panel { notices }
+import ../rig/machine { with_cast }
+import ../rig/samples { af, ba, lh, qf }
+import ../rig/troubles { Pids, Strays, main_with_strays_and_stalls }
 
 with Cast = Actors {}, Strays = Pids {}
 

@@ -2,14 +2,13 @@
 // panel is told and what becomes of the programs' processes. The Cast checks rules 2 and 6 itself.
 import json
 import server/scenarios { HostProcess, move_clock, wait }
-import ./config { Slot }
-import ./main as command
-import ./paper { Word }
-import ./rig/cast { Actors, Cast, Fault, cue, living, running }
-import ./rig/machine { post_board, timing, with_cast }
-import ./rig/samples { ba, both_printers, lh, sample_config }
-import ./rig/troubles { Pids, Strays, main_with_strays_and_stalls }
-import ./services { Device, Printer, Service }
+import ../config { Slot }
+import ../paper { Word }
+import ../rig/cast { Actors, Cast, Fault, cue, living, running }
+import ../rig/machine { plain_main, post_board, timing, with_cast }
+import ../rig/samples { ba, both_printers, lh, sample_config }
+import ../rig/troubles { Pids, Strays, main_with_strays_and_stalls }
+import ../services { Device, Printer, Service }
 
 with Cast = Actors {}, Strays = Pids {}
 
@@ -443,17 +442,17 @@ fn check_run(
 
 test "whatever happens, the whole host keeps the rules and recovers" (moves: Moves, next: Airline)
     with scenarios {
-  check_run(command.main, [], [], moves, next)
+  check_run(plain_main, [], [], moves, next)
 }
 
 test "so it does with single-use airlines" (moves: Moves, other: Airline, next: Airline)
     with scenarios {
-  check_run(command.main, both_printers, [ba, other], moves, next)
+  check_run(plain_main, both_printers, [ba, other], moves, next)
 }
 
 test "so it does with paper in the slot" (moves: Moves, next: Airline) with scenarios {
   check_run(
-    command.main,
+    plain_main,
     both_printers,
     [],
     List.filled(2, Move.print(:last_served, :tag_printer)) + moves,
