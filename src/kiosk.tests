@@ -26,7 +26,7 @@ test "an earlier session's wipe doesn't count for a later one with the same airl
   }
 }
 
-test "without a confirmation, the next session waits until the process is dead" {
+test "if a wipe isn't confirmed, the next session waits until the process is dead" {
   var bench = Bench([ba, lh])
   first = bench.begin(ba)
   expect bench.reply_to(:canceled) == :end(first, :canceled, [])

@@ -61,7 +61,7 @@ test "a choice waits 5 seconds for a stop, and then takes even the last passenge
   expect bench.after(:reported(af, :ready)) is [:begin(_)]
 }
 
-test "it doesn't take the room of a session that isn't wiped" {
+test "a choice beside an outstayer doesn't take the room of a session that isn't wiped" {
   var bench = Bench([ba, lh])
   _ = bench.begin(ba)
   beside_stopping(edit bench)

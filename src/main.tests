@@ -17,7 +17,8 @@ test "a bad config stops the host from starting" with scenarios {
   })
 }
 
-test "so does a bad list of watched printers, or no time for paper" with scenarios {
+test "a bad list of watched printers, or no time for paper, stops the host from starting"
+    with scenarios {
   (setting, named) = each(
     (`"watched_printers": ["scanner"]`, "kiosk.json"),
     (`"watched_printers": ["tag_printer", "tag_printer"]`, "kiosk.json"),
@@ -31,7 +32,7 @@ test "so does a bad list of watched printers, or no time for paper" with scenari
   })
 }
 
-test "so does a `single_use` that isn't true or false" with scenarios {
+test "a `single_use` that isn't true or false stops the host from starting" with scenarios {
   value = each(`"yes"`, `"true"`, "1", "0", "null", "[]")
   on_machine(() => {
     airline = `{"code":"BA","name":"British","memory_mb":1,"services":[],"single_use":` + value

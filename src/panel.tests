@@ -7,7 +7,7 @@ expect parsed("down tag_printer") == :device_down(:tag_printer)
 expect parsed("scan M1DOE/JO   EABC123 ") == :scanned("M1DOE/JO   EABC123 ")
 expect parsed("retracted 12") == :sensed(12, :retracted)
 
-test "other lines aren't events" {
+test "a panel's line that's malformed, or names something unknown, isn't an event" {
   expect parsed(each("", "choose", "choose ZZ", "up toaster", "touch twice", "scan")) is none
   expect parsed(each("taken", "taken it", "taken 1 2", "lost 1", "taken {"9".repeat(20)}")) is none
 }

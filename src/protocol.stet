@@ -50,7 +50,7 @@ expect Order.services(7, []).line() == "services 7\n"
 expect parse_report("wiped 7") == :wiped(7)
 expect parse_report("print 7 tag_printer  LHR  0125 ") == :print(7, :tag_printer, " LHR  0125 ")
 
-test "other lines aren't reports" {
+test "a program's line that's malformed, or prints on the scanner, isn't a report" {
   line = each("", "wiped", "wiped x", "wiped 7 not", "print 7 scanner x", "print 7 tag_printer")
   expect parse_report(line) is none
 }

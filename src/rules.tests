@@ -279,7 +279,11 @@ test "whatever happens, the rules hold and the kiosk recovers" (moves: List<Move
   world.check_recovery(next)
 }
 
-test "so they do with single-use airlines" (moves: List<Move>, other: Airline, next: Airline) {
+test "with single-use airlines, the rules hold and the kiosk recovers" (
+  moves: List<Move>,
+  other: Airline,
+  next: Airline,
+) {
   single_use: List<Slot> = [0, other]
   var world = World { kiosk: Kiosk(sample_config(single_use)), single_use }
   for move in [Move.choose(0), Move.cooperate] { world.play(move) }
@@ -295,7 +299,7 @@ type Seconds = Int where 1 <= it <= 20
 // The moves that paper depends on are cases of their own, so that they're drawn often.
 type PaperMove = visit(List<Printer>) | finish | sense(Age, Word) | pause(Seconds) | other(Move)
 
-test "so they do with watched printers" (
+test "with watched printers, the rules hold and the kiosk recovers" (
   moves: List<PaperMove>,
   unwatched: Printer?,
   is_single_use: Bool,

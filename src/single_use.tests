@@ -18,7 +18,7 @@ fn Bench.failures(self) -> Int { @kiosk.programs[ba].failures_in_a_row }
 
 const done = Event.reported(ba, :done(1))
 
-test "a used program is replaced at once, and its airline is on request meanwhile" {
+test "a used-up program is replaced at once, and its airline is on request meanwhile" {
   var bench = in_session()
   on_request = menu.Entry { ..bench.listing(), status: :on_request }
   _ = bench.reply_to(each(done, Event.canceled))
@@ -29,7 +29,7 @@ test "a used program is replaced at once, and its airline is on request meanwhil
   expect bench.failures() == 0
 }
 
-test "the next session waits until it's dead, even if it says that it has wiped" {
+test "the next session waits until a used-up program is dead, even if it says that it has wiped" {
   var bench = in_session()
   next = each(ba, lh)
   for event in [done, Event.reported(ba, :wiped(1))] { _ = bench.reply_to(event) }
@@ -41,13 +41,13 @@ test "the next session waits until it's dead, even if it says that it has wiped"
   expect bench.kiosk.session == Session { id: 2, slot: next }
 }
 
-test "an exit that comes before the stop isn't a failure" {
+test "a used-up program that exits before it's stopped hasn't failed" {
   var bench = in_session()
   _ = bench.reply_to(each(done, Event.canceled))
   expect bench.after(:exited(ba)) == [:start(ba)] and bench.failures() == 0
 }
 
-test "nor is a ping whose time runs out just as the passenger leaves" {
+test "a single-use program that misses a ping just as its passenger leaves hasn't failed" {
   var bench = in_session()
   bench.frozen.add(ba)
   expect bench.wait(14s) == []
@@ -56,13 +56,13 @@ test "nor is a ping whose time runs out just as the passenger leaves" {
   expect bench.after(:exited(ba)) == [:start(ba)] and bench.failures() == 0
 }
 
-test "nor is walking away" {
+test "a single-use program whose passenger walks away hasn't failed" {
   var bench = in_session()
   expect bench.wait(1m) is [:warn(_), :end(_, :abandoned, []), :stop(_, :used_up)]
   expect bench.after(:exited(ba)) == [:start(ba)] and bench.failures() == 0
 }
 
-test "a crash or a freeze during a session is one failure" {
+test "a single-use program's crash or freeze during a session is one failure" {
   var bench = in_session()
   if each(false, true) {
     bench.frozen.add(ba)
@@ -73,7 +73,7 @@ test "a crash or a freeze during a session is one failure" {
   expect bench.wait(1s) == [:end_rest(ba), :start(ba)] and bench.failures() == 1
 }
 
-test "so is one outside a session, and only a finished session clears the count" {
+test "a single-use program's failure outside a session counts until a session is finished" {
   var bench = Bench([ba], single_use: [ba])
   bench.frozen.add(ba)
   expect bench.wait(15s) == [:stop(ba, :frozen)]
@@ -93,7 +93,7 @@ test "so is one outside a session, and only a finished session clears the count"
   expect bench.after(:exited(ba)) == [] and bench.failures() == kept + 1
 }
 
-test "another airline's count outlasts a finished session" {
+test "a finished session doesn't clear the failures of an airline that isn't single use" {
   var bench = Bench([ba])
   _ = bench.after(:exited(ba)) + bench.wait(1s) + bench.after(:reported(ba, :ready))
   _ = bench.begin(ba)
@@ -114,7 +114,7 @@ test "crashes with finished sessions between them each earn the shortest rest" {
   }
 }
 
-test "the fresh program is loaded as the last passenger's, unless another needs the room" {
+test "a fresh single-use program is loaded as the last passenger's, unless another needs the room" {
   var bench = in_session()
   expect bench.after(:ranked([af, lh])) == [:stop(lh, :evicted)]
   expect bench.after(:exited(lh)) == [:start(af)] and bench.after(done) == [:stop(ba, :used_up)]
@@ -135,7 +135,7 @@ test "a choice that's canceled or times out doesn't use a program up" {
   expect bench.after(:exited(lh)) == [] and bench.begin(ba).id == 2
 }
 
-test "a passenger has their full time to collect, while the program is replaced" {
+test "a passenger has their full time to collect, while a used-up program is replaced" {
   var bench = Bench([ba], both_printers, single_use: [ba])
   _ = bench.after(:device_up(:tag_printer))
   _ = bench.begin(ba)

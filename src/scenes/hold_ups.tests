@@ -24,7 +24,8 @@ test "an answer to the warning counts, even if the host was held up before readi
   })
 }
 
-test "so does an answer behind a scan that's too long to be read at once" with scenarios {
+test "after a hold-up, `continue` counts even behind a scan that's too long to be read at once"
+    with scenarios {
   with_cast(host => {
     host.type_text("choose BA\n")
     wait(10s)

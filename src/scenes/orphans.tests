@@ -74,7 +74,7 @@ test "however a program ends, no session follows its own until all that it left 
   })
 }
 
-test "the host can still shut down while it waits" with scenarios {
+test "the host can shut down while it waits for a stray" with scenarios {
   by_signal = each(false, true)
   in_session(host => {
     Strays.add(7001)
@@ -113,7 +113,8 @@ test "a stray that may be from either of two programs is waited for by both" wit
   })
 }
 
-test "one that's known to be another's doesn't hold up a program, or its session" with scenarios {
+test "a stray that's known to be another's doesn't hold up a program, or its session"
+    with scenarios {
   has_its_own = each(false, true)
   in_session(host => {
     Strays.add(7001)
@@ -148,7 +149,8 @@ test "room is made for a choice that fits beside a stray" with scenarios {
   })
 }
 
-test "nothing is evicted for one that doesn't, until the stray ends" with scenarios {
+test "nothing is evicted for a choice that doesn't fit beside a stray, until that ends"
+    with scenarios {
   beside_stray(host => {
     host.type_text("choose QF\n")
     wait(10s)

@@ -101,7 +101,7 @@ test "a passenger who finishes has time to collect, from the last sheet that mov
   })
 }
 
-test "only a `printed` or a `taken` that counts starts that time again" with scenarios {
+test "only a `printed` or a `taken` that counts starts the time to collect again" with scenarios {
   line = each(
     "printed 1",
     "printed 2",
@@ -124,7 +124,8 @@ test "only a `printed` or a `taken` that counts starts that time again" with sce
   })
 }
 
-test "a program that dies once it has finished doesn't cut that time short" with scenarios {
+test "a program that dies once it has finished doesn't cut short the time to collect"
+    with scenarios {
   in_session(Timing {}, panel => {
     _ = panel.hear_ba_say("{tag}\ndone 1")
     crash(ba)

@@ -445,12 +445,18 @@ test "whatever happens, the whole host keeps the rules and recovers" (moves: Mov
   check_run(plain_main, [], [], moves, next)
 }
 
-test "so it does with single-use airlines" (moves: Moves, other: Airline, next: Airline)
-    with scenarios {
+test "with single-use airlines, the whole host keeps the rules and recovers" (
+  moves: Moves,
+  other: Airline,
+  next: Airline,
+) with scenarios {
   check_run(plain_main, both_printers, [ba, other], moves, next)
 }
 
-test "so it does with paper in the slot" (moves: Moves, next: Airline) with scenarios {
+test "with paper in the slot, the whole host keeps the rules and recovers" (
+  moves: Moves,
+  next: Airline,
+) with scenarios {
   check_run(
     plain_main,
     both_printers,
@@ -461,8 +467,11 @@ test "so it does with paper in the slot" (moves: Moves, next: Airline) with scen
 }
 
 // The first moves have LH started again, so that at least one start hangs.
-test "so it does while the launcher hangs" (moves: Moves, single_use: Airline, next: Airline)
-    with scenarios {
+test "while the launcher hangs, the whole host keeps the rules, and it then recovers" (
+  moves: Moves,
+  single_use: Airline,
+  next: Airline,
+) with scenarios {
   all_moves = [Move.crash(:other(lh)), Move.wait(2)] + moves
   check_run(main_with_strays_and_stalls, [], [single_use], all_moves, next, launcher_hangs: true)
 }

@@ -46,7 +46,8 @@ fn unwiped_sessions() -> List<Int> {
   Cast.everyone().filter(actor => actor.slot == ba).map(actor => actor.session else 0)
 }
 
-test "five passengers get a process each, and never see the airline unavailable" with scenarios {
+test "five passengers get a single-use process each, and never see the airline unavailable"
+    with scenarios {
   exits_by_itself = each(false, true)
   is_held_up = each(false, true)  // If so, the host hears of the exit before it can ask for one.
   with_slow_programs(host => {
@@ -69,7 +70,8 @@ test "five passengers get a process each, and never see the airline unavailable"
   })
 }
 
-test "an exit without `done` earns a rest, and the next session doesn't" with scenarios {
+test "a single-use program's exit without `done` earns a rest, and the next session doesn't"
+    with scenarios {
   with_slow_programs(host => {
     choose(host, "BA")
     cue(ba, "exit")
@@ -84,7 +86,8 @@ test "an exit without `done` earns a rest, and the next session doesn't" with sc
   })
 }
 
-test "another airline's session is wiped, and both programs keep running" with scenarios {
+test "beside a single-use airline, another's session is wiped, and both programs keep running"
+    with scenarios {
   with_slow_programs(host => {
     choose(host, "LH")
     host.type_text("cancel\n")

@@ -63,7 +63,7 @@ test "a single-use airline is listed and chosen like any other" with scenarios {
     == menu_with(["check_in"]) + waiting + canceled + menu_with(["check_in", "bag_tags"])
 }
 
-test "so are those that aren't single use" with scenarios {
+test "every airline is listed, and the last can be chosen" with scenarios {
   airlines = [british, Airline { ..british, code: "LH", name: "Lufthansa" }]
   entry = `{"code":"LH","name":"Lufthansa","status":"on_request","services":["check_in"]}`
   expect output_with(Config { memory_mb: 200, airlines }, "choose LH\ncancel\n")
@@ -97,7 +97,7 @@ test "a line behind an empty one is acted on" with scenarios {
     == menu_with(["check_in"]) + menu_with(["check_in", "bag_tags"])
 }
 
-test "so is one behind a thousand others" with scenarios {
+test "a line behind a thousand others is acted on" with scenarios {
   expect output_for("choose BA\n{"touch\n".repeat(1000)}cancel\n")
     == menu_with(["check_in"]) + waiting + canceled
 }
