@@ -1,12 +1,10 @@
 // The host's exact output for a whole input, on a kiosk whose programs are never ready.
 import json
-import server/scenarios { run_command, write_file }
+import server/scenarios { CommandResult, run_command, write_file }
 import ../config { Airline, Config }
-import ../rig/fake_panel { notices }
 import ../rig/machine { arguments, on_machine }
 import ../rig/samples { both_printers }
 import ../rig/simple_programs { silent_program }
-import ../services { Printer }
 
 const british = Airline {
   code: "BA",
@@ -15,89 +13,102 @@ const british = Airline {
   services: [:check_in, :bag_tags],
 }
 
-// Returns all that the host prints for this input, on a kiosk whose only program is never ready.
-fn output_for(input: Str, watched_printers: [Printer] = []) -> Text {
-  output_with(Config { memory_mb: 100, airlines: [british], watched_printers }, input)
-}
+const lufthansa = Airline { ..british, code: "LH", name: "Lufthansa" }
 
-fn output_with(setup: Config, input: Str) -> Text {
-  var output = ""
+const one_airline = Config { memory_mb: 100, airlines: [british] }
+const two_airlines = Config { memory_mb: 200, airlines: [british, lufthansa] }
+
+fn run_host(input: Str, setup: Config = one_airline, board: Str = "[]") -> CommandResult {
+  var ended = CommandResult {}
   on_machine(setup, silent_program, () => {
-    write_file("board.json", "[]")
+    write_file("board.json", board)
     ended = run_command(arguments, input)
-    expect ended.exit_code == 0
-    output = ended.stdout
   })
 
-  output
+  expect ended.exit_code == 0
+  ended
 }
 
-fn menu_with(services: [Text]) -> Text {
-  `{"event":"menu","airlines":[{"code":"BA","name":"British Airways","status":"on_request",`
-    + `"services":`
+// These spell out the expected lines, and share nothing with the host's own wording.
+fn entry(airline: Airline, services: [Text], status: Str = "on_request") -> Text {
+  `{"code":"`
+    + airline.code
+    + `","name":"`
+    + airline.name
+    + `","status":"`
+    + status
+    + `","services":`
     + json.encode(copy services)
-    + "}]}\n"
+    + "}"
 }
 
-const waiting = `{"event":"waiting","airline":"BA"}` + "\n"
-const busy = `{"event":"refused","airline":"BA","reason":"busy"}` + "\n"
-const canceled = `{"event":"refused","airline":"BA","reason":"canceled"}` + "\n"
+fn menu(entries: [Text]) -> Text { `{"event":"menu","airlines":[` + entries.join(",") + "]}\n" }
+
+// Returns a menu on which every airline has these services.
+fn menu_with(services: [Text], setup: Config = one_airline) -> Text {
+  menu(setup.airlines.map(airline => entry(airline, services)))
+}
+
+fn waiting(code: Str) -> Text { `{"event":"waiting","airline":"` + code + "\"}\n" }
+
+fn refused(code: Str, reason: Str) -> Text {
+  `{"event":"refused","airline":"` + code + `","reason":"` + reason + "\"}\n"
+}
+
+fn canceled_choice(code: Str) -> Text { waiting(code) + refused(code, "canceled") }
 
 test "outside a warning, `continue` is just a touch" with scenarios {
-  (input, notices) = each(
+  (input, answers) = each(
     ("continue\n", ""),
-    ("choose BA\ncontinue\nchoose BA\ncancel\ncontinue\n", waiting + busy + canceled),
+    (
+      "choose BA\ncontinue\nchoose BA\ncancel\ncontinue\n",
+      waiting("BA") + refused("BA", "busy") + refused("BA", "canceled"),
+    ),
   )
-  expect output_for(input) == menu_with(["check_in"]) + notices
+  expect run_host(input).stdout == menu_with(["check_in"]) + answers
 }
 
 test "a report on a job that isn't open changes nothing" with scenarios {
   input = "printed 1\ntaken 1\nchoose BA\nfailed 2\nretracted 0\ncancel\nup tag_printer\n"
-  expect output_for(input, both_printers)
-    == menu_with(["check_in"]) + waiting + canceled + menu_with(["check_in", "bag_tags"])
+  expect run_host(input, Config { ..one_airline, watched_printers: both_printers }).stdout
+    == menu_with(["check_in"]) + canceled_choice("BA") + menu_with(["check_in", "bag_tags"])
 }
 
 test "a single-use airline is listed and chosen like any other" with scenarios {
   setup = Config { memory_mb: 200, airlines: [Airline { ..british, single_use: true }] }
-  expect output_with(setup, "choose BA\ncancel\nup tag_printer\n")
-    == menu_with(["check_in"]) + waiting + canceled + menu_with(["check_in", "bag_tags"])
+  expect run_host("choose BA\ncancel\nup tag_printer\n", setup).stdout
+    == menu_with(["check_in"]) + canceled_choice("BA") + menu_with(["check_in", "bag_tags"])
 }
 
 test "every airline is listed, and the last can be chosen" with scenarios {
-  airlines = [british, Airline { ..british, code: "LH", name: "Lufthansa" }]
-  entry = `{"code":"LH","name":"Lufthansa","status":"on_request","services":["check_in"]}`
-  expect output_with(Config { memory_mb: 200, airlines }, "choose LH\ncancel\n")
-    == menu_with(["check_in"]).replace("}]}", "},{entry}]}")
-      + (waiting + canceled).replace("BA", "LH")
+  expect run_host("choose LH\ncancel\n", two_airlines).stdout
+    == menu_with(["check_in"], two_airlines) + canceled_choice("LH")
 }
 
-test "choices are answered while their programs are still starting, or being evicted"
-    with scenarios {
-  airlines = [british, Airline { ..british, code: "LH", name: "Lufthansa" }]
-  entry = `{"code":"LH","name":"Lufthansa","status":"on_request","services":["check_in"]}`
-  menu = menu_with(["check_in"]).replace("}]}", "},{entry}]}")
-  expect output_with(
-    Config { memory_mb: 200, airlines },
-    "choose BA\nchoose LH\ncancel\nup tag_printer\n",
-  )
-    == menu
-      + waiting
-      + busy.replace("BA", "LH")
-      + canceled
-      + menu.replace(`"check_in"`, `"check_in","bag_tags"`)
+test "choices are answered while their programs are still starting" with scenarios {
+  expect run_host("choose BA\nchoose LH\ncancel\nup tag_printer\n", two_airlines).stdout
+    == menu_with(["check_in"], two_airlines)
+      + waiting("BA")
+      + refused("LH", "busy")
+      + refused("BA", "canceled")
+      + menu_with(["check_in", "bag_tags"], two_airlines)
+}
 
-  visit = waiting + canceled
+test "choices are answered while their programs are being evicted" with scenarios {
   input = "choose BA\ncancel\nchoose LH\ncancel\nchoose BA\ncancel\n"
-  expect output_with(Config { memory_mb: 100, airlines }, input)
-    == menu + visit + visit.replace("BA", "LH") + visit
+  expect run_host(input, Config { ..two_airlines, memory_mb: 100 }).stdout
+    == menu_with(["check_in"], two_airlines)
+      + canceled_choice("BA")
+      + canceled_choice("LH")
+      + canceled_choice("BA")
 }
 
 test "a line behind an empty one is acted on" with scenarios {
-  expect output_for("touch\n\nup tag_printer\n")
+  expect run_host("touch\n\nup tag_printer\n").stdout
     == menu_with(["check_in"]) + menu_with(["check_in", "bag_tags"])
 }
 
 test "a line behind a thousand others is acted on" with scenarios {
-  expect output_for("choose BA\n{"touch\n".repeat(1000)}cancel\n")
-    == menu_with(["check_in"]) + waiting + canceled
+  expect run_host("choose BA\n{"touch\n".repeat(1000)}cancel\n").stdout
+    == menu_with(["check_in"]) + canceled_choice("BA")
 }
