@@ -9,11 +9,28 @@ import ./rig/samples { ba }
 
 with Cast = Actors {}
 
+fn expect_refusal(named: Str, command_line: Str = arguments) {
+  refused = run_command(command_line)
+  expect refused.exit_code == 2 and refused.stdout == "" and refused.stderr.contains(named)
+}
+
+test "the host doesn't start without a launcher" with scenarios {
+  on_machine(() => expect_refusal("launcher", "--config kiosk.json --board board.json"))
+}
+
+test "an airline that needs more memory than the kiosk has stops the host from starting"
+    with scenarios {
+  on_machine(() => {
+    airline = `{"code":"BA","name":"British","memory_mb":101,"services":["check_in","bag_tags"]}`
+    write_file("kiosk.json", `{"memory_mb":100,"airlines":[` + airline + "]}")
+    expect_refusal("memory")
+  })
+}
+
 test "a bad config stops the host from starting" with scenarios {
   on_machine(() => {
     write_file("kiosk.json", `{"memory_mb": 1, "airlines": [], "secnods": {}}`)
-    refused = run_command(arguments)
-    expect refused.exit_code == 2 and refused.stdout == "" and refused.stderr.contains("secnods")
+    expect_refusal("secnods")
   })
 }
 
@@ -27,8 +44,7 @@ test "a bad list of watched printers, or no time for paper, stops the host from 
   )
   on_machine(() => {
     write_file("kiosk.json", `{"memory_mb": 1, "airlines": [], ` + setting + "}")
-    refused = run_command(arguments)
-    expect refused.exit_code == 2 and refused.stdout == "" and refused.stderr.contains(named)
+    expect_refusal(named)
   })
 }
 
@@ -37,8 +53,7 @@ test "a `single_use` that isn't true or false stops the host from starting" with
   on_machine(() => {
     airline = `{"code":"BA","name":"British","memory_mb":1,"services":[],"single_use":` + value
     write_file("kiosk.json", `{"memory_mb":1,"airlines":[` + airline + "}]}")
-    refused = run_command(arguments)
-    expect refused.exit_code == 2 and refused.stdout == "" and refused.stderr.contains("single_use")
+    expect_refusal("single_use")
   })
 }
 

@@ -112,3 +112,51 @@ test "a line behind a thousand others is acted on" with scenarios {
   expect run_host("choose BA\n{"touch\n".repeat(1000)}cancel\n").stdout
     == menu_with(["check_in"]) + canceled_choice("BA")
 }
+
+test "a line may end with CR LF, and one with no ending is dropped" with scenarios {
+  expect run_host("choose BA\r\ncancel\r\nup tag_printer").stdout
+    == menu_with(["check_in"]) + canceled_choice("BA")
+}
+
+test "an unknown airline or device gets no answer, nor does a scan or a cancel outside a session"
+    with scenarios {
+  ended = run_host("choose ZZ\nup toaster\nscan DOE/JO\ncancel\n")
+  expect ended.stdout == menu_with(["check_in"]) and ended.stderr.contains("ignoring")
+}
+
+test "an airline can be chosen though the board is damaged from the start" with scenarios {
+  expect run_host("choose BA\ncancel\n", board: `[{"airline":"BA","depa`).stdout
+    == menu_with(["check_in"]) + canceled_choice("BA")
+}
+
+const qantas = Airline {
+  code: "QF",
+  name: "Qantas",
+  memory_mb: 100,
+  services: [:bag_tags, :boarding_pass, :passport_check, :check_in],
+}
+
+const air_france = Airline { code: "AF", name: "Air France", memory_mb: 100, services: [:bag_tags] }
+
+const mixed_services = Config { memory_mb: 100, airlines: [qantas, air_france] }
+
+fn menu_without_tags(qantas_services: [Text]) -> Text {
+  menu([entry(qantas, qantas_services), entry(air_france, [], "unavailable")])
+}
+
+test "an airline that only has bag tags is unavailable until their printer is up" with scenarios {
+  expect run_host("choose AF\nup tag_printer\n", mixed_services).stdout
+    == menu_without_tags(["check_in"])
+      + refused("AF", "unavailable")
+      + menu([entry(qantas, ["bag_tags", "check_in"]), entry(air_france, ["bag_tags"])])
+}
+
+test "a device adds its service in the config's order, and a report that changes nothing is silent"
+    with scenarios {
+  (input, service) = each(
+    ("down tag_printer\nup scanner\n", "passport_check"),
+    ("up pass_printer\nup pass_printer\n", "boarding_pass"),
+  )
+  expect run_host(input, mixed_services).stdout
+    == menu_without_tags(["check_in"]) + menu_without_tags([service, "check_in"])
+}
