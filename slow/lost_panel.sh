@@ -4,9 +4,7 @@
 set -eu
 . "$(dirname "$0")/../test/helpers.sh"
 
-echo '[]' > board.json
-echo '{"memory_mb": 1, "airlines":
-  [{"code": "BA", "name": "British", "memory_mb": 1, "services": ["bag_tags"]}]}' > kiosk.json
+set_up_ba bag_tags
 
 cat > launch <<'LAUNCH'
 #!/bin/sh
@@ -17,12 +15,9 @@ LAUNCH
 chmod +x launch
 
 echo "A panel that stops reading ends the host, after a minute."
-mkfifo panel unread
-: > out
+new_pipe unread
 exec 4<> unread
-"$PROGRAM" --config kiosk.json --board board.json --launcher ./launch < panel > unread 2> log &
-host=$!
-exec 3> panel
+start_host ./launch unread
 send 'up tag_printer' 'choose BA'
 sleep 59
 if is_dead "$host"; then fail "the host gave up early"; fi

@@ -98,9 +98,7 @@ for setup in 'sleep 20 &' "trap '' TERM; sleep 20 &"; do
   start_host ./launch
   send 'up tag_printer' 'choose BA' cancel
   await test -s helper
-  exec 3>&-
-  within 5 is_dead "$host"
-  stop_host
+  stop_host_within 5
   published '"airline":"BA","reason":"canceled"' || fail "the choice wasn't canceled"
   is_dead "$(cat helper)" || fail "the helper outlived the host"
 done

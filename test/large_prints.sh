@@ -3,12 +3,10 @@
 set -eu
 . "$(dirname "$0")/helpers.sh"
 
-echo '[]' > board.json
-echo '{"memory_mb": 1, "airlines":
-  [{"code": "BA", "name": "British", "memory_mb": 1, "services": ["boarding_pass"]}]}' > kiosk.json
+set_up_ba boarding_pass
 
-filler=$(head -c 599998 /dev/zero | tr '\0' x)
-for number in $(seq -w 20); do echo "$number$filler"; done > passes
+padding=$(filler 599998)
+for number in $(seq -w 20); do echo "$number$padding"; done > passes
 
 # The program prints all the passes as its session begins, and one more when it's asked.
 cat > launch <<'LAUNCH'
@@ -31,15 +29,11 @@ has_scans() { [ "$(grep '^scan 1 ' heard | wc -c)" = 1200016 ]; }
 
 # Begins a session that prints. The panel reads nothing until ./reading exists.
 start_printing() {
-  rm -f panel screen reading
-  mkfifo panel screen
-  : > out
-  : > log
+  rm -f reading
   : > heard
+  new_pipe screen
   { await test -e reading; cat > out; } < screen &
-  "$PROGRAM" --config kiosk.json --board board.json --launcher ./launch < panel > screen 2> log &
-  host=$!
-  exec 3> panel
+  start_host ./launch screen
   send 'up pass_printer' 'choose BA'
   await has_answers 20
   answers | grep -qE '^a{7,}r+$' || fail "the answers were $(answers)"
@@ -54,7 +48,7 @@ expect_accepted_passes() {
 echo "The host carries on while its output waits, and refuses the jobs that it has no room for."
 started=$(date +%s)
 start_printing
-send "scan 01$filler" "scan 02$filler"
+send "scan 01$padding" "scan 02$padding"
 await has_scans
 while [ $(($(date +%s) - started)) -le 10 ]; do sleep 0.2; done
 touch reading
@@ -69,7 +63,7 @@ expect_accepted_passes
 
 echo "When its input ends, the host stops the programs at once, and waits for the panel to read."
 start_printing
-exec 3>&-
+end_input
 await is_dead "$(cat BA.pid)"
 sleep 3
 touch reading

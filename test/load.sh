@@ -2,8 +2,6 @@
 # Runs the built host with a very large airport, the longest lines, and neighbors that misbehave.
 set -eu
 . "$(dirname "$0")/helpers.sh"
-DEMO=$(cd "$(dirname "$0")/../demo" && pwd)
-export DEMO
 
 airlines=$(seq 300 | sed 's/.*/{"code":"A&","name":"Air &","memory_mb":100,"services":["bag_tags"]}/' | paste -sd,)
 echo "{\"memory_mb\": 800, \"airlines\": [$airlines]}" > kiosk.json
@@ -28,9 +26,9 @@ echo "A passenger is served while other programs flood the host."
 start_host ./launch
 send 'up tag_printer' 'choose A300'
 await published '"began","session":1'
-send "scan $(head -c 1048576 /dev/zero | tr '\0' x)"
+send "scan $(filler 1048576)"
 await logged "panel: ignoring a line"
-send "scan $(head -c 1048000 /dev/zero | tr '\0' x)"
+send "scan $(filler 1048000)"
 await published '"session":1,"reason":"finished"'
 [ "$(grep '"event":"print"' out | tr -cd x | wc -c)" = 1048000 ] || fail "the tag isn't whole"
 await logged "A3: stopping, since it's frozen"

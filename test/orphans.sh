@@ -2,8 +2,6 @@
 # Kills parts of a program's tree of processes, and sees that the rest don't outlive its session.
 set -eu
 . "$(dirname "$0")/helpers.sh"
-DEMO=$(cd "$(dirname "$0")/../demo" && pwd)
-export DEMO
 
 cp "$DEMO/kiosk.json" .
 echo '[]' > board.json
@@ -46,7 +44,7 @@ done
 
 echo "Nor do they outlive the host, when the watcher is killed as it ends."
 start_session
-exec 3>&-
+end_input
 sleep 0.5
 kill -KILL "$(cat watcher.pid)"
 stop_host

@@ -3,11 +3,9 @@
 set -eu
 . "$(dirname "$0")/helpers.sh"
 
-echo '[]' > board.json
-echo '{"memory_mb": 1, "watched_printers": ["tag_printer"], "seconds": {"collect": 1, "retract": 1},
-  "airlines": [{"code": "BA", "name": "British", "memory_mb": 1, "services": ["bag_tags"]}]}' > kiosk.json
+set_up_ba bag_tags '"watched_printers": ["tag_printer"], "seconds": {"collect": 1, "retract": 1}'
 
-{ head -c 1048500 /dev/zero | tr '\0' x; echo; } > tag
+{ filler 1048500; echo; } > tag
 
 cat > launch <<'LAUNCH'
 #!/bin/sh

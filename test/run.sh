@@ -2,11 +2,8 @@
 # Runs the built host with real processes and signals.
 set -eu
 . "$(dirname "$0")/helpers.sh"
-DEMO=$(cd "$(dirname "$0")/../demo" && pwd)
-export DEMO
 
-sed 's/"seconds": .*/"seconds": {"ping": 0.2, "pong": 3, "wipe": 2}/' "$DEMO/kiosk.json" > kiosk.json
-"$DEMO/departures" > board.json
+set_up_demo '{"ping": 0.2, "pong": 3, "wipe": 2}'
 
 # LH never wipes, ignores SIGTERM, and keeps a helper outside its process group.
 cat > launch <<'LAUNCH'
@@ -78,7 +75,7 @@ echo ready
 while read -r _; do echo pong; done
 LAUNCH
 chmod +x polite
-sed 's/"seconds": .*/"seconds": {"gap": 0.1, "ping": 0.1, "routine_restart": 0.6}/' "$DEMO/kiosk.json" > kiosk.json
+set_up_demo '{"gap": 0.1, "ping": 0.1, "routine_restart": 0.6}'
 start_host ./polite
 await logged "BA got SIGTERM"
 stop_host

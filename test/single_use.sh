@@ -10,7 +10,7 @@ cat > kiosk.json <<'CONFIG'
 ]}
 CONFIG
 echo '[]' > board.json
-head -c 1048000 /dev/zero | tr '\0' x > tag
+filler 1048000 > tag
 
 # BA prints a very large tag, and exits right behind its `done`. LH says that it has wiped, ignores
 # SIGTERM, and keeps a helper outside its process group.

@@ -2,8 +2,6 @@
 # Runs the built host while opening its launcher hangs, as it would on a stalled network share.
 set -eu
 . "$(dirname "$0")/helpers.sh"
-DEMO=$(cd "$(dirname "$0")/../demo" && pwd)
-export DEMO
 
 cat > kiosk.json <<'CONFIG'
 {"memory_mb": 300, "seconds": {"start": 5, "board_poll": 0.2}, "airlines": [
@@ -41,8 +39,6 @@ time.sleep(40)' 3>&- &
 mend_launcher() { kill "$holder"; }
 trap mend_launcher EXIT
 
-offers_no_tags() { ! grep '"event":"menu"' out | tail -n 1 | grep -q bag_tags; }
-
 echo "The menu and the sessions carry on while a start hangs."
 post_board BA LH
 start_host ./launch
@@ -70,6 +66,4 @@ echo "The host can end while its starts hang."
 stall_launcher
 start_host ./launch
 within 5 logged 'QF: starting'
-exec 3>&-
-within 5 is_dead "$host"
-stop_host
+stop_host_within 5

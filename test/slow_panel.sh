@@ -3,8 +3,6 @@
 set -eu
 . "$(dirname "$0")/helpers.sh"
 
-echo '[]' > board.json
-
 # In its first session, the program says what's in ./last_words after a pause of this many seconds.
 cat > launch <<'LAUNCH'
 #!/bin/sh
@@ -20,20 +18,14 @@ LAUNCH
 chmod +x launch
 
 # This tag fills the pipe to the panel, even if the runtime enlarges it to 1 MiB.
-tag="print 1 tag_printer $(head -c 1048500 /dev/zero | tr '\0' x)"
+tag="print 1 tag_printer $(filler 1048500)"
 
 # Starts a session with these `seconds`. The panel reads nothing for the first four seconds.
 start_slow_session() {
-  echo "{\"memory_mb\": 1, \"seconds\": $1, \"airlines\":
-    [{\"code\": \"BA\", \"name\": \"British\", \"memory_mb\": 1, \"services\": [\"bag_tags\"]}]}" > kiosk.json
-  rm -f panel screen
-  mkfifo panel screen
-  : > out
-  : > log
+  set_up_ba bag_tags "\"seconds\": $1"
+  new_pipe screen
   { sleep 4; cat > out; } < screen &
-  "$PROGRAM" --config kiosk.json --board board.json --launcher ./launch < panel > screen 2> log &
-  host=$!
-  exec 3> panel
+  start_host ./launch screen
   send 'up tag_printer' 'choose BA'
 }
 

@@ -2,11 +2,8 @@
 # Runs the built host with a log whose reader has stopped, and a program that fills it.
 set -eu
 . "$(dirname "$0")/helpers.sh"
-DEMO=$(cd "$(dirname "$0")/../demo" && pwd)
-export DEMO
 
-sed 's/"seconds": .*/"seconds": {"idle": 1, "warning": 1}/' "$DEMO/kiosk.json" > kiosk.json
-"$DEMO/departures" > board.json
+set_up_demo '{"idle": 1, "warning": 1}'
 
 cat > launch <<'LAUNCH'
 #!/bin/sh
@@ -15,17 +12,12 @@ exec "$DEMO/airline" "$1"
 LAUNCH
 chmod +x launch
 
-offers_tags() { grep '"event":"menu"' out | tail -n 1 | grep -q bag_tags; }
-offers_no_tags() { ! offers_tags; }
+# A host that's blocked on its log would never end by itself.
+trap 'is_dead "$host" || kill -KILL "$host"' EXIT
 
-mkfifo panel unread
-: > out
-: > log
+new_pipe unread
 exec 4<> unread
-timeout -s KILL 50 "$PROGRAM" --config kiosk.json --board board.json --launcher ./launch \
-  < panel > out 2> unread &
-host=$!
-exec 3> panel
+start_host ./launch out unread
 await published '"Lufthansa","status":"ready"'
 sleep 0.5
 
@@ -37,16 +29,12 @@ send 'down tag_printer'
 await offers_no_tags
 
 echo "The host still ends with its input."
-stop_host
+stop_host_within 30
 
 echo "A log that's read again has the lines that were kept, and says that there's a hole."
-rm unread
-mkfifo unread
-: > out
+new_pipe unread
 { await published waiting; cat > log; } < unread &
-"$PROGRAM" --config kiosk.json --board board.json --launcher "$DEMO/airline" < panel > out 2> unread &
-host=$!
-exec 3> panel
+start_host "$DEMO/airline" out unread
 await published '"British Airways","status":"ready"'
 yes nonsense | head -n 200000 >&3
 send 'choose QF'
