@@ -34,6 +34,7 @@ fn session_step(kiosk: Kiosk, now: Uptime) -> Step? {
       return :end(held, :abandoned, kiosk.paper.collectable())
     }
     :ended(at) => if program.stage is :running {
+      // If the session used the program up, its stop is already decided.
       if program.stop_reason is some(reason) { return :stop(held.slot, reason) }
       if now - at >= kiosk.timing.wipe { return :stop(held.slot, :never_wiped) }
     }
