@@ -6,4 +6,5 @@ limits src/main.stet
   // A limit can't name an option as an argument, so src/main.stet claims that this is the launcher.
   may run /usr/bin/nice -n 0 -- *
   only src/processes, src/orphans may use programs except Exec.standard_stream
+  only src/processes may use exec.any_command
   only src/logbook may use Exec.standard_stream
