@@ -73,6 +73,7 @@ data Sheet {
 
 type Onlooker {
   host: HostProcess,
+  watched_printers: List<Printer>,
   single_use: List<Slot>,
   bytes_seen: Int = 0,
   lines_read: Size = 0,
@@ -93,9 +94,17 @@ type Onlooker {
   collect_by: MonotonicTime,
 }
 
-fn Onlooker.new(host: HostProcess, single_use: [Slot]) -> Onlooker {
+fn Onlooker.new(host: HostProcess, watched_printers: [Printer], single_use: [Slot]) -> Onlooker {
   now = Clock.monotonic()
-  Onlooker { host, single_use, chosen_at: now, seen_at: now, ended_at: now, collect_by: now }
+  Onlooker {
+    host,
+    watched_printers,
+    single_use,
+    chosen_at: now,
+    seen_at: now,
+    ended_at: now,
+    collect_by: now,
+  }
 }
 
 fn since(then: MonotonicTime) -> Duration { Clock.monotonic() - then }
@@ -119,6 +128,7 @@ fn Onlooker.play(edit self, move: Move) {
   was_warned = @is_warned
   was_free = served is none and @waiting is none
   was_offered = move is :choose(slot) and @menu[slot].status != "unavailable"
+  was_full = @sheets.count((_, sheet) => sheet.is_open) >= 20
   reports_before = reports_heard()
   counts = move is :sense(age, word) and @note_report(@sheets.size - age, word)
 
@@ -157,7 +167,8 @@ fn Onlooker.play(edit self, move: Move) {
     }
     :print(sender, printer) => {
       copies = @printed.count(document => document == @document())
-      owed = if responsive == @slot(sender) and @working.has(printer) { 1 } else { 0 }
+      can_print = @working.has(printer) and not (was_full and @watched_printers.has(printer))
+      owed = if responsive == @slot(sender) and can_print { 1 } else { 0 }
       expect copies == owed or (copies == 0 and @serving != served)
     }
     :sense(_, _) => {
@@ -412,7 +423,7 @@ fn check_run(
   launcher_hangs: Bool = false,
 ) {
   with_cast(timing, watched_printers, single_use, host_main, host => {
-    var onlooker = Onlooker(host, single_use)
+    var onlooker = Onlooker(host, watched_printers, single_use)
     for move in [Move.device(:tag_printer, true), Move.choose(ba)] { onlooker.play(move) }
     Cast.stall_launcher(launcher_hangs)
     for move in moves { onlooker.play(move) }
@@ -463,6 +474,16 @@ test "with paper in the slot, the whole host keeps the rules and recovers" (
     [],
     List.filled(2, Move.print(:last_served, :tag_printer)) + moves,
     next,
+  )
+}
+
+test "with twenty jobs open, the whole host refuses another, and recovers" with scenarios {
+  check_run(
+    plain_main,
+    both_printers,
+    [],
+    List.filled(21, Move.print(:last_served, :tag_printer)),
+    ba,
   )
 }
 
